@@ -1,15 +1,45 @@
 // These tests run the real server on a simulated network, disk and clock.
-import server/scenarios { TestClient, anonymous, as_user }
+import server/scenarios { anonymous }
+import ./firm { add_member, depot, first_admin, hire, log_in }
 
-fn sign_up(name: Str) -> TestClient {
-  as_user(name).with_login(anonymous().post("/join", "name={name}&password={name}+password", :form))
+with scenarios
+
+fn with_server(scene: fn()) { scenarios.run(main, settings: first_admin, scene) }
+
+test "only an admin adds members, and only an engineer adds sites" {
+  with_server(() => {
+    (ada, eve, sam) = (log_in("ada"), hire("eve", "engineer"), hire("sam", "surveyor"))
+    expect [anonymous(), sam, eve].map(by => add_member(by, "max", "admin").status())
+      == [401, 403, 403]
+    expect [anonymous(), sam, ada, eve].map(by => by.post("/sites", depot).status())
+      == [401, 403, 403, 201]
+    expect ada.get("/members").int_at("members.size") == 3
+  })
 }
 
-const depot = `{"name":"Depot","loop_tolerance_mm":2,"reference_tolerance_mm":1}`
+test "a disabled member is signed out" {
+  with_server(() => {
+    ada = log_in("ada")
+    id = add_member(ada, "eve", "engineer").text_at("id")
+    eve = log_in("eve")
+    expect ada.delete("/members/{id}").status() == 204
+    expect eve.post("/sites", depot).status() == 401
+  })
+}
 
-test "a site's tolerances are positive, and in whole hundredths" with scenarios {
-  scenarios.run(main, () => {
-    eve = sign_up("eve")
+test "a member replaces the password that the admin chose" {
+  with_server(() => {
+    change = `{"old_password":"eve password","new_password":"known only to eve"}`
+    expect hire("eve", "engineer").put("/me/password", change).status() == 200
+    expect anonymous().post("/login", `{"name":"eve","password":"eve password"}`).status() == 401
+    expect anonymous().post("/login", `{"name":"eve","password":"known only to eve"}`).status()
+      == 200
+  })
+}
+
+test "a site's tolerances are positive, and in whole hundredths" {
+  with_server(() => {
+    eve = hire("eve", "engineer")
     expect eve.post("/sites", depot).json_at("loop_tolerance_mm") == "2.00"
     for unfit in ["0", "-1", "2.001", "100.01"] {
       expect eve.post("/sites", depot.replace("2", unfit)).status() == 400

@@ -1,7 +1,8 @@
 // The routes for building sites.
 import json { Json }
-import server/http { Created, Reply, Request, Response, SignedIn }
+import server/http { Created, Reply, Request, Response }
 import server/verbs { Verbs }
+import ./access { Engineer }
 import ./state { database, Site, SiteName }
 import ./units { Mm, Tolerance }
 
@@ -24,14 +25,14 @@ fn SiteView.new(id: Str, site: Site) -> SiteView {
   }
 }
 
-fn create(caller: SignedIn<Text>, request: Request, new: NewSite) -> Response {
+fn create(engineer: Engineer, request: Request, new: NewSite) -> Response {
   site = Site {
     name: new.name,
     loop_tolerance: new.loop_tolerance_mm,
     reference_tolerance: new.reference_tolerance_mm,
   }
 
-  database.write(request, caller, (state, tx) => {
+  database.write(request, engineer.caller, (state, tx) => {
     id = tx.new_id()
     state.sites.insert(id, site)
     Created(SiteView(id, site)).respond()

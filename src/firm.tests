@@ -1,0 +1,22 @@
+// Helpers for the tests that run the real server on a simulated network, disk and clock.
+import json
+import server/scenarios { Reply, TestClient, anonymous, as_user }
+
+pub const first_admin: List<Text> = ["ADMIN_NAME=ada", "ADMIN_PASSWORD=ada password"]
+
+pub fn log_in(name: Str) -> TestClient {
+  login = json.object().put("name", name).put("password", "{name} password").finish()
+  as_user(name).with_login(anonymous().post("/login", login))
+}
+
+pub fn add_member(by: TestClient, name: Str, role: Str) -> Reply {
+  member = json.object().put("name", name).put("password", "{name} password").put("role", role)
+  by.post("/members", member.finish())
+}
+
+pub fn hire(name: Str, role: Str) -> TestClient {
+  expect add_member(log_in("ada"), name, role).status() == 201
+  log_in(name)
+}
+
+pub const depot = `{"name":"Depot","loop_tolerance_mm":2,"reference_tolerance_mm":1}`
