@@ -7,3 +7,14 @@ pub type Mm = Decimal(2)
 pub type Meters = Decimal(2)
 
 pub type Tolerance = Mm where 0 < it <= 100
+
+// A half always rounds upward, whatever the sign, so adding the same amount to every value adds
+// exactly that to the mean. Heights then don't depend on which point a loop happened to start at.
+pub fn mean(values: [Mm]) -> Mm {
+  require not values.is_empty()
+
+  Mm.units((2 * values.sum().units + values.size).floor_div(2 * values.size))
+}
+
+expect mean([1, 2, 2]) == 1.67
+expect mean([0, 0.01]) == 0.01 and mean([-0.01, 0]) == 0

@@ -1,0 +1,66 @@
+// Joins the loops that close into networks, by the points that they share.
+import ./closure
+import ./field_book { Loop }
+import ./units { Mm, Tolerance, mean }
+
+// How far each marked point is above some common zero.
+pub type Levels = Map<Text, Mm>
+
+// Two values for the rise from one point to another differ by this much.
+pub data Discrepancy { from: Text, to: Text, difference: Mm }
+
+// `networks` share no point, so each has its own zero. `discrepancies` has the worst one for each
+// loop that met earlier loops at several points.
+pub data Joined { networks: List<Levels>, discrepancies: List<Discrepancy> }
+
+// The corrected levels of a loop's marked points, above its start.
+fn levels_of(circuit: Loop) -> Levels {
+  corrections = closure.corrections(circuit)
+  var levels = Levels(), level = Mm(0)
+  for at, setup in circuit.setups {
+    level += setup.backsight - setup.foresight + corrections[at]
+    if setup.to is some(point) { levels[point] = level }
+  }
+
+  levels
+}
+
+// A network that is being built, with each loop's value for each point.
+type Network { values: Map<Text, List<Mm>> = Map() }
+
+fn Network.touches(self, levels: Levels) -> Bool { levels.any((point, _) => @values.has(point)) }
+
+// Adds a loop, shifted to fit the points that it shares as well as it can.
+fn Network.add(edit self, levels: Levels) -> Discrepancy? {
+  gaps = levels
+    .filter_map((point, level) => (Text(point), mean(try @values.get(point)) - level))
+    .sorted_by(((_, gap)) => gap)
+
+  shift = if gaps.is_empty() { Mm(0) } else { mean(gaps.map(((_, gap)) => gap)) }
+  for point, level in levels { @values.get_or_insert(point, []).push(level + shift) }
+
+  [(to, least), .., (from, greatest)] = gaps else return none
+  Discrepancy { from, to, difference: greatest - least }
+}
+
+// Takes the loops in the book's order, except that one waits until it has a point to be joined by.
+fn join(loops: [Loop]) -> Joined {
+  var waiting = loops.map(levels_of), joined = Joined { networks: [], discrepancies: [] }
+  while not waiting.is_empty() {
+    var network = Network {}
+    _ = network.add(waiting.remove(0))
+    while waiting.find_where(levels => network.touches(levels)) is some(at) {
+      if network.add(waiting.remove(at)) is some(found) { joined.discrepancies.push(found) }
+    }
+
+    joined.networks.push(
+      Map.of_pairs(network.values.map((point, values) => (Text(point), mean(values))))
+    )
+  }
+
+  joined
+}
+
+pub fn join_closed(loops: [Loop], tolerance: Tolerance) -> Joined {
+  join(loops.filter(circuit => closure.closes(circuit, tolerance)))
+}
