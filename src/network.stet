@@ -44,7 +44,7 @@ fn Network.add(edit self, levels: Levels) -> Discrepancy? {
 }
 
 // Takes the loops in the book's order, except that one waits until it has a point to be joined by.
-fn join(loops: [Loop]) -> Joined {
+pub fn join(loops: [Loop]) -> Joined {
   var waiting = loops.map(levels_of), joined = Joined { networks: [], discrepancies: [] }
   while not waiting.is_empty() {
     var network = Network {}
