@@ -20,3 +20,13 @@ pub fn hire(name: Str, role: Str) -> TestClient {
 }
 
 pub const depot = `{"name":"Depot","loop_tolerance_mm":2,"reference_tolerance_mm":1}`
+
+// Returns the path of a new site, with the references A, B and C and the monitoring points P and Q.
+pub fn set_up_site(engineer: TestClient) -> Text {
+  site = "/sites/{engineer.post("/sites", depot).text_at("id")}"
+  points = `{"monitoring":["P","Q"],"references":[{"name":"A","height_mm":1000},`
+    + `{"name":"B","height_mm":1200},{"name":"C","height_mm":900}]}`
+
+  expect engineer.post("{site}/points", points).status() == 201
+  site
+}

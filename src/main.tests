@@ -1,6 +1,7 @@
 // These tests run the real server on a simulated network, disk and clock.
+import json
 import server/scenarios { anonymous }
-import ./firm { add_member, depot, first_admin, hire, log_in }
+import ./firm { add_member, depot, first_admin, hire, log_in, set_up_site }
 
 with scenarios
 
@@ -44,5 +45,30 @@ test "a site's tolerances are positive, and in whole hundredths" {
     for unfit in ["0", "-1", "2.001", "100.01"] {
       expect eve.post("/sites", depot.replace("2", unfit)).status() == 400
     }
+  })
+}
+
+test "sites are listed in pages" {
+  with_server(() => {
+    eve = hire("eve", "engineer")
+    sites = [set_up_site(eve), set_up_site(eve)]
+    next = eve.get("/sites?limit=1").text_at("next")
+    expect eve.get("/sites?from={next}").json_at("items") == "[{eve.get(sites[1]).body}]"
+    expect eve.get("/sites/nowhere").status() == 404
+  })
+}
+
+test "points are added all together or not at all" {
+  with_server(() => {
+    eve = hire("eve", "engineer")
+    points = "{set_up_site(eve)}/points"
+    taken = eve.post(points, `{"monitoring":["R","A"]}`)
+    expect taken.status() == 409 and taken.text_at("field") == "monitoring[1]"
+    expect eve.post(points, `{"monitoring":["R "]}`).status() == 400
+    expect eve.get(points).int_at("monitoring.size") == 2
+
+    rest = json.object().put("monitoring", List.filled_by(495, n => "M{n}")).finish()
+    expect eve.post(points, rest).status() == 201
+    expect eve.post(points, `{"monitoring":["R"]}`).text_at("error") == "site_full"
   })
 }

@@ -1,12 +1,17 @@
 // The routes for building sites.
 import json { Json }
-import server/http { Created, Reply, Request, Response }
+import server/http { Created, Reply, Request, Response, SignedIn }
 import server/verbs { Verbs }
 import ./access { Engineer }
+import ./paging { Page, Wanted }
 import ./state { database, Site, SiteName }
 import ./units { Mm, Tolerance }
 
-pub fn add_routes(edit router: http.Router<Text>) { router.write("POST /sites", create) }
+pub fn add_routes(edit router: http.Router<Text>) {
+  router.write("POST /sites", create)
+  router.read("GET /sites", list)
+  router.read("GET /sites/:site", show)
+}
 
 data NewSite is Json {
   name: SiteName,
@@ -38,3 +43,12 @@ fn create(engineer: Engineer, request: Request, new: NewSite) -> Response {
     Created(SiteView(id, site)).respond()
   })
 }
+
+fn list(_: SignedIn<Text>, request: Request, wanted: Wanted) -> Page<SiteView> {
+  database.read(request, state => {
+    page = state.sites.all().page(wanted.from, wanted.limit, (id, site) => SiteView(id, site))
+    Page { items: page.items, next: page.next }
+  })
+}
+
+fn show(_: SignedIn<Text>, site: Str) -> SiteView { SiteView(site, database.state().site(site)) }

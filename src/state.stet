@@ -1,8 +1,9 @@
 // The stored data, and the rules that it follows. Rows are kept in memory, and each change is
 // synced to a log on disk before its response is sent.
+import error
 import server/saved_state { Tx }
 import server/store
-import ./units { Tolerance }
+import ./units { Mm, Tolerance }
 
 pub type SiteName = Text where 1 <= it.size <= 200
 
@@ -12,8 +13,20 @@ pub data Site {
   reference_tolerance: Tolerance,  // How far two references may shift against each other.
 }
 
-pub type State { pub sites: store.Table<Text, Site> = store.Table() }
+// Within 10 km of the datum, so it can be measured from sea level anywhere.
+pub type KnownHeight = Mm where -10_000_000 <= it <= 10_000_000
+
+// A reference is supposed to be stable, and a monitoring point is on the building.
+pub type Point = reference(KnownHeight) | monitoring
+
+pub type State {
+  pub sites: store.Table<Text, Site> = store.Table(),
+  pub points: store.Table<(Text, Text), Point> = store.Table(),  // by site and name
+}
+
 pub State is store.Tables
+
+pub fn State.site(self, id: Str) -> Site { error.found(@sites.get(id)) }
 
 pub const database = saved_state.Database<State>.new()
 
@@ -22,8 +35,9 @@ pub State is saved_state.Stored {
 
   // This runs after every change, whichever route made it. If a rule is broken, nothing is saved.
   fn rules(before: State, after: State, edit tx: Tx) {
-    State { sites } = after  // A new table won't compile until it's listed here.
+    State { sites, points } = after  // A new table won't compile until it's listed here.
 
     tx.guard_rule("a site is never altered", sites.all_old_rows(before.sites, _ => false))
+    tx.guard_rule("a point is never altered", points.all_old_rows(before.points, _ => false))
   }
 }
