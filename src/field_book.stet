@@ -1,4 +1,5 @@
 // A field book: the raw readings of one survey round, as the surveyor took them.
+import error
 import json { Json }
 import ./units { Meters, Mm }
 
@@ -22,9 +23,47 @@ pub Setup is Json {
   distance as "distance_m"
 }
 
-pub const max_setups = 2_000
+const max_loops = 50
+const max_setups = 2_000
 
 pub data Loop { start: PointName, setups: List<Setup> }
   where 2 <= setups.size <= max_setups, "must have 2 to 2,000 setups"
 
 pub Loop is Json
+
+pub type Note = Text where it.size <= 2_000
+
+pub data FieldBook { surveyed_at: Moment, note: Note = "", loops: List<Loop> }
+  where 1 <= loops.size <= max_loops and loops.sum(circuit => circuit.setups.size) <= max_setups,
+    "must have 1 to 50 loops, and at most 2,000 setups in all"
+
+pub FieldBook is Json
+
+// Fails with a 400 unless each loop leaves a point of the site, visits others once each, and
+// returns.
+pub fn FieldBook.check_routes(self, is_on_site: fn(Str) -> Bool) {
+  for index, circuit in @loops {
+    path = "loops[{index}]"
+    if not is_on_site(circuit.start) { fail invalid("{path}.start", "isn't a point of this site") }
+
+    last = circuit.setups.size - 1
+    if circuit.setups[last].to != circuit.start {
+      fail invalid("{path}.setups[{last}].to", "must be the point that the loop started from")
+    }
+
+    var visited = Set<Text>()
+    for at, setup in circuit.setups {
+      point = setup.to else continue
+      field = "{path}.setups[{at}].to"
+      if not is_on_site(point) { fail invalid(field, "isn't a point of this site") }
+      if visited.has(point) { fail invalid(field, "was reached earlier in this loop") }
+      visited.add(point)
+    }
+
+    if visited.size < 2 { fail invalid(path, "must visit a second marked point") }
+  }
+}
+
+fn invalid(field: Str, take reason: error.Sentence) -> error.Error {
+  error.with_field(error.bad_request(reason, code: "bad_loop"), field)
+}

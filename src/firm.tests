@@ -1,6 +1,9 @@
 // Helpers for the tests that run the real server on a simulated network, disk and clock.
 import json
 import server/scenarios { Reply, TestClient, anonymous, as_user }
+import ./books { around }
+import ./field_book { Loop }
+import ./units { Mm }
 
 pub const first_admin: List<Text> = ["ADMIN_NAME=ada", "ADMIN_PASSWORD=ada password"]
 
@@ -29,4 +32,21 @@ pub fn set_up_site(engineer: TestClient) -> Text {
 
   expect engineer.post("{site}/points", points).status() == 201
   site
+}
+
+// One loop around that site, when P and the reference B are at these heights.
+pub fn survey(p: Mm, b: Mm = 1200) -> Loop {
+  around([("A", 1000), ("P", p), ("Q", 600), ("B", b), ("C", 900)])
+}
+
+// The simulated clock starts in March 2027, so all of these are past.
+pub fn month(number: Int) -> Text { "2026-{number.zero_pad(2)}-01T09:00:00Z" }
+
+pub fn book(surveyed_at: Str, loops: List<Loop>) -> Text {
+  json.object().put("surveyed_at", surveyed_at).put("loops", loops).finish()
+}
+
+// Returns the id of the new round.
+pub fn upload(by: TestClient, site: Str, in_month: Int, loops: List<Loop>) -> Text {
+  by.post("{site}/rounds", book(month(in_month), loops)).text_at("id")
 }

@@ -1,7 +1,10 @@
 // These tests run the real server on a simulated network, disk and clock.
 import json
 import server/scenarios { anonymous }
-import ./firm { add_member, depot, first_admin, hire, log_in, set_up_site }
+import ./books { around, misread }
+import ./firm {
+  add_member, book, depot, first_admin, hire, log_in, month, set_up_site, survey, upload,
+}
 
 with scenarios
 
@@ -70,5 +73,28 @@ test "points are added all together or not at all" {
     rest = json.object().put("monitoring", List.filled_by(495, n => "M{n}")).finish()
     expect eve.post(points, rest).status() == 201
     expect eve.post(points, `{"monitoring":["R"]}`).text_at("error") == "site_full"
+  })
+}
+
+test "a field book reads back as it was sent, even if it doesn't close" {
+  with_server(() => {
+    (site, sam) = (set_up_site(hire("eve", "engineer")), hire("sam", "surveyor"))
+    circuit = misread(survey(500.01), 9)
+    round = upload(sam, site, 1, [circuit])
+    expect sam.get("{site}/rounds/{round}/field-book").json_at("loops.0") == json.encode(circuit)
+    expect sam.get("{site}/rounds").text_at("items.0.uploaded_by") == "sam"
+  })
+}
+
+test "a field book is refused if it's from the future, empty, or names an unknown point" {
+  with_server(() => {
+    eve = hire("eve", "engineer")
+    rounds = "{set_up_site(eve)}/rounds"
+    expect eve.post(rounds, book("2062-01-01T09:00:00Z", [survey(500)])).text_at("field")
+      == "surveyed_at"
+    expect eve.post(rounds, book(month(1), [])).status() == 400
+    stray = book(month(1), [around([("A", 0), ("Z", 0)])])
+    expect eve.post(rounds, stray).text_at("field") == "loops[0].setups[0].to"
+    expect eve.get(rounds).int_at("items.size") == 0
   })
 }

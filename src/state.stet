@@ -3,6 +3,7 @@
 import error
 import server/saved_state { Tx }
 import server/store
+import ./field_book { FieldBook }
 import ./units { Mm, Tolerance }
 
 pub type SiteName = Text where 1 <= it.size <= 200
@@ -19,14 +20,27 @@ pub type KnownHeight = Mm where -10_000_000 <= it <= 10_000_000
 // A reference is supposed to be stable, and a monitoring point is on the building.
 pub type Point = reference(KnownHeight) | monitoring
 
+// Who did something, and when.
+pub data Signature { member: Text, name: Text, at: Moment }
+
+pub fn Signature.new(tx: Tx) -> Signature {
+  member = tx.members.get(tx.user_id) else panic("only a signed-in member saves anything")
+  Signature { member: tx.user_id, name: member.name, at: tx.now }
+}
+
+pub data Round { book: FieldBook, uploaded: Signature }
+
 pub type State {
   pub sites: store.Table<Text, Site> = store.Table(),
   pub points: store.Table<(Text, Text), Point> = store.Table(),  // by site and name
+  pub rounds: store.Table<(Text, Text), Round> = store.Table(),  // by site and id
 }
 
 pub State is store.Tables
 
 pub fn State.site(self, id: Str) -> Site { error.found(@sites.get(id)) }
+
+pub fn State.round(self, site: Str, id: Str) -> Round { error.found(@rounds.get((site, id))) }
 
 pub const database = saved_state.Database<State>.new()
 
@@ -35,9 +49,15 @@ pub State is saved_state.Stored {
 
   // This runs after every change, whichever route made it. If a rule is broken, nothing is saved.
   fn rules(before: State, after: State, edit tx: Tx) {
-    State { sites, points } = after  // A new table won't compile until it's listed here.
+    State { sites, points, rounds } = after  // A new table won't compile until it's listed here.
 
     tx.guard_rule("a site is never altered", sites.all_old_rows(before.sites, _ => false))
     tx.guard_rule("a point is never altered", points.all_old_rows(before.points, _ => false))
+
+    kept_readings = tx.keeps_rule(
+      "raw readings are never altered",
+      rounds.all_old_rows(before.rounds, _ => false),
+    )
+    proved require kept_readings
   }
 }

@@ -1,0 +1,53 @@
+// The routes for survey rounds. A round is one upload of a field book, and can't be edited.
+import json { Json }
+import server/http { Created, Reply, Request, Response, SignedIn }
+import server/verbs { Verbs }
+import ./field_book { FieldBook }
+import ./paging { Page, Wanted }
+import ./state { database, Round, Signature }
+import ./times
+
+pub fn add_routes(edit router: http.Router<Text>) {
+  router.with(
+    http.Options { max_body: 1 << 20 },
+    group => group.write("POST /sites/:site/rounds", upload),
+  )
+  router.read("GET /sites/:site/rounds", list)
+  router.read("GET /sites/:site/rounds/:round/field-book", show_book)
+}
+
+data RoundView is Json { id: Text, surveyed_at: Moment, uploaded_by: Text, uploaded_at: Moment }
+
+fn RoundView.new(id: Str, round: Round) -> RoundView {
+  RoundView {
+    id,
+    surveyed_at: round.book.surveyed_at,
+    uploaded_by: round.uploaded.name,
+    uploaded_at: round.uploaded.at,
+  }
+}
+
+fn upload(caller: SignedIn<Text>, request: Request, site: Str, book: FieldBook) -> Response {
+  database.write(request, caller, (state, tx) => {
+    _ = state.site(site)
+    times.check_is_past("surveyed_at", book.surveyed_at, tx.now)
+    book.check_routes(name => state.points.has((site, name)))
+
+    (id, round) = (tx.new_id(), Round { book, uploaded: Signature(tx) })
+    state.rounds.insert((site, id), round)
+    Created(RoundView(id, round)).respond()
+  })
+}
+
+fn list(_: SignedIn<Text>, request: Request, site: Str, wanted: Wanted) -> Page<RoundView> {
+  database.read(request, state => {
+    _ = state.site(site)
+    rows = state.rounds.all().under(site)
+    page = rows.page(wanted.from, wanted.limit, ((_, id), round) => RoundView(id, round))
+    Page { items: page.items, next: page.next }
+  })
+}
+
+fn show_book(_: SignedIn<Text>, site: Str, round: Str) -> FieldBook {
+  database.state().round(site, round).book
+}
