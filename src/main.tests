@@ -98,3 +98,19 @@ test "a field book is refused if it's from the future, empty, or names an unknow
     expect eve.get(rounds).int_at("items.size") == 0
   })
 }
+
+test "an upload is answered with its checks, which flag a reference that moved" {
+  with_server(() => {
+    eve = hire("eve", "engineer")
+    site = set_up_site(eve)
+    report = eve.post("{site}/rounds", book(month(1), [misread(survey(500, b: 1197), 0.50)]))
+    expect report.json_at("checks.loops.0")
+      == `{"closes":true,"length_m":250.00,"misclosure_mm":0.50,`
+        + `"allowed_mm":1.00,"corrections_mm":[-0.10,-0.10,-0.10,-0.10,-0.10]}`
+    expect report.json_at("checks.references") == `{"A":"stable","B":"moved","C":"stable"}`
+    expect report.json_at("checks.reference_pairs.0")
+      == `{"from":"A","to":"B","difference_mm":-2.80}`
+    expect report.json_at("checks.heights_mm.P") == "501.30"
+    expect eve.get("{site}/rounds/{report.text_at("id")}").body == report.body
+  })
+}

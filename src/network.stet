@@ -1,4 +1,5 @@
 // Joins the loops that close into networks, by the points that they share.
+import json { Json }
 import ./closure
 import ./field_book { Loop }
 import ./units { Mm, Tolerance, mean }
@@ -8,6 +9,7 @@ pub type Levels = Map<Text, Mm>
 
 // Two values for the rise from one point to another differ by this much.
 pub data Discrepancy { from: Text, to: Text, difference: Mm }
+pub Discrepancy is Json { difference as "difference_mm" }
 
 // `networks` share no point, so each has its own zero. `discrepancies` has the worst one for each
 // loop that met earlier loops at several points.

@@ -1,9 +1,12 @@
 // The routes for survey rounds. A round is one upload of a field book, and can't be edited.
+import format { Flat }
 import json { Json }
 import server/http { Created, Reply, Request, Response, SignedIn }
 import server/verbs { Verbs }
+import ./checks { Checks }
 import ./field_book { FieldBook }
 import ./paging { Page, Wanted }
+import ./standing { Standing }
 import ./state { database, Round, Signature }
 import ./times
 
@@ -13,6 +16,7 @@ pub fn add_routes(edit router: http.Router<Text>) {
     group => group.write("POST /sites/:site/rounds", upload),
   )
   router.read("GET /sites/:site/rounds", list)
+  router.read("GET /sites/:site/rounds/:round", show)
   router.read("GET /sites/:site/rounds/:round/field-book", show_book)
 }
 
@@ -27,15 +31,21 @@ fn RoundView.new(id: Str, round: Round) -> RoundView {
   }
 }
 
+data Report is Json { round: Flat<RoundView>, checks: Checks }
+
+fn Report.new(id: Str, round: Round, standing: Standing) -> Report {
+  Report { round: Flat(RoundView(id, round)), checks: standing.check(round.book) }
+}
+
 fn upload(caller: SignedIn<Text>, request: Request, site: Str, book: FieldBook) -> Response {
   database.write(request, caller, (state, tx) => {
-    _ = state.site(site)
+    standing = Standing(state, site)
     times.check_is_past("surveyed_at", book.surveyed_at, tx.now)
     book.check_routes(name => state.points.has((site, name)))
 
     (id, round) = (tx.new_id(), Round { book, uploaded: Signature(tx) })
     state.rounds.insert((site, id), round)
-    Created(RoundView(id, round)).respond()
+    Created(Report(id, round, standing)).respond()
   })
 }
 
@@ -46,6 +56,10 @@ fn list(_: SignedIn<Text>, request: Request, site: Str, wanted: Wanted) -> Page<
     page = rows.page(wanted.from, wanted.limit, ((_, id), round) => RoundView(id, round))
     Page { items: page.items, next: page.next }
   })
+}
+
+fn show(_: SignedIn<Text>, request: Request, site: Str, round: Str) -> Report {
+  database.read(request, state => Report(round, state.round(site, round), Standing(state, site)))
 }
 
 fn show_book(_: SignedIn<Text>, site: Str, round: Str) -> FieldBook {

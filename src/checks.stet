@@ -1,0 +1,61 @@
+// Everything that the service finds when it checks a field book, as it's shown to people.
+import json { Json }
+import ./closure
+import ./datum { Heights }
+import ./field_book { Loop }
+import ./network { Discrepancy }
+import ./stability { Stability }
+import ./state { Site }
+import ./units { Meters, Mm, Tolerance }
+
+pub data LoopCheck is Json {
+  closes: Bool,
+  length_m: Meters,
+  misclosure_mm: Mm,
+  allowed_mm: Mm,
+  corrections_mm: List<Mm>?,  // One for each setup.
+}
+
+fn LoopCheck.new(circuit: Loop, tolerance: Tolerance) -> LoopCheck {
+  claim result.closes == closure.is_within(circuit, tolerance)
+  claim result.closes == (result.corrections_mm is not none)
+  claim if result.corrections_mm is some(corrections) {
+    result.misclosure_mm.units + corrections.sum(correction => correction.units) == 0
+  }
+
+  (closes, length_m) = (closure.closes(circuit, tolerance), closure.length(circuit))
+  LoopCheck {
+    closes,
+    length_m,
+    misclosure_mm: closure.misclosure(circuit),
+    allowed_mm: closure.allowed_error(length_m, tolerance),
+    corrections_mm: if closes { closure.corrections(circuit) } else { none },
+  }
+}
+
+pub data Checks is Json {
+  loops: List<LoopCheck>,
+  loop_conflicts: List<Discrepancy>,  // Where loops that each close disagree with one another.
+  references: Map<Text, Stability>,
+  reference_pairs: List<Discrepancy>,
+  heights_mm: Heights,
+  without_height: List<Text>,  // Points in the book that no closed loops tie to a reference.
+}
+
+pub fn Checks.new(loops: [Loop], site: Site, references: Heights) -> Checks {
+  joined = network.join_closed(loops, site.loop_tolerance)
+  comparison = datum.compare_references(joined.networks, references, site.reference_tolerance)
+  heights = datum.heights(loops, site.loop_tolerance, references)
+  visited =
+    Set.of(loops.flat_map(circuit => circuit.setups.filter_map(setup => Text(try setup.to))))
+  Checks {
+    loops: loops.map(circuit => LoopCheck(circuit, site.loop_tolerance)),
+    loop_conflicts: joined.discrepancies.filter(
+      found => found.difference > site.reference_tolerance
+    ),
+    references: comparison.verdicts,
+    reference_pairs: comparison.pairs,
+    without_height: visited.keys().filter(point => not heights.has(point)),
+    heights_mm: heights,
+  }
+}
