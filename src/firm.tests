@@ -50,3 +50,18 @@ pub fn book(surveyed_at: Str, loops: List<Loop>) -> Text {
 pub fn upload(by: TestClient, site: Str, in_month: Int, loops: List<Loop>) -> Text {
   by.post("{site}/rounds", book(month(in_month), loops)).text_at("id")
 }
+
+pub fn accept(round: Str) -> Text { `{"action":"accept_round","round":"` + round + `"}` }
+pub fn reject(round: Str) -> Text { `{"action":"reject_round","round":"` + round + `"}` }
+
+pub fn preview(by: TestClient, site: Str, decision: Str) -> Reply {
+  by.post("{site}/previews", decision)
+}
+
+pub fn approve(by: TestClient, site: Str, shown: Reply) -> Reply {
+  by.post("{site}/approvals", json.object().put("preview", shown.text_at("id")).finish())
+}
+
+pub fn decide(by: TestClient, site: Str, decision: Str) {
+  expect approve(by, site, preview(by, site, decision)).status() == 201
+}

@@ -10,6 +10,7 @@ import server/members
 import server/saved_state
 import ./access { Role }
 import ./accounts
+import ./approvals
 import ./points
 import ./rounds
 import ./sites
@@ -20,6 +21,7 @@ fn add_routes(edit router: http.Router<Text>) {
   sites.add_routes(edit router)
   points.add_routes(edit router)
   rounds.add_routes(edit router)
+  approvals.add_routes(edit router)
   router.health("/healthz", () => true)
 }
 

@@ -3,7 +3,8 @@ import json
 import server/scenarios { anonymous }
 import ./books { around, misread }
 import ./firm {
-  add_member, book, depot, first_admin, hire, log_in, month, set_up_site, survey, upload,
+  accept, add_member, approve, decide, preview, reject, book, depot, first_admin, hire, log_in,
+  month, set_up_site, survey, upload,
 }
 
 with scenarios
@@ -112,5 +113,33 @@ test "an upload is answered with its checks, which flag a reference that moved" 
       == `{"from":"A","to":"B","difference_mm":-2.80}`
     expect report.json_at("checks.heights_mm.P") == "501.30"
     expect eve.get("{site}/rounds/{report.text_at("id")}").body == report.body
+  })
+}
+
+test "a round is decided once, by the engineer who previewed it" {
+  with_server(() => {
+    (eve, ed, sam) = (hire("eve", "engineer"), hire("ed", "engineer"), hire("sam", "surveyor"))
+    site = set_up_site(eve)
+    round = upload(sam, site, 1, [survey(500)])
+    expect preview(sam, site, accept(round)).status() == 403
+    expect preview(eve, set_up_site(eve), accept(round)).status() == 404
+
+    shown = preview(eve, site, accept(round))
+    expect sam.get("{site}/rounds/{round}").text_at("status") == "pending"
+    expect [sam, ed, eve, eve].map(by => approve(by, site, shown).status()) == [403, 403, 201, 409]
+    expect sam.get("{site}/rounds/{round}").text_at("status") == "accepted"
+    expect sam.get("{site}/approvals").json_at("items.0.decision") == accept(round)
+    expect preview(eve, site, reject(round)).text_at("error") == "already_decided"
+  })
+}
+
+test "a round that gives no heights can only be rejected" {
+  with_server(() => {
+    eve = hire("eve", "engineer")
+    site = set_up_site(eve)
+    round = upload(eve, site, 1, [misread(survey(500), 1.01)])
+    expect preview(eve, site, accept(round)).text_at("error") == "no_heights"
+    decide(eve, site, reject(round))
+    expect eve.get("{site}/rounds").text_at("items.0.status") == "rejected"
   })
 }

@@ -6,7 +6,7 @@ import server/verbs { Verbs }
 import ./checks { Checks }
 import ./field_book { FieldBook }
 import ./paging { Page, Wanted }
-import ./standing { Standing }
+import ./standing { Standing, Status }
 import ./state { database, Round, Signature }
 import ./times
 
@@ -20,11 +20,18 @@ pub fn add_routes(edit router: http.Router<Text>) {
   router.read("GET /sites/:site/rounds/:round/field-book", show_book)
 }
 
-data RoundView is Json { id: Text, surveyed_at: Moment, uploaded_by: Text, uploaded_at: Moment }
+data RoundView is Json {
+  id: Text,
+  status: Status,
+  surveyed_at: Moment,
+  uploaded_by: Text,
+  uploaded_at: Moment,
+}
 
-fn RoundView.new(id: Str, round: Round) -> RoundView {
+fn RoundView.new(id: Str, round: Round, standing: Standing) -> RoundView {
   RoundView {
     id,
+    status: standing.status(id),
     surveyed_at: round.book.surveyed_at,
     uploaded_by: round.uploaded.name,
     uploaded_at: round.uploaded.at,
@@ -34,7 +41,7 @@ fn RoundView.new(id: Str, round: Round) -> RoundView {
 data Report is Json { round: Flat<RoundView>, checks: Checks }
 
 fn Report.new(id: Str, round: Round, standing: Standing) -> Report {
-  Report { round: Flat(RoundView(id, round)), checks: standing.check(round.book) }
+  Report { round: Flat(RoundView(id, round, standing)), checks: standing.check(round.book) }
 }
 
 fn upload(caller: SignedIn<Text>, request: Request, site: Str, book: FieldBook) -> Response {
@@ -51,9 +58,9 @@ fn upload(caller: SignedIn<Text>, request: Request, site: Str, book: FieldBook) 
 
 fn list(_: SignedIn<Text>, request: Request, site: Str, wanted: Wanted) -> Page<RoundView> {
   database.read(request, state => {
-    _ = state.site(site)
+    standing = Standing(state, site)
     rows = state.rounds.all().under(site)
-    page = rows.page(wanted.from, wanted.limit, ((_, id), round) => RoundView(id, round))
+    page = rows.page(wanted.from, wanted.limit, ((_, id), round) => RoundView(id, round, standing))
     Page { items: page.items, next: page.next }
   })
 }

@@ -3,6 +3,8 @@
 import error
 import server/saved_state { Tx }
 import server/store
+import ./access { Role }
+import ./decision { Decision }
 import ./field_book { FieldBook }
 import ./units { Mm, Tolerance }
 
@@ -30,10 +32,17 @@ pub fn Signature.new(tx: Tx) -> Signature {
 
 pub data Round { book: FieldBook, uploaded: Signature }
 
+// A decision whose effects were shown to an engineer, when the site was at `revision`.
+pub data Preview { decision: Decision, revision: Int, engineer: Text }
+
+pub data Approval { decision: Decision, preview: Text, note: Text, signed: Signature }
+
 pub type State {
   pub sites: store.Table<Text, Site> = store.Table(),
-  pub points: store.Table<(Text, Text), Point> = store.Table(),  // by site and name
-  pub rounds: store.Table<(Text, Text), Round> = store.Table(),  // by site and id
+  pub points: store.Table<(Text, Text), Point> = store.Table(),       // by site and name
+  pub rounds: store.Table<(Text, Text), Round> = store.Table(),       // by site and id
+  pub previews: store.Table<(Text, Text), Preview> = store.Table(),   // by site and id
+  pub approvals: store.Table<(Text, Int), Approval> = store.Table(),  // by site and revision
 }
 
 pub State is store.Tables
@@ -42,6 +51,9 @@ pub fn State.site(self, id: Str) -> Site { error.found(@sites.get(id)) }
 
 pub fn State.round(self, site: Str, id: Str) -> Round { error.found(@rounds.get((site, id))) }
 
+// A site starts at revision 0, and each approval takes it to the next.
+pub fn State.revision(self, site: Str) -> Int { @approvals.count_under(site) }
+
 pub const database = saved_state.Database<State>.new()
 
 pub State is saved_state.Stored {
@@ -49,7 +61,8 @@ pub State is saved_state.Stored {
 
   // This runs after every change, whichever route made it. If a rule is broken, nothing is saved.
   fn rules(before: State, after: State, edit tx: Tx) {
-    State { sites, points, rounds } = after  // A new table won't compile until it's listed here.
+    // A new table won't compile until it's listed here.
+    State { sites, points, rounds, previews, approvals } = after
 
     tx.guard_rule("a site is never altered", sites.all_old_rows(before.sites, _ => false))
     tx.guard_rule("a point is never altered", points.all_old_rows(before.points, _ => false))
@@ -59,5 +72,32 @@ pub State is saved_state.Stored {
       rounds.all_old_rows(before.rounds, _ => false),
     )
     proved require kept_readings
+
+    kept_approvals = tx.keeps_rule(
+      "an approval is never altered",
+      approvals.all_old_rows(before.approvals, _ => false),
+    )
+    proved require kept_approvals
+
+    is_previewed = approvals.all_changes(before.approvals, ((site, revision), _, added) => {
+      added is some(approval)
+        and before.previews.get((site, approval.preview)) is some(seen)
+        and seen.decision == approval.decision
+        and seen.engineer == tx.user_id
+        and seen.revision == before.revision(site)
+        and revision == seen.revision + 1
+    })
+
+    kept_is_previewed = tx.keeps_rule(
+      "a decision is previewed by its approver, on the current revision",
+      is_previewed,
+    )
+    proved require kept_is_previewed
+
+    is_engineer = tx.role == Role.engineer.rank
+    only_engineers = previews.all_changes(before.previews, (_, _, _) => is_engineer)
+      and approvals.all_changes(before.approvals, (_, _, _) => is_engineer)
+
+    tx.guard_rule("only an engineer previews or approves", only_engineers)
   }
 }

@@ -2,6 +2,7 @@
 // would notice if a rule were weakened or removed.
 
 import ./books { around }
+import ./decision { RoundChoice }
 import ./field_book { Loop }
 
 const depot = Site { name: "Depot", loop_tolerance: 2, reference_tolerance: 1 }
@@ -13,14 +14,26 @@ fn round_with(height: Mm) -> Round {
   Round { book: FieldBook { surveyed_at: Moment.epoch(), loops }, uploaded: by_eve }
 }
 
-// Returns whether the rules allow this edit to a State that has one site.
-fn is_allowed(make_edit: fn(edit State)) -> Bool {
+const accept = Decision.accept_round(RoundChoice { round: "first" })
+const reject = Decision.reject_round(RoundChoice { round: "earlier" })
+
+fn approve(edit state: State, decision: Decision, preview: Str, revision: Int) {
+  state.approvals.put(("depot", revision), Approval { decision, preview, note: "", signed: by_eve })
+}
+
+// Returns whether the rules let Eve make this edit, to a State that has one site at revision 1.
+fn is_allowed(make_edit: fn(edit State), role: Role = :engineer) -> Bool {
   var before = State {}
   before.sites.insert("depot", depot)
   before.points.insert(("depot", "A"), :reference(1000))
   before.points.insert(("depot", "P"), :monitoring)
   before.rounds.insert(("depot", "first"), round_with(500))
-  var after = copy before, tx = saved_state.fake_tx("eve", Moment.epoch())
+  approve(edit before, reject, "gone", 1)
+  for (id, revision, engineer) in [("fresh", 1, "eve"), ("stale", 0, "eve"), ("ed's", 1, "ed")] {
+    before.previews.insert(("depot", id), Preview { decision: accept, revision, engineer })
+  }
+
+  var after = copy before, tx = saved_state.fake_tx("eve", Moment.epoch(), role.rank)
   make_edit(edit after)
   saved_state.run_rules(before, after, edit tx)
   tx.broken_rule is none
@@ -42,4 +55,24 @@ test "raw readings are never altered" {
   expect is_allowed(state => state.rounds.insert(("depot", "second"), round_with(499)))
   expect not is_allowed(state => state.rounds.put(("depot", "first"), round_with(499)))
   expect not is_allowed(state => state.rounds.remove(("depot", "first")))
+}
+
+test "an approval is never altered" {
+  expect not is_allowed(state => approve(edit state, accept, "fresh", 1))
+  expect not is_allowed(state => state.approvals.remove(("depot", 1)))
+}
+
+test "a decision is previewed by its approver, on the current revision" {
+  expect is_allowed(state => approve(edit state, accept, "fresh", 2))
+  expect not is_allowed(state => approve(edit state, reject, "fresh", 2))
+  expect not is_allowed(state => approve(edit state, accept, "fresh", 3))
+  for preview in ["stale", "ed's", "missing"] {
+    expect not is_allowed(state => approve(edit state, accept, preview, 2))
+  }
+}
+
+test "only an engineer previews or approves" {
+  role = each(Role.surveyor, Role.admin)
+  expect not is_allowed(state => approve(edit state, accept, "fresh", 2), role)
+  expect not is_allowed(state => state.previews.remove(("depot", "fresh")), role)
 }

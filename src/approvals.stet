@@ -1,0 +1,102 @@
+// The routes by which an engineer previews a decision, and then approves that preview.
+import error
+import json { Json }
+import uuid
+import server/http { Created, Reply, Request, Response, SignedIn }
+import server/verbs { Verbs }
+import ./access { Engineer }
+import ./checks { Checks }
+import ./decision { Decision }
+import ./field_book { Note }
+import ./paging { Page, Wanted }
+import ./standing { Standing }
+import ./state { Approval, database, Preview, Signature, State }
+
+pub fn add_routes(edit router: http.Router<Text>) {
+  router.write("POST /sites/:site/previews", preview)
+  router.write("POST /sites/:site/approvals", approve)
+  router.read("GET /sites/:site/approvals", list)
+}
+
+data PreviewView is Json {
+  id: Text,
+  decision: Decision,
+  checks: Checks?,  // Of a round that would be accepted.
+}
+
+fn PreviewView.new(id: Str, state: State, site: Str, decision: Decision) -> PreviewView {
+  before = Standing(state, site)
+  after = before.after(decision, state)
+  checks = if decision is :accept_round(choice) {
+    some(after.check(state.round(site, choice.round).book))
+  } else {
+    none
+  }
+
+  PreviewView { id, decision, checks }
+}
+
+// The recalculation is done in a read, so that other writers don't wait for it. The preview keeps
+// the revision that was read, so a decision that slips in before it's saved makes it stale.
+fn preview(engineer: Engineer, request: Request, site: Str, decision: Decision) -> Response {
+  id = "{uuid.v4(Random.bytes(16))}"
+  (revision, body) = database.read(request, state => {
+    (state.revision(site), json.encode(PreviewView(id, state, site, decision)))
+  })
+
+  database.change(engineer.caller, (state, tx) => {
+    state.previews.insert((site, id), Preview { decision, revision, engineer: tx.user_id })
+  })
+
+  http.json(201, body)
+}
+
+data NewApproval is Json { preview: Text, note: Note = "" }
+
+data ApprovalView is Json {
+  revision: Int,
+  decision: Decision,
+  note: Text,
+  approved_by: Text,
+  approved_at: Moment,
+}
+
+fn ApprovalView.new(revision: Int, approval: Approval) -> ApprovalView {
+  Approval { decision, note, signed, .. } = approval
+  ApprovalView { revision, decision, note, approved_by: signed.name, approved_at: signed.at }
+}
+
+fn approve(engineer: Engineer, request: Request, site: Str, new: NewApproval) -> Response {
+  database.write(request, engineer.caller, (state, tx) => {
+    _ = state.site(site)
+    seen = state.previews.get((site, new.preview)) else fail stale_preview()
+    if seen.revision != state.revision(site) { fail stale_preview() }
+    if seen.engineer != tx.user_id {
+      fail error.forbidden("That preview was shown to another engineer.", code: "not_your_preview")
+    }
+
+    approval = Approval {
+      decision: seen.decision,
+      preview: new.preview,
+      note: new.note,
+      signed: Signature(tx),
+    }
+
+    state.approvals.insert((site, seen.revision + 1), approval)
+    _ = state.previews.remove_range(:under(site))  // They're all stale now.
+    Created(ApprovalView(seen.revision + 1, approval)).respond()
+  })
+}
+
+fn stale_preview() -> error.Error {
+  error.conflict("That preview is out of date or unknown. Preview again.", code: "stale_preview")
+}
+
+fn list(_: SignedIn<Text>, request: Request, site: Str, wanted: Wanted) -> Page<ApprovalView> {
+  database.read(request, state => {
+    _ = state.site(site)
+    rows = state.approvals.all().under(site)
+    page = rows.page(wanted.from, wanted.limit, ((_, revision), row) => ApprovalView(revision, row))
+    Page { items: page.items, next: page.next }
+  })
+}
