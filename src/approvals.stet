@@ -8,6 +8,7 @@ import ./access { Engineer }
 import ./checks { Checks }
 import ./decision { Decision }
 import ./field_book { Note }
+import ./history { DatedChange, History }
 import ./paging { Page, Wanted }
 import ./standing { Standing }
 import ./state { Approval, database, Preview, Signature, State }
@@ -21,7 +22,8 @@ pub fn add_routes(edit router: http.Router<Text>) {
 data PreviewView is Json {
   id: Text,
   decision: Decision,
-  checks: Checks?,  // Of a round that would be accepted.
+  checks: Checks?,                        // Of a round that would be accepted.
+  changes: Map<Text, List<DatedChange>>,  // by point
 }
 
 fn PreviewView.new(id: Str, state: State, site: Str, decision: Decision) -> PreviewView {
@@ -33,7 +35,8 @@ fn PreviewView.new(id: Str, state: State, site: Str, decision: Decision) -> Prev
     none
   }
 
-  PreviewView { id, decision, checks }
+  changes = History(state, before).changes_to(History(state, after))
+  PreviewView { id, decision, checks, changes }
 }
 
 // The recalculation is done in a read, so that other writers don't wait for it. The preview keeps

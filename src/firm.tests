@@ -65,3 +65,14 @@ pub fn approve(by: TestClient, site: Str, shown: Reply) -> Reply {
 pub fn decide(by: TestClient, site: Str, decision: Str) {
   expect approve(by, site, preview(by, site, decision)).status() == 201
 }
+
+// One point's settlement figures, oldest first, as in "0.00 2.50".
+pub fn settlement_of(by: TestClient, site: Str, point: Str) -> Text {
+  reply = by.get("{site}/settlement")
+  List
+    .filled_by(
+      reply.int_at("points.{point}.size"),
+      at => reply.json_at("points.{point}.{at}.settlement_mm"),
+    )
+    .join(" ")
+}

@@ -4,7 +4,7 @@ import server/scenarios { anonymous }
 import ./books { around, misread }
 import ./firm {
   accept, add_member, approve, decide, preview, reject, book, depot, first_admin, hire, log_in,
-  month, set_up_site, survey, upload,
+  month, set_up_site, settlement_of, survey, upload,
 }
 
 with scenarios
@@ -141,5 +141,52 @@ test "a round that gives no heights can only be rejected" {
     expect preview(eve, site, accept(round)).text_at("error") == "no_heights"
     decide(eve, site, reject(round))
     expect eve.get("{site}/rounds").text_at("items.0.status") == "rejected"
+  })
+}
+
+test "only accepted rounds are in the history, and only their closed loops" {
+  with_server(() => {
+    eve = hire("eve", "engineer")
+    site = set_up_site(eve)
+    decide(eve, site, accept(upload(eve, site, 1, [survey(500)])))
+    decide(eve, site, reject(upload(eve, site, 2, [survey(400)])))
+    failed = misread(around([("A", 1000), ("Q", 590)]), 5)
+    shown = preview(eve, site, accept(upload(eve, site, 3, [
+      around([("A", 1000), ("P", 497.50)]),
+      failed,
+    ])))
+    expect shown.json_at("changes.P.0.before") == "null"
+    expect shown.json_at("changes.P.0.after")
+      == `{"marker":1,"height_mm":497.50,"settlement_mm":2.50}`
+    expect settlement_of(eve, site, "P") == "0.00"
+
+    expect approve(eve, site, shown).status() == 201
+    expect settlement_of(eve, site, "P") == "0.00 2.50"
+    expect settlement_of(eve, site, "Q") == "0.00"
+  })
+}
+
+test "an older round that's accepted late becomes the baseline" {
+  with_server(() => {
+    eve = hire("eve", "engineer")
+    site = set_up_site(eve)
+    decide(eve, site, accept(upload(eve, site, 5, [survey(497)])))
+    shown = preview(eve, site, accept(upload(eve, site, 1, [survey(500)])))
+    expect shown.json_at("changes.P.1.before.settlement_mm") == "0.00"
+    expect shown.json_at("changes.P.1.after.settlement_mm") == "3.00"
+    expect approve(eve, site, shown).status() == 201
+    expect settlement_of(eve, site, "P") == "0.00 3.00"
+  })
+}
+
+test "a preview goes stale with another decision, but not with an upload or a new point" {
+  with_server(() => {
+    eve = hire("eve", "engineer")
+    site = set_up_site(eve)
+    first = preview(eve, site, accept(upload(eve, site, 1, [survey(500)])))
+    second = preview(eve, site, accept(upload(eve, site, 2, [survey(499)])))
+    expect eve.post("{site}/points", `{"references":[{"name":"D","height_mm":0}]}`).status() == 201
+    expect approve(eve, site, first).status() == 201
+    expect approve(eve, site, second).text_at("error") == "stale_preview"
   })
 }

@@ -3,7 +3,9 @@ import json { Json }
 import server/http { Created, Reply, Request, Response, SignedIn }
 import server/verbs { Verbs }
 import ./access { Engineer }
+import ./history { DatedFigure, History }
 import ./paging { Page, Wanted }
+import ./standing { Standing }
 import ./state { database, Site, SiteName }
 import ./units { Mm, Tolerance }
 
@@ -11,6 +13,7 @@ pub fn add_routes(edit router: http.Router<Text>) {
   router.write("POST /sites", create)
   router.read("GET /sites", list)
   router.read("GET /sites/:site", show)
+  router.read("GET /sites/:site/settlement", show_settlement)
 }
 
 data NewSite is Json {
@@ -52,3 +55,18 @@ fn list(_: SignedIn<Text>, request: Request, wanted: Wanted) -> Page<SiteView> {
 }
 
 fn show(_: SignedIn<Text>, site: Str) -> SiteView { SiteView(site, database.state().site(site)) }
+
+data SettlementView is Json { revision: Int, points: Map<Text, List<DatedFigure>> }
+
+// A long history is encoded inside the read, where it doesn't hold up other requests.
+fn show_settlement(_: SignedIn<Text>, request: Request, site: Str) -> Response {
+  body = database.read(request, state => {
+    standing = Standing(state, site)
+    json.encode(SettlementView {
+      revision: standing.revision,
+      points: History(state, standing).by_point(),
+    })
+  })
+
+  http.json(200, body)
+}

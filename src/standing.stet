@@ -16,13 +16,17 @@ pub type Standing {
   pub readonly revision: Int = 0,  // How many decisions have been applied.
   site: Site,
   references: Heights = Map(),
+  monitoring: List<Text> = [],
   decided: Map<Text, Status> = Map(),  // by round
 }
 
 pub fn Standing.new(state: State, id: Str) -> Standing {
   var standing = Standing { id, site: state.site(id) }
   for ((_, name), point) in state.points.all().under(id).to_list() {
-    if point is :reference(height) { standing.references[name] = height }
+    match point {
+      :reference(height) => standing.references[name] = height
+      :monitoring => standing.monitoring.push(name)
+    }
   }
 
   for approval in state.approvals.all().under(id).values() { standing.apply(approval.decision) }
@@ -30,6 +34,8 @@ pub fn Standing.new(state: State, id: Str) -> Standing {
 }
 
 pub fn Standing.status(self, round: Str) -> Status { @decided.get(round) else :pending }
+
+pub fn Standing.monitoring_points(self) -> List<Text> { @monitoring }
 
 pub fn Standing.check(self, book: FieldBook) -> Checks { Checks(book.loops, @site, @references) }
 
