@@ -1,8 +1,14 @@
 // What an engineer can decide about a site. Nothing else changes its settlement figures.
 import json { Json }
 
-pub type Decision = accept_round(RoundChoice) | reject_round(RoundChoice)
+pub type Decision =
+  | accept_round(RoundChoice)
+  | reject_round(RoundChoice)
+  | retire_reference(Retirement)
 
 pub Decision is Json { tag = :member("action") }
 
 pub data RoundChoice { round: Text }
+
+// The reference is left out of the rounds surveyed at or after `from`, or of every round.
+pub data Retirement { point: Text, from: Moment? = none }

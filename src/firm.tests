@@ -40,7 +40,7 @@ pub fn survey(p: Mm, b: Mm = 1200) -> Loop {
 }
 
 // The simulated clock starts in March 2027, so all of these are past.
-pub fn month(number: Int) -> Text { "2026-{number.zero_pad(2)}-01T09:00:00Z" }
+pub fn month(number: Int) -> Text { "2026-{number.zero_pad(2)}-01T09:00:00.000Z" }
 
 pub fn book(surveyed_at: Str, loops: List<Loop>) -> Text {
   json.object().put("surveyed_at", surveyed_at).put("loops", loops).finish()
@@ -53,6 +53,15 @@ pub fn upload(by: TestClient, site: Str, in_month: Int, loops: List<Loop>) -> Te
 
 pub fn accept(round: Str) -> Text { `{"action":"accept_round","round":"` + round + `"}` }
 pub fn reject(round: Str) -> Text { `{"action":"reject_round","round":"` + round + `"}` }
+
+pub fn retire(point: Str, from_month: Int? = none) -> Text {
+  decision = json.object().put("action", "retire_reference").put("point", point)
+  if from_month is some(from) {
+    decision.put("from", month(from)).finish()
+  } else {
+    decision.finish()
+  }
+}
 
 pub fn preview(by: TestClient, site: Str, decision: Str) -> Reply {
   by.post("{site}/previews", decision)

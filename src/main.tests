@@ -3,8 +3,8 @@ import json
 import server/scenarios { anonymous }
 import ./books { around, misread }
 import ./firm {
-  accept, add_member, approve, decide, preview, reject, book, depot, first_admin, hire, log_in,
-  month, set_up_site, settlement_of, survey, upload,
+  accept, add_member, approve, decide, preview, reject, retire, book, depot, first_admin, hire,
+  log_in, month, set_up_site, settlement_of, survey, upload,
 }
 
 with scenarios
@@ -188,5 +188,57 @@ test "a preview goes stale with another decision, but not with an upload or a ne
     expect eve.post("{site}/points", `{"references":[{"name":"D","height_mm":0}]}`).status() == 201
     expect approve(eve, site, first).status() == 201
     expect approve(eve, site, second).text_at("error") == "stale_preview"
+  })
+}
+
+test "retiring a reference that sank reveals the settlement that it hid" {
+  with_server(() => {
+    eve = hire("eve", "engineer")
+    site = set_up_site(eve)
+    decide(eve, site, accept(upload(eve, site, 1, [survey(500)])))
+    round = upload(eve, site, 2, [survey(495, b: 1197)])
+    decide(eve, site, accept(round))
+    readings = eve.get("{site}/rounds/{round}/field-book").body
+
+    shown = preview(eve, site, retire("B"))
+    expect shown.int_at("changes.P.size") == 1
+    expect shown.json_at("changes.P.0.after.settlement_mm") == "5.00"
+    expect shown.json_at("changes.Q.0.before.settlement_mm") == "-1.00"
+    expect settlement_of(eve, site, "P") == "0.00 4.00"
+
+    expect approve(eve, site, shown).status() == 201
+    expect settlement_of(eve, site, "P") == "0.00 5.00"
+    expect settlement_of(eve, site, "Q") == "0.00 0.00"
+    expect eve.get("{site}/rounds/{round}").json_at("checks.references")
+      == `{"A":"stable","C":"stable"}`
+    expect eve.get("{site}/rounds/{round}/field-book").body == readings
+  })
+}
+
+test "a dated retirement spares earlier rounds, and a preview shows the figures that would be lost" {
+  with_server(() => {
+    eve = hire("eve", "engineer")
+    site = set_up_site(eve)
+    decide(eve, site, accept(upload(eve, site, 1, [around([("B", 1200), ("P", 500)])])))
+    decide(eve, site, accept(upload(eve, site, 2, [survey(495, b: 1197)])))
+    decide(eve, site, retire("B", from_month: 2))
+    expect settlement_of(eve, site, "P") == "0.00 5.00"
+    expect eve.get("{site}/points").text_at("references.1.retired_from") == month(2)
+    for further_back in [retire("B"), retire("B", from_month: 1)] {
+      expect preview(eve, site, further_back).json_at("changes.P.0.after") == "null"
+    }
+
+    expect preview(eve, site, retire("B", from_month: 2)).text_at("error") == "already_retired"
+  })
+}
+
+test "only a reference can be retired, and not the last one" {
+  with_server(() => {
+    eve = hire("eve", "engineer")
+    site = set_up_site(eve)
+    expect preview(eve, site, retire("P")).status() == 404
+    for name in ["A", "B"] { decide(eve, site, retire(name)) }
+    expect preview(eve, site, retire("B")).text_at("error") == "already_retired"
+    expect preview(eve, site, retire("C")).text_at("error") == "last_reference"
   })
 }

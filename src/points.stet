@@ -5,6 +5,7 @@ import server/http { Created, Reply, Request, Response, SignedIn }
 import server/verbs { Verbs }
 import ./access { Engineer }
 import ./field_book { PointName }
+import ./standing { Standing }
 import ./state { database, KnownHeight, Point, State }
 import ./units { Mm }
 
@@ -17,21 +18,21 @@ pub fn add_routes(edit router: http.Router<Text>) {
 const max_points = 500
 const max_references = 50
 
-data ReferenceView is Json { name: Text, height_mm: Mm }
+data ReferenceView is Json { name: Text, height_mm: Mm, retired: Bool, retired_from: Moment? }
 data MonitoringView is Json { name: Text }
 data PointsView is Json { references: List<ReferenceView>, monitoring: List<MonitoringView> }
 
 fn PointsView.new(state: State, site: Str) -> PointsView {
-  _ = state.site(site)
-  var view = PointsView { references: [], monitoring: [] }
-  for ((_, name), point) in state.points.all().under(site).to_list() {
-    match point {
-      :reference(height_mm) => view.references.push(ReferenceView { name, height_mm })
-      :monitoring => view.monitoring.push(MonitoringView { name })
-    }
+  standing = Standing(state, site)
+  PointsView {
+    references: standing.references.map((name, reference) => ReferenceView {
+      name,
+      height_mm: reference.height,
+      retired: reference.service is not :in_use,
+      retired_from: if reference.service is :retired_from(from) { from } else { none },
+    }),
+    monitoring: standing.monitoring_points().map(name => MonitoringView { name }),
   }
-
-  view
 }
 
 fn list(_: SignedIn<Text>, request: Request, site: Str) -> PointsView {

@@ -4,18 +4,31 @@ import error
 import json { Json }
 import ./checks { Checks }
 import ./datum { Heights }
-import ./decision { Decision }
+import ./decision { Decision, Retirement }
 import ./field_book { FieldBook }
 import ./state { Site, State }
+import ./units { Mm }
 
 pub type Status = pending | accepted | rejected
 pub Status is Json
+
+pub type Service = in_use | retired_from(Moment) | retired_throughout
+
+pub data Reference { height: Mm, service: Service = :in_use }
+
+fn Reference.counts_at(self, surveyed_at: Moment) -> Bool {
+  match @service {
+    :in_use => true
+    :retired_from(from) => surveyed_at < from
+    :retired_throughout => false
+  }
+}
 
 pub type Standing {
   pub readonly id: Text,
   pub readonly revision: Int = 0,  // How many decisions have been applied.
   site: Site,
-  references: Heights = Map(),
+  pub readonly references: Map<Text, Reference> = Map(),
   monitoring: List<Text> = [],
   decided: Map<Text, Status> = Map(),  // by round
 }
@@ -24,7 +37,7 @@ pub fn Standing.new(state: State, id: Str) -> Standing {
   var standing = Standing { id, site: state.site(id) }
   for ((_, name), point) in state.points.all().under(id).to_list() {
     match point {
-      :reference(height) => standing.references[name] = height
+      :reference(height) => standing.references[name] = Reference { height }
       :monitoring => standing.monitoring.push(name)
     }
   }
@@ -37,10 +50,21 @@ pub fn Standing.status(self, round: Str) -> Status { @decided.get(round) else :p
 
 pub fn Standing.monitoring_points(self) -> List<Text> { @monitoring }
 
-pub fn Standing.check(self, book: FieldBook) -> Checks { Checks(book.loops, @site, @references) }
+fn Standing.references_at(self, surveyed_at: Moment) -> Heights {
+  var heights = Heights()
+  for name, reference in @references {
+    if reference.counts_at(surveyed_at) { heights[name] = reference.height }
+  }
+
+  heights
+}
+
+pub fn Standing.check(self, book: FieldBook) -> Checks {
+  Checks(book.loops, @site, @references_at(book.surveyed_at))
+}
 
 pub fn Standing.heights(self, book: FieldBook) -> Heights {
-  datum.heights(book.loops, @site.loop_tolerance, @references)
+  datum.heights(book.loops, @site.loop_tolerance, @references_at(book.surveyed_at))
 }
 
 // Where the site would stand after this decision. Fails if it can't be made.
@@ -50,6 +74,7 @@ pub fn Standing.after(self, decision: Decision, state: State) -> Standing {
       fail error.conflict("No loop that closes is tied to a reference.", code: "no_heights")
     }
     :reject_round(choice) => _ = @pending_book(choice.round, state)
+    :retire_reference(retirement) => @check_retirement(retirement)
   }
 
   var next = copy self
@@ -65,10 +90,30 @@ fn Standing.pending_book(self, round: Str, state: State) -> FieldBook {
   state.round(@id, round).book
 }
 
+fn Standing.reference(self, name: Str) -> Reference {
+  @references.get(name) else fail error.not_found("The site has no reference of that name.")
+}
+
+// A retired reference can be retired again only to reach further back.
+fn Standing.check_retirement(self, retirement: Retirement) {
+  match (@reference(retirement.point).service, retirement.from) {
+    (:in_use, _) => if @references.count((_, reference) => reference.service is :in_use) == 1 {
+      fail error.conflict("Add another reference before retiring the last.", code: "last_reference")
+    }
+    (:retired_from(_), none) => {}
+    (:retired_from(current), some(from)) if from < current => {}
+    else => fail error.conflict("That reference is retired already.", code: "already_retired")
+  }
+}
+
 fn Standing.apply(edit self, decision: Decision) {
   match decision {
     :accept_round(choice) => @decided[choice.round] = :accepted
     :reject_round(choice) => @decided[choice.round] = :rejected
+    :retire_reference(Retirement { point, from }) => {
+      edit reference = @references.get(point) else panic("the preview found this reference")
+      reference.service = if from is some(at) { :retired_from(at) } else { :retired_throughout }
+    }
   }
 
   @revision += 1
