@@ -5,6 +5,7 @@ pub type Decision =
   | accept_round(RoundChoice)
   | reject_round(RoundChoice)
   | retire_reference(Retirement)
+  | replace_marker(Replacement)
 
 pub Decision is Json { tag = :member("action") }
 
@@ -12,3 +13,6 @@ pub data RoundChoice { round: Text }
 
 // The reference is left out of the rounds surveyed at or after `from`, or of every round.
 pub data Retirement { point: Text, from: Moment? = none }
+
+// Rounds surveyed at or after `at` read the point's new marker.
+pub data Replacement { point: Text, at: Moment }

@@ -63,6 +63,10 @@ pub fn retire(point: Str, from_month: Int? = none) -> Text {
   }
 }
 
+pub fn new_marker(point: Str, at: Str) -> Text {
+  json.object().put("action", "replace_marker").put("point", point).put("at", at).finish()
+}
+
 pub fn preview(by: TestClient, site: Str, decision: Str) -> Reply {
   by.post("{site}/previews", decision)
 }

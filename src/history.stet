@@ -34,12 +34,12 @@ pub type History {
 pub fn History.new(state: State, standing: Standing) -> History {
   rounds = accepted_rounds(state, standing)
   var figures = Map<Text, Figures>()
-  for point in standing.monitoring_points() {
+  for point, markers in standing.monitoring {
     var ids = List<Text>(), series = List<Observation>()
     for round in rounds {
       height = round.heights.get(point) else continue
       ids.push(round.id)
-      series.push(Observation { marker: 1, height })
+      series.push(Observation { marker: markers.number_at(round.surveyed_at), height })
     }
 
     var by_round = Figures()

@@ -4,8 +4,9 @@ import server/scenarios { anonymous }
 import ./books { around, misread }
 import ./firm {
   accept, add_member, approve, decide, preview, reject, retire, book, depot, first_admin, hire,
-  log_in, month, set_up_site, settlement_of, survey, upload,
+  log_in, month, new_marker, set_up_site, settlement_of, survey, upload,
 }
+import ./units
 
 with scenarios
 
@@ -240,5 +241,40 @@ test "only a reference can be retired, and not the last one" {
     for name in ["A", "B"] { decide(eve, site, retire(name)) }
     expect preview(eve, site, retire("B")).text_at("error") == "already_retired"
     expect preview(eve, site, retire("C")).text_at("error") == "last_reference"
+  })
+}
+
+test "a new marker takes over the old one's settlement, even when that is recalculated" {
+  with_server(() => {
+    eve = hire("eve", "engineer")
+    site = set_up_site(eve)
+    decide(eve, site, accept(upload(eve, site, 1, [survey(500)])))
+    decide(eve, site, accept(upload(eve, site, 2, [survey(495, b: 1197)])))
+    expect preview(eve, site, new_marker("P", month(3))).json_at("changes") == `{}`
+    decide(eve, site, new_marker("P", month(3)))
+    decide(eve, site, accept(upload(eve, site, 3, [survey(830, b: 1197)])))
+    decide(eve, site, accept(upload(eve, site, 4, [survey(828, b: 1197)])))
+    expect settlement_of(eve, site, "P") == "0.00 4.00 4.00 6.00"
+
+    decide(eve, site, retire("B"))
+    expect settlement_of(eve, site, "P") == "0.00 5.00 5.00 7.00"
+  })
+}
+
+test "a replacement that's recorded late removes the false jump" {
+  with_server(() => {
+    eve = hire("eve", "engineer")
+    site = set_up_site(eve)
+    for at, height in [units.Mm(500), 497, 830] {
+      decide(eve, site, accept(upload(eve, site, at + 1, [survey(height)])))
+    }
+
+    expect settlement_of(eve, site, "P") == "0.00 3.00 -330.00"
+    decide(eve, site, new_marker("P", month(3)))
+    expect settlement_of(eve, site, "P") == "0.00 3.00 3.00"
+
+    refused = [("P", month(3)), ("A", month(3)), ("Z", month(3)), ("P", "2062-01-01T09:00:00Z")]
+    expect refused.map(((point, at)) => preview(eve, site, new_marker(point, at)).text_at("error"))
+      == ["already_replaced", "is_reference", "not_found", "in_future"]
   })
 }

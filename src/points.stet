@@ -19,7 +19,7 @@ const max_points = 500
 const max_references = 50
 
 data ReferenceView is Json { name: Text, height_mm: Mm, retired: Bool, retired_from: Moment? }
-data MonitoringView is Json { name: Text }
+data MonitoringView is Json { name: Text, replaced_at: List<Moment> }
 data PointsView is Json { references: List<ReferenceView>, monitoring: List<MonitoringView> }
 
 fn PointsView.new(state: State, site: Str) -> PointsView {
@@ -31,7 +31,10 @@ fn PointsView.new(state: State, site: Str) -> PointsView {
       retired: reference.service is not :in_use,
       retired_from: if reference.service is :retired_from(from) { from } else { none },
     }),
-    monitoring: standing.monitoring_points().map(name => MonitoringView { name }),
+    monitoring: standing.monitoring.map((name, markers) => MonitoringView {
+      name,
+      replaced_at: markers.replaced_at.sorted(),
+    }),
   }
 }
 

@@ -2,7 +2,25 @@
 import json { Json }
 import ./units { Mm }
 
-// A point's height in one round. `marker` is 1 for its first marker, 2 for the next, and so on.
+// When a point was given new markers, in any order.
+pub data Markers { replaced_at: List<Moment> = [] }
+
+// Which marker a round read: 1 for the point's first, 2 for the next, and so on.
+pub fn Markers.number_at(self, surveyed_at: Moment) -> Int {
+  1 + @replaced_at.count(at => at <= surveyed_at)
+}
+
+pub proof fn markers_differ_just_across_a_replacement(
+  markers: Markers,
+  earlier: Moment,
+  later: Moment,
+) {
+  require earlier <= later
+  claim (markers.number_at(earlier) != markers.number_at(later))
+    == markers.replaced_at.any(at => earlier < at <= later)
+}
+
+// A point's height in one round.
 pub data Observation { marker: Int, height: Mm }
 
 // `settlement` is how far the point has sunk since it was first observed. A rise is negative.

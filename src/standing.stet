@@ -4,8 +4,9 @@ import error
 import json { Json }
 import ./checks { Checks }
 import ./datum { Heights }
-import ./decision { Decision, Retirement }
+import ./decision { Decision, Replacement, Retirement }
 import ./field_book { FieldBook }
+import ./settlement { Markers }
 import ./state { Site, State }
 import ./units { Mm }
 
@@ -29,7 +30,7 @@ pub type Standing {
   pub readonly revision: Int = 0,  // How many decisions have been applied.
   site: Site,
   pub readonly references: Map<Text, Reference> = Map(),
-  monitoring: List<Text> = [],
+  pub readonly monitoring: Map<Text, Markers> = Map(),
   decided: Map<Text, Status> = Map(),  // by round
 }
 
@@ -38,7 +39,7 @@ pub fn Standing.new(state: State, id: Str) -> Standing {
   for ((_, name), point) in state.points.all().under(id).to_list() {
     match point {
       :reference(height) => standing.references[name] = Reference { height }
-      :monitoring => standing.monitoring.push(name)
+      :monitoring => standing.monitoring[name] = Markers {}
     }
   }
 
@@ -47,8 +48,6 @@ pub fn Standing.new(state: State, id: Str) -> Standing {
 }
 
 pub fn Standing.status(self, round: Str) -> Status { @decided.get(round) else :pending }
-
-pub fn Standing.monitoring_points(self) -> List<Text> { @monitoring }
 
 fn Standing.references_at(self, surveyed_at: Moment) -> Heights {
   var heights = Heights()
@@ -75,6 +74,7 @@ pub fn Standing.after(self, decision: Decision, state: State) -> Standing {
     }
     :reject_round(choice) => _ = @pending_book(choice.round, state)
     :retire_reference(retirement) => @check_retirement(retirement)
+    :replace_marker(replacement) => @check_replacement(replacement)
   }
 
   var next = copy self
@@ -106,6 +106,18 @@ fn Standing.check_retirement(self, retirement: Retirement) {
   }
 }
 
+fn Standing.check_replacement(self, replacement: Replacement) {
+  if @references.has(replacement.point) {
+    fail error.conflict("Retire a damaged reference, and add a new one.", code: "is_reference")
+  }
+
+  markers = @monitoring.get(replacement.point)
+    else fail error.not_found("The site has no point of that name.")
+  if markers.replaced_at.has(replacement.at) {
+    fail error.conflict("That replacement is recorded already.", code: "already_replaced")
+  }
+}
+
 fn Standing.apply(edit self, decision: Decision) {
   match decision {
     :accept_round(choice) => @decided[choice.round] = :accepted
@@ -113,6 +125,10 @@ fn Standing.apply(edit self, decision: Decision) {
     :retire_reference(Retirement { point, from }) => {
       edit reference = @references.get(point) else panic("the preview found this reference")
       reference.service = if from is some(at) { :retired_from(at) } else { :retired_throughout }
+    }
+    :replace_marker(Replacement { point, at }) => {
+      edit markers = @monitoring.get(point) else panic("the preview found this point")
+      markers.replaced_at.push(at)
     }
   }
 
