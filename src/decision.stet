@@ -1,11 +1,13 @@
 // What an engineer can decide about a site. Nothing else changes its settlement figures.
 import json { Json }
+import ./units { KnownHeight }
 
 pub type Decision =
   | accept_round(RoundChoice)
   | reject_round(RoundChoice)
   | retire_reference(Retirement)
   | replace_marker(Replacement)
+  | correct_height(HeightCorrection)
 
 pub Decision is Json { tag = :member("action") }
 
@@ -16,3 +18,6 @@ pub data Retirement { point: Text, from: Moment? = none }
 
 // Rounds surveyed at or after `at` read the point's new marker.
 pub data Replacement { point: Text, at: Moment }
+
+// Mends a reference's known height that was entered wrongly. It applies to every round.
+pub data HeightCorrection { point: Text, height_mm: KnownHeight }

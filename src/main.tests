@@ -6,7 +6,7 @@ import ./firm {
   accept, add_member, approve, decide, preview, reject, retire, book, depot, first_admin, hire,
   log_in, month, new_marker, set_up_site, settlement_of, survey, upload,
 }
-import ./units
+import ./units { Mm }
 
 with scenarios
 
@@ -265,7 +265,7 @@ test "a replacement that's recorded late removes the false jump" {
   with_server(() => {
     eve = hire("eve", "engineer")
     site = set_up_site(eve)
-    for at, height in [units.Mm(500), 497, 830] {
+    for at, height in [Mm(500), 497, 830] {
       decide(eve, site, accept(upload(eve, site, at + 1, [survey(height)])))
     }
 
@@ -276,5 +276,19 @@ test "a replacement that's recorded late removes the false jump" {
     refused = [("P", month(3)), ("A", month(3)), ("Z", month(3)), ("P", "2062-01-01T09:00:00Z")]
     expect refused.map(((point, at)) => preview(eve, site, new_marker(point, at)).text_at("error"))
       == ["already_replaced", "is_reference", "not_found", "in_future"]
+  })
+}
+
+test "a reference's mistyped height can be corrected" {
+  with_server(() => {
+    eve = hire("eve", "engineer")
+    site = set_up_site(eve)
+    round = upload(eve, site, 1, [survey(500, b: 2100)])
+    decide(eve, site, accept(round))
+    shown = preview(eve, site, `{"action":"correct_height","point":"B","height_mm":2100}`)
+    expect shown.json_at("changes.P.0.before.height_mm") == "200.00"
+    expect shown.json_at("changes.P.0.after.height_mm") == "500.00"
+    expect approve(eve, site, shown).status() == 201
+    expect eve.get("{site}/rounds/{round}").text_at("checks.references.B") == "stable"
   })
 }

@@ -6,8 +6,8 @@ import server/verbs { Verbs }
 import ./access { Engineer }
 import ./field_book { PointName }
 import ./standing { Standing }
-import ./state { database, KnownHeight, Point, State }
-import ./units { Mm }
+import ./state { database, Point, State }
+import ./units { KnownHeight, Mm }
 
 pub fn add_routes(edit router: http.Router<Text>) {
   router.write("POST /sites/:site/points", add)

@@ -4,7 +4,7 @@ import error
 import json { Json }
 import ./checks { Checks }
 import ./datum { Heights }
-import ./decision { Decision, Replacement, Retirement }
+import ./decision { Decision, HeightCorrection, Replacement, Retirement }
 import ./field_book { FieldBook }
 import ./settlement { Markers }
 import ./state { Site, State }
@@ -75,6 +75,7 @@ pub fn Standing.after(self, decision: Decision, state: State) -> Standing {
     :reject_round(choice) => _ = @pending_book(choice.round, state)
     :retire_reference(retirement) => @check_retirement(retirement)
     :replace_marker(replacement) => @check_replacement(replacement)
+    :correct_height(correction) => _ = @reference(correction.point)
   }
 
   var next = copy self
@@ -129,6 +130,10 @@ fn Standing.apply(edit self, decision: Decision) {
     :replace_marker(Replacement { point, at }) => {
       edit markers = @monitoring.get(point) else panic("the preview found this point")
       markers.replaced_at.push(at)
+    }
+    :correct_height(HeightCorrection { point, height_mm }) => {
+      edit reference = @references.get(point) else panic("the preview found this reference")
+      reference.height = height_mm
     }
   }
 

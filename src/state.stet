@@ -6,7 +6,7 @@ import server/store
 import ./access { Role }
 import ./decision { Decision }
 import ./field_book { FieldBook }
-import ./units { Mm, Tolerance }
+import ./units { KnownHeight, Tolerance }
 
 pub type SiteName = Text where 1 <= it.size <= 200
 
@@ -15,9 +15,6 @@ pub data Site {
   loop_tolerance: Tolerance,       // The error allowed in a loop of 1 km.
   reference_tolerance: Tolerance,  // How far two references may shift against each other.
 }
-
-// Within 10 km of the datum, so it can be measured from sea level anywhere.
-pub type KnownHeight = Mm where -10_000_000 <= it <= 10_000_000
 
 // A reference is supposed to be stable, and a monitoring point is on the building.
 pub type Point = reference(KnownHeight) | monitoring

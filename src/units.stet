@@ -8,6 +8,9 @@ pub type Meters = Decimal(2)
 
 pub type Tolerance = Mm where 0 < it <= 100
 
+// Within 10 km of the datum, so it can be measured from sea level anywhere.
+pub type KnownHeight = Mm where -10_000_000 <= it <= 10_000_000
+
 // A half always rounds upward, whatever the sign, so adding the same amount to every value adds
 // exactly that to the mean. Heights then don't depend on which point a loop happened to start at.
 pub fn mean(values: [Mm]) -> Mm {
