@@ -1,11 +1,15 @@
 // These tests run the real server on a simulated network, disk and clock.
 import json
-import server/scenarios { anonymous }
+import tasks
+import server/access_test { Customer }
+import server/request_search
+import server/scenarios { Reply, TestClient, anonymous }
 import ./books { around, misread }
 import ./firm {
   accept, add_member, approve, decide, preview, reject, retire, book, depot, first_admin, hire,
   log_in, month, new_marker, set_up_site, settlement_of, survey, upload,
 }
+import ./model { Model, Step }
 import ./units { Mm }
 
 with scenarios
@@ -291,4 +295,124 @@ test "a reference's mistyped height can be corrected" {
     expect approve(eve, site, shown).status() == 201
     expect eve.get("{site}/rounds/{round}").text_at("checks.references.B") == "stable"
   })
+}
+
+test "previews and the history agree with a plain model" (steps: List<Step>) {
+  set_time_limit(120s)
+  with_server(() => {
+    eve = hire("eve", "engineer")
+    site = set_up_site(eve)
+    var expected = Model {}
+    for step in steps {
+      decision = match step {
+        :level(visit) => accept(upload(eve, site, visit.month, [model.route(visit)]))
+        :retire_b(from) => retire("B", from.map(it => Int(it)))
+        :replace_p(at) => new_marker("P", month(at))
+      }
+
+      shown = preview(eve, site, decision)
+      if expected.refuses(step) {
+        expect shown.status() == 409
+        continue
+      }
+
+      before = model.figures_in(eve.get("{site}/settlement").body)
+      expect approve(eve, site, shown).status() == 201
+      after = model.figures_in(eve.get("{site}/settlement").body)
+      expect after == model.with_changes(before, shown.body)
+
+      expected.steps.push(step)
+      expect after.values() == expected.figures()
+    }
+  })
+}
+
+test "of two engineers who approve at once, one has to preview again" {
+  with_server(() => {
+    engineers = [hire("eve", "engineer"), hire("ed", "engineer")]
+    site = set_up_site(engineers[0])
+    decisions = [accept(upload(engineers[0], site, 1, [survey(500)])), retire("B")]
+    shown = List.filled_by(2, i => preview(engineers[i], site, decisions[i]))
+    statuses = simulate(
+      only: [],
+      () => tasks.map_index(2, i => approve(engineers[i], site, shown[i]).status()),
+    )
+    expect statuses.sorted() == [201, 409]
+  })
+}
+
+test "a preview that races an approval can be approved only if it showed that one's effect" {
+  with_server(() => {
+    eve = hire("eve", "engineer")
+    site = set_up_site(eve)
+    round = upload(eve, site, 1, [survey(500, b: 1197)])
+    retirement = preview(eve, site, retire("B"))
+    replies = simulate(only: [], () => tasks.map_index(2, i => {
+      if i == 0 { preview(eve, site, accept(round)) } else { approve(eve, site, retirement) }
+    }))
+
+    is_current = replies[0].json_at("changes.P.0.after.height_mm") == "500.00"
+    expect approve(eve, site, replies[0]).status() == if is_current { 201 } else { 409 }
+  })
+}
+
+// This runs many times, with a crash, a power loss, a full disk or a failed sync at each write.
+test "whatever fails, what was acknowledged is kept, and a retry saves nothing twice" {
+  with_server(() => {
+    eve = hire("eve", "engineer")
+    site = set_up_site(eve)
+    shown = preview(eve, site, accept(upload(eve, site, 1, [survey(500)])))
+    writes = [
+      ("{site}/rounds", book(month(2), [survey(499)])),
+      ("{site}/approvals", json.object().put("preview", shown.text_at("id")).finish()),
+    ]
+
+    replies = simulate(() => post_with_keys(eve, writes))
+    if replies[0].end is :status(201) {
+      expect eve.get("{site}/rounds").contains(replies[0].text_at("id"))
+    }
+
+    if replies[1].end is :status(201) { expect settlement_of(eve, site, "P") == "0.00" }
+
+    expect post_with_keys(eve, writes).all(reply => reply.status() == 201)
+    expect eve.get("{site}/rounds").int_at("items.size") == 2
+    expect eve.get("{site}/approvals").int_at("items.size") == 1
+  })
+}
+
+// Sends each path its body, all at once.
+fn post_with_keys(by: TestClient, writes: [(Text, Text)]) -> List<Reply> {
+  tasks.map_index(
+    writes.size,
+    i => by.with_header("idempotency-key", "key-{i}").post(writes[i].0, writes[i].1),
+  )
+}
+
+// The next two tests find every route by themselves, starting from these requests.
+fn set_up_team(name: Str) -> Customer {
+  (ada, engineer, surveyor) =
+    (log_in("ada"), hire("{name}-e", "engineer"), hire("{name}-s", "surveyor"))
+  site = set_up_site(engineer)
+  decide(engineer, site, accept(upload(surveyor, site, 1, [survey(500)])))
+  decide(engineer, site, new_marker("P", month(2)))
+  decide(engineer, site, retire("B", from_month: 2))
+  Customer {
+    people: [engineer, surveyor],
+    staff: [ada],
+    staff_only: ["/members/*"],
+    refused: [
+      (surveyor, "POST /sites/* except /sites/:site/rounds"),
+      (ada, "POST /sites/* except /sites/:site/rounds"),
+    ],
+  }
+}
+
+test "each route refuses strangers, and those without its role" {
+  set_time_limit(5m)
+  access_test.run(with_server, set_up_team, [:shared("/sites/*")])
+}
+
+test "no sequence of requests breaks a rule" (seed: request_search.Seed) {
+  set_time_limit(5m)
+  request_search.run(with_server, seed, set_up_team)
 }

@@ -4,12 +4,13 @@
 import ./books { around }
 import ./decision { RoundChoice }
 import ./field_book { Loop }
+import ./units { Mm }
 
 const depot = Site { name: "Depot", loop_tolerance: 2, reference_tolerance: 1 }
 
 const by_eve = Signature { member: "eve", name: "eve", at: Moment.epoch() }
 
-fn round_with(height: units.Mm) -> Round {
+fn round_with(height: Mm) -> Round {
   loops: List<Loop> = [around([("A", 1000), ("P", height)])]
   Round { book: FieldBook { surveyed_at: Moment.epoch(), loops }, uploaded: by_eve }
 }
