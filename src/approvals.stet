@@ -15,7 +15,7 @@ import ./state { Approval, database, Preview, Signature, State }
 import ./times
 
 pub fn add_routes(edit router: http.Router<Text>) {
-  router.write("POST /sites/:site/previews", preview)
+  router.with(history.route_limits, group => group.write("POST /sites/:site/previews", preview))
   router.write("POST /sites/:site/approvals", approve)
   router.read("GET /sites/:site/approvals", list)
 }

@@ -2,10 +2,14 @@
 // preview and the history that follows its approval come from the same code.
 import format
 import json { Json }
+import server/http
 import ./datum { Heights }
 import ./settlement { Change, Figure, Figures, Observation }
 import ./standing { Standing }
 import ./state { State }
+
+// The limits for a route that recalculates a history. They leave room for the largest site.
+pub const route_limits = http.Options { cpu: 60s, memory: 1 << 30, time_limit: 120s }
 
 data AcceptedRound { id: Text, surveyed_at: Moment, heights: Heights }
 

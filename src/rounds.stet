@@ -1,4 +1,5 @@
 // The routes for survey rounds. A round is one upload of a field book, and can't be edited.
+import error
 import format { Flat }
 import json { Json }
 import server/http { Created, Reply, Request, Response, SignedIn }
@@ -44,11 +45,17 @@ fn Report.new(id: Str, round: Round, standing: Standing) -> Report {
   Report { round: Flat(RoundView(id, round, standing)), checks: standing.check(round.book) }
 }
 
+// This bounds the work of recalculating a site, so rejected rounds don't count.
+const max_rounds = 1_000
+
 fn upload(caller: SignedIn<Text>, request: Request, site: Str, book: FieldBook) -> Response {
   database.write(request, caller, (state, tx) => {
     standing = Standing(state, site)
     times.check_is_past("surveyed_at", book.surveyed_at, tx.now)
     book.check_routes(name => state.points.has((site, name)))
+    if state.rounds.count_under(site) - standing.rejected_count() >= max_rounds {
+      fail error.conflict("A site has at most {max_rounds} rounds.", code: "site_full")
+    }
 
     (id, round) = (tx.new_id(), Round { book, uploaded: Signature(tx) })
     state.rounds.insert((site, id), round)

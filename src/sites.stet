@@ -13,7 +13,10 @@ pub fn add_routes(edit router: http.Router<Text>) {
   router.write("POST /sites", create)
   router.read("GET /sites", list)
   router.read("GET /sites/:site", show)
-  router.read("GET /sites/:site/settlement", show_settlement)
+  router.with(
+    history.route_limits,
+    group => group.read("GET /sites/:site/settlement", show_settlement),
+  )
 }
 
 data NewSite is Json {

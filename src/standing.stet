@@ -49,6 +49,8 @@ pub fn Standing.new(state: State, id: Str) -> Standing {
 
 pub fn Standing.status(self, round: Str) -> Status { @decided.get(round) else :pending }
 
+pub fn Standing.rejected_count(self) -> Int { @decided.count((_, status) => status is :rejected) }
+
 fn Standing.references_at(self, surveyed_at: Moment) -> Heights {
   var heights = Heights()
   for name, reference in @references {

@@ -1,4 +1,5 @@
-// Checks the built server, for what a simulation can't show: real sockets and files.
+// Checks the built server, for what a simulation can't show: real sockets and files, and a site
+// with as many points, rounds and setups as it may have.
 import exec { EnvVar }
 import json { Json }
 import settings
@@ -12,7 +13,7 @@ fn start() -> exec.Child {
   program = settings.program("PROGRAM") else panic("PROGRAM isn't set")
   options = exec.Start {
     output: :pipe,
-    error: :inherit,
+    error: :discard,
     overrides: exec.any_environment(),
     settings: [
       EnvVar { name: "ADMIN_NAME", value: "ada" },
@@ -34,16 +35,92 @@ fn log_in(name: Str) -> web.Client {
   api
 }
 
+data Reference is Json { name: Text, height_mm: Int }
+data Setup { backsight_mm: Int, foresight_mm: Int, distance_m: Int, to: Text }
+data Loop is Json { start: Text, setups: List<Setup> }
+
+// Points 0 to 49 are the references.
+fn point(number: Int) -> Text { (number % 500).zero_pad(32) }
+
+// Fifty overlapping loops of forty setups. All is level, except that reference 0 has sunk.
+fn largest_book(sunk: Int) -> Text {
+  loops = List.filled_by(50, index => {
+    first = index * 10
+    setups = List.filled_by(40, at => {
+      (from, to) = (point(first + at), point(first + (at + 1) % 40))
+      Setup {
+        backsight_mm: if from == point(0) { sunk } else { 0 },
+        foresight_mm: if to == point(0) { sunk } else { 0 },
+        distance_m: 30,
+        to,
+      }
+    })
+
+    Loop { start: point(first), setups }
+  })
+
+  json.object().put("surveyed_at", "2020-01-01T00:00:00Z").put("loops", loops).finish()
+}
+
+data Change {}
+data Preview is Json { id: Text, changes: Map<Text, List<Change>> }
+
+fn decide(engineer: web.Client, site: Str, action: Str, field: Str, value: Str) -> Preview {
+  decision = json.object().put("action", action).put(field, value).finish()
+  shown = engineer.post_json<Preview>("/sites/{site}/previews", decision)
+  _ = engineer.post_json<json.RawJson>(
+    "/sites/{site}/approvals",
+    json.object().put("preview", shown.id).finish(),
+  )
+  shown
+}
+
+fn largest_site(engineer: web.Client) -> Text {
+  site = engineer.post_json<Made>(
+    "/sites",
+    `{"name":"Depot","loop_tolerance_mm":2,"reference_tolerance_mm":1}`,
+  ).id
+  points = json.object()
+    .put("references", List.filled_by(50, n => Reference { name: point(n), height_mm: 0 }))
+    .put("monitoring", List.filled_by(450, n => point(50 + n)))
+
+  _ = engineer.post_json<json.RawJson>("/sites/{site}/points", points.finish())
+  site
+}
+
+// Each acceptance recalculates the history, so only the first rounds are accepted.
+const rounds_to_accept = 40
+
 fn main() {
-  server = start()
+  var server = start()
   _ = log_in("ada").post_json<Made>(
     "/members",
     `{"name":"eve","password":"eve password","role":"engineer"}`,
   )
   eve = log_in("eve")
-  _ = eve.post_json<Made>(
-    "/sites",
-    `{"name":"Depot","loop_tolerance_mm":2,"reference_tolerance_mm":1}`,
-  )
-  if exec.stop(server, :term, 10s) is not :exited(0) { panic("the server didn't stop cleanly") }
+  site = largest_site(eve)
+  (baseline, later) = (largest_book(0), largest_book(50))
+  var round = ""
+  for count in 0..1_000 {
+    round =
+      eve.post_json<Made>("/sites/{site}/rounds", if count == 0 { baseline } else { later }).id
+    if count < rounds_to_accept { _ = decide(eve, site, "accept_round", "round", round) }
+  }
+
+  extra = eve.send("/sites/{site}/rounds", web.Request { method: "POST", body: :json(later) })
+  if extra.status() != 409 { panic("a full site should refuse another round") }
+  _ = decide(eve, site, "reject_round", "round", round)
+  _ = eve.post_json<Made>("/sites/{site}/rounds", later)
+
+  changes = decide(eve, site, "retire_reference", "point", point(0)).changes
+  if changes.values().sum(of_point => of_point.size) != 450 * (rounds_to_accept - 1) {
+    panic("the preview should list every figure after the baseline")
+  }
+
+  // It's all really on the disk.
+  history = eve.get("/sites/{site}/settlement").body
+  _ = exec.stop(server, :kill, 0s)
+  server = start()
+  if eve.get("/sites/{site}/settlement").body != history { panic("the history has changed") }
+  if exec.stop(server, :term, 30s) is not :exited(0) { panic("the server didn't stop cleanly") }
 }
