@@ -12,7 +12,6 @@ import ./history { DatedChange, History }
 import ./paging { Page, Wanted }
 import ./standing { Standing }
 import ./state { Approval, database, Preview, Signature, State }
-import ./times
 
 pub fn add_routes(edit router: http.Router<Text>) {
   router.with(history.route_limits, group => group.write("POST /sites/:site/previews", preview))
@@ -43,8 +42,7 @@ fn PreviewView.new(id: Str, state: State, site: Str, decision: Decision) -> Prev
 // The recalculation is done in a read, so that other writers don't wait for it. The preview keeps
 // the revision that was read, so a decision that slips in before it's saved makes it stale.
 fn preview(engineer: Engineer, request: Request, site: Str, decision: Decision) -> Response {
-  if decision is :replace_marker(new) { times.check_is_past("at", new.at, Clock.now()) }
-
+  decision.check_is_past(Clock.now())
   id = "{uuid.v4(Random.bytes(16))}"
   (revision, body) = database.read(request, state => {
     (state.revision(site), json.encode(PreviewView(id, state, site, decision)))

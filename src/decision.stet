@@ -1,5 +1,6 @@
 // What an engineer can decide about a site. Nothing else changes its settlement figures.
 import json { Json }
+import ./times
 import ./units { KnownHeight }
 
 pub type Decision =
@@ -21,3 +22,13 @@ pub data Replacement { point: Text, at: Moment }
 
 // Mends a reference's known height that was entered wrongly. It applies to every round.
 pub data HeightCorrection { point: Text, height_mm: KnownHeight }
+
+pub fn Decision.check_is_past(self, now: Moment) {
+  match self {
+    :retire_reference(Retirement { from, .. }) => if from is some(at) {
+      times.check_is_past("from", at, now)
+    }
+    :replace_marker(Replacement { at, .. }) => times.check_is_past("at", at, now)
+    :accept_round(_) | :reject_round(_) | :correct_height(_) => {}
+  }
+}

@@ -237,11 +237,13 @@ test "a dated retirement spares earlier rounds, and a preview shows the figures 
   })
 }
 
-test "only a reference can be retired, and not the last one" {
+test "only a reference can be retired, not in the future, and not the last one" {
   with_server(() => {
     eve = hire("eve", "engineer")
     site = set_up_site(eve)
     expect preview(eve, site, retire("P")).status() == 404
+    mistyped = retire("B", from_month: 1).replace("2026", "2062")
+    expect preview(eve, site, mistyped).text_at("error") == "in_future"
     for name in ["A", "B"] { decide(eve, site, retire(name)) }
     expect preview(eve, site, retire("B")).text_at("error") == "already_retired"
     expect preview(eve, site, retire("C")).text_at("error") == "last_reference"
