@@ -76,6 +76,10 @@ test "points are added all together or not at all" {
     expect eve.post(points, `{"monitoring":["R "]}`).status() == 400
     expect eve.get(points).int_at("monitoring.size") == 2
 
+    crowd = List.filled_by(48, n => json.object().put("name", "R{n}").put("height_mm", 0).finish())
+    expect eve.post(points, `{"references":[` + crowd.join(",") + `]}`).text_at("error")
+      == "site_full"
+
     rest = json.object().put("monitoring", List.filled_by(495, n => "M{n}")).finish()
     expect eve.post(points, rest).status() == 201
     expect eve.post(points, `{"monitoring":["R"]}`).text_at("error") == "site_full"
