@@ -1,4 +1,120 @@
 # Settlement survey round checks
 
-An HTTP service that checks leveling field books, flags reference points that have moved, and keeps
-each building site's settlement history.
+An HTTP service that checks leveling field books, flags reference points that appear to have moved,
+and keeps each building site's settlement history. A surveyor uploads readings. An engineer previews
+a decision, sees every figure that it would change, and approves it. The history is always
+recalculated from the raw readings and the approved decisions.
+
+## Running it
+
+    stet build
+    ADMIN_NAME=ada ADMIN_PASSWORD='a long password' tmp/main
+
+It listens on `HOST` and `PORT` (127.0.0.1:8080), and keeps its data in the folder `DATA` (data/).
+Behind a proxy, set `HOSTS` to the names that it's called by.
+
+## A first round
+
+This needs curl and jq. The admin adds an engineer, who sets up a site:
+
+```sh
+api() { curl -s "127.0.0.1:8080$1" ${token:+--oauth2-bearer "$token"} ${2:+--json "$2"}; }
+token=$(api /login '{"name":"ada","password":"a long password"}' | jq -r .token)
+api /members '{"name":"eve","password":"another long one","role":"engineer"}' | jq .role
+token=$(api /login '{"name":"eve","password":"another long one"}' | jq -r .token)
+
+site=/sites/$(api /sites '{"name":"Depot","loop_tolerance_mm":2,"reference_tolerance_mm":1}' | jq -r .id)
+api $site/points '{"monitoring":["P"],"references":[
+  {"name":"A","height_mm":1000},{"name":"B","height_mm":1200},{"name":"C","height_mm":900}]}' | jq -c .monitoring
+```
+
+Upload a round. Its loop closes, but B is 3 mm lower than it should be:
+
+```sh
+report=$(api $site/rounds '{"surveyed_at":"2026-11-02T09:00:00Z","loops":[{"start":"A","setups":[
+  {"backsight_mm":1200.10,"foresight_mm":1450,"distance_m":50},
+  {"backsight_mm":1250.10,"foresight_mm":1500,"distance_m":50,"to":"P"},
+  {"backsight_mm":1897.10,"foresight_mm":1200,"distance_m":50,"to":"B"},
+  {"backsight_mm":1203.10,"foresight_mm":1500,"distance_m":50,"to":"C"},
+  {"backsight_mm":1500.10,"foresight_mm":1400,"distance_m":50,"to":"A"}]}]}')
+echo "$report" | jq -c .checks.references  # {"A":"stable","B":"moved","C":"stable"}
+```
+
+Retire B, and then accept the round:
+
+```sh
+decide() {
+  preview=$(api $site/previews "$1")
+  echo "$preview" | jq -c .changes  # Each affected figure, before and after.
+  api $site/approvals "$(echo "$preview" | jq '{preview: .id}')" | jq .revision
+}
+decide '{"action":"retire_reference","point":"B"}'
+decide "$(echo "$report" | jq '{action: "accept_round", round: .id}')"
+api $site/settlement | jq -c .points.P  # P is at 500 mm, and has settled by 0 so far.
+```
+
+## The API
+
+| Route | Who | What |
+|-|-|-|
+| `POST /login` | anyone | Takes `name` and `password`, and gives a bearer `token` |
+| `POST /logout`, `PUT /me/password` | members | The latter takes `old_password` and `new_password` |
+| `POST /members`, `GET /members`, `DELETE /members/:member` | admins | Add a `surveyor`, `engineer` or `admin`, list them, or disable one |
+| `POST /sites`, `POST /sites/:site/points` | engineers | Add a site, or points to it |
+| `GET /sites`, `/sites/:site`, `/sites/:site/points` | members | Read those |
+| `POST /sites/:site/rounds` | members | Upload a field book, with an optional `note`, and get its checks |
+| `GET /sites/:site/rounds`, `…/:round`, `…/:round/field-book` | members | The rounds, one round's checks, or its raw readings |
+| `POST /sites/:site/previews` | engineers | Takes a decision, and lists the `changes` by point |
+| `POST /sites/:site/approvals` | engineers | Takes a `preview`'s id and an optional `note` |
+| `GET /sites/:site/approvals` | members | Who decided what, and when |
+| `GET /sites/:site/settlement` | members | Each monitoring point's figures, oldest first |
+
+| A decision's `action` | Its fields | Effect |
+|-|-|-|
+| `accept_round`, `reject_round` | `round` | Only accepted rounds are in the history |
+| `retire_reference` | `point`, and optionally `from` | Leaves it out of every round, or those surveyed from that time on |
+| `replace_marker` | `point`, `at` | Rounds surveyed from that time on read a new marker |
+| `correct_height` | `point`, `height_mm` | Mends a reference's mistyped height, in every round |
+
+Lists of sites, rounds and approvals have `items` and `next`, and take `?from=NEXT&limit=N`. An error
+has an `error` code, a `message`, and the `field` that's at fault if there is one.
+
+A site may have 500 points, 50 of them references, and 1,000 rounds that aren't rejected. A field
+book may have 50 loops and 2,000 setups. Readings are within ±10 m, and a setup is at most 1 km.
+A site at all of those limits takes about a second to recalculate, and the server about 450 MB.
+
+## How it calculates
+
+- **A setup** rises by its backsight less its foresight. `distance_m` is both sights together, and a
+  setup without `to` ends on a turning point. Numbers have at most two decimal places.
+- **A loop closes** if its error is at most `loop_tolerance_mm` × √(its length in km).
+- **Two references agree** if the measured rise between them is within `reference_tolerance_mm` of
+  the rise between their known heights. One is `stable` if it agrees with a majority, and with every
+  other that does. It's `moved` if it disagrees with a stable one, `suspect` if the readings can't
+  say which moved, and `unchecked` if no closed loops link it to another.
+- **Heights** are set so that the references in use have their known heights on average.
+- **Settlement** is the drop since the point's first accepted height, so sinking is positive.
+
+## What's proved, and what's tested
+
+Proved, for every calculation that finishes:
+- A loop is said to close exactly when it's within tolerance. A round's heights are what they'd be
+  if the other loops weren't in the book.
+- A loop's corrections cancel its error exactly, in whole hundredths of a millimeter, and each is
+  less than 0.01 mm from its share by distance.
+- Among the references that are compared, two that disagree are never both `stable`, and none is
+  `moved` or `suspect` unless it disagrees with another.
+- Along a point's heights, a new marker starts at the old one's settlement, and the same marker adds
+  exactly what it has sunk. The marker changes between two times just if a replacement lies between.
+- Comparing two versions of a point's figures lists all those that differ, and no others.
+- No route alters or removes a field book or an approval. Each approval is of a preview that was
+  saved for the same member, the same decision and the site's current revision, which is its count
+  of approvals. These proofs trust the store.
+
+Checked on every write: only an engineer previews or approves, and stored sites and points never
+change.
+
+Only tested: adding up corrected rises, joining loops, tying them to references, choosing which
+references to compare and which to blame, putting the history together from rounds and decisions,
+that an approval changes the history just as its preview showed, the other permissions, freedom
+from overflow, and surviving crashes and races.
