@@ -17,15 +17,39 @@ fn agree(a: Mm, b: Mm, tolerance: Tolerance) -> Bool { (a - b).abs() <= toleranc
 
 // The offsets that more than half of the references agree with, counting their own.
 fn with_majority(offsets: [Mm], tolerance: Tolerance) -> List<Mm> {
+  claim result == offsets.filter(own => has_majority(own, offsets, tolerance))
+
   offsets.filter(own => 2 * offsets.count(other => agree(own, other, tolerance)) > offsets.size)
 }
 
-spec fn are_apart(a: Mm, b: Mm, tolerance: Tolerance) -> Bool {
+pub spec fn are_apart(a: Mm, b: Mm, tolerance: Tolerance) -> Bool {
   a.units - b.units > tolerance.units or b.units - a.units > tolerance.units
+}
+
+spec fn has_majority(own: Mm, offsets: [Mm], tolerance: Tolerance) -> Bool {
+  2 * offsets.count(other => not are_apart(own, other, tolerance)) > offsets.size
+}
+
+spec fn is_stable(own: Mm, offsets: [Mm], tolerance: Tolerance) -> Bool {
+  has_majority(own, offsets, tolerance) and every other in offsets {
+    if has_majority(other, offsets, tolerance) { not are_apart(own, other, tolerance) }
+  }
+}
+
+// The rule for one reference, whose offset is among `offsets`.
+pub spec fn verdict_for(own: Mm, offsets: [Mm], tolerance: Tolerance) -> Stability {
+  if offsets.size == 1 { return :unchecked }
+  if is_stable(own, offsets, tolerance) { return :stable }
+  has_left_a_stable_one = any other in offsets {
+    is_stable(other, offsets, tolerance) and are_apart(own, other, tolerance)
+  }
+
+  if has_left_a_stable_one { :moved } else { :suspect }
 }
 
 pub fn judge(offsets: [Mm], tolerance: Tolerance) -> List<Stability> {
   claim result.size == offsets.size
+  claim every i, own in offsets { result[i] == verdict_for(own, offsets, tolerance) }
   claim every verdict in result { (verdict is :unchecked) == (offsets.size == 1) }
 
   // No disagreement goes unflagged.
@@ -46,6 +70,8 @@ pub fn judge(offsets: [Mm], tolerance: Tolerance) -> List<Stability> {
 
   backed = with_majority(offsets, tolerance)
   stable = backed.filter(own => backed.all(other => agree(own, other, tolerance)))
+  prove every own in offsets { stable.has(own) == is_stable(own, offsets, tolerance) }
+  prove every own in stable { offsets.has(own) and is_stable(own, offsets, tolerance) }
   offsets.map(own => {
     if stable.has(own) {
       Stability.stable
@@ -55,4 +81,33 @@ pub fn judge(offsets: [Mm], tolerance: Tolerance) -> List<Stability> {
       :suspect
     }
   })
+}
+
+// References that haven't moved have offsets within one tolerance, from `lowest` up.
+spec fn stayed(offset: Mm, lowest: Mm, tolerance: Tolerance) -> Bool {
+  0 <= offset.units - lowest.units <= tolerance.units
+}
+
+pub proof fn the_right_references_are_blamed(offsets: [Mm], lowest: Mm, tolerance: Tolerance) {
+  require 2 * offsets.count(offset => stayed(offset, lowest, tolerance)) > offsets.size
+
+  // While most references stay put, none of those is said to have moved, whatever the rest do.
+  claim every own in offsets {
+    if stayed(own, lowest, tolerance) { verdict_for(own, offsets, tolerance) is not :moved }
+  }
+
+  // If the rest have each moved clear of them, every one of the rest is said to have.
+  spec are_clear = every a in offsets {
+    every b in offsets {
+      if stayed(a, lowest, tolerance) and not stayed(b, lowest, tolerance) {
+        are_apart(a, b, tolerance)
+      }
+    }
+  }
+
+  claim every own in offsets {
+    if are_clear and not stayed(own, lowest, tolerance) {
+      verdict_for(own, offsets, tolerance) is :moved
+    }
+  }
 }
