@@ -43,6 +43,12 @@ pub data Checks is Json {
 }
 
 pub fn Checks.new(loops: [Loop], site: Site, references: Heights) -> Checks {
+  // The references are judged by the loops that close, and by no others.
+  spec closed = loops.filter(circuit => closure.is_within(circuit, site.loop_tolerance))
+  spec compared =
+    datum.compare_references(network.join(closed).networks, references, site.reference_tolerance)
+  claim identical(result.references, compared.verdicts) and result.reference_pairs == compared.pairs
+
   joined = network.join_closed(loops, site.loop_tolerance)
   comparison = datum.compare_references(joined.networks, references, site.reference_tolerance)
   heights = datum.heights(loops, site.loop_tolerance, references)

@@ -10,6 +10,16 @@ pub type Heights = Map<Text, Mm>
 
 // Each reference that is in the network, with its level less its known height.
 fn offsets_in(levels: Levels, references: Heights) -> Map<Text, Mm> {
+  claim every name: Text {
+    result.has(name) == (levels.has(name) and references.has(name))
+  }
+
+  claim every name, offset in result {
+    levels.get(name) is some(level)
+      and references.get(name) is some(known)
+      and offset.units == level.units - known.units
+  }
+
   Map.of_pairs(references.filter_map((name, known) => (Text(name), (try levels.get(name)) - known)))
 }
 
@@ -40,26 +50,70 @@ pub fn heights(loops: [Loop], tolerance: Tolerance, references: Heights) -> Heig
 // heights.
 pub data Comparison { verdicts: Map<Text, Stability> = Map(), pairs: List<Discrepancy> = [] }
 
+// Adds one network's references, given their offsets by name.
+fn Comparison.add(edit self, found: Map<Text, Mm>, tolerance: Tolerance) {
+  claim every name, own in found {
+    @verdicts.get(name) == stability.verdict_for(own, found.values(), tolerance)
+  }
+
+  claim every name: Text {
+    found.has(name) or @verdicts.get(name) == (old @verdicts).get(name)
+  }
+
+  (names, offsets) = (found.keys(), found.values())
+  for i, verdict in stability.judge(offsets, tolerance) {
+    @verdicts[names[i]] = verdict
+    for j in i + 1..names.size {
+      @pairs.push(Discrepancy { from: names[i], to: names[j], difference: offsets[j] - offsets[i] })
+    }
+  }
+}
+
 // References can be compared only if they're in the same network.
 pub fn compare_references(
   networks: [Levels],
   references: Heights,
   tolerance: Tolerance,
 ) -> Comparison {
-  var comparison = Comparison {}
-  for levels in networks {
-    found = offsets_in(levels, references)
-    (names, offsets) = (found.keys(), found.values())
-    for i, verdict in stability.judge(offsets, tolerance) {
-      comparison.verdicts[names[i]] = verdict
-      for j in i + 1..names.size {
-        comparison.pairs.push(Discrepancy {
-          from: names[i],
-          to: names[j],
-          difference: offsets[j] - offsets[i],
-        })
+  proved require network.are_separate(networks)
+
+  // The references that were measured get a verdict, and nothing else does.
+  claim every name: Text {
+    result.verdicts.has(name) == (references.has(name) and network.any_has(networks, name))
+  }
+
+  // Each gets the verdict for its own offset, among those of its network.
+  claim every levels in networks {
+    every name, own in offsets_in(levels, references) {
+      result.verdicts.get(name)
+        == stability.verdict_for(own, offsets_in(levels, references).values(), tolerance)
+    }
+  }
+
+  // Between two stable references, the measured rise is within tolerance of the known one.
+  claim every levels in networks {
+    every a, known_a in references {
+      every b, known_b in references {
+        if levels.get(a) is some(level_a)
+            and result.verdicts.get(a) is some(:stable)
+            and levels.get(b) is some(level_b)
+            and result.verdicts.get(b) is some(:stable) {
+          (level_b.units - level_a.units) - (known_b.units - known_a.units) <= tolerance.units
+        }
       }
     }
+  }
+
+  var comparison = Comparison {}
+  for at, levels in networks {
+    invariant every done in networks[..at] {
+      every name, own in offsets_in(done, references) {
+        comparison.verdicts.get(name)
+          == stability.verdict_for(own, offsets_in(done, references).values(), tolerance)
+      }
+    }
+
+    comparison.add(offsets_in(levels, references), tolerance)
   }
 
   comparison

@@ -31,6 +31,10 @@ pub data Loop { start: PointName, setups: List<Setup> }
 
 pub Loop is Json
 
+pub spec fn Loop.visits(self, point: Str) -> Bool {
+  any setup in @setups { setup.to is some(to) and to == point }
+}
+
 pub type Note = Text where it.size <= 2_000
 
 pub data FieldBook { surveyed_at: Moment, note: Note = "", loops: List<Loop> }

@@ -17,6 +17,8 @@ pub data Joined { networks: List<Levels>, discrepancies: List<Discrepancy> }
 
 // The corrected levels of a loop's marked points, above its start.
 fn levels_of(circuit: Loop) -> Levels {
+  claim every point: Text { result.has(point) == circuit.visits(point) }
+
   corrections = closure.corrections(circuit)
   var levels = Levels(), level = Mm(0)
   for at, setup in circuit.setups {
@@ -30,10 +32,18 @@ fn levels_of(circuit: Loop) -> Levels {
 // A network that is being built, with each loop's value for each point.
 type Network { values: Map<Text, List<Mm>> = Map() }
 
-fn Network.touches(self, levels: Levels) -> Bool { levels.any((point, _) => @values.has(point)) }
+fn Network.touches(self, levels: Levels) -> Bool {
+  claim result == any point: Text { levels.has(point) and @values.has(point) }
+
+  levels.any((point, _) => @values.has(point))
+}
 
 // Adds a loop, shifted to fit the points that it shares as well as it can.
 fn Network.add(edit self, levels: Levels) -> Discrepancy? {
+  claim every point: Text {
+    @values.has(point) == ((old @values).has(point) or levels.has(point))
+  }
+
   gaps = levels
     .filter_map((point, level) => (Text(point), mean(try @values.get(point)) - level))
     .sorted_by(((_, gap)) => gap)
@@ -45,19 +55,62 @@ fn Network.add(edit self, levels: Levels) -> Discrepancy? {
   Discrepancy { from, to, difference: greatest - least }
 }
 
+fn Network.levels(self) -> Levels {
+  claim every point: Text { result.has(point) == @values.has(point) }
+
+  Map.of_pairs(@values.map((point, values) => (Text(point), mean(values))))
+}
+
+pub spec fn any_has(networks: [Levels], point: Str) -> Bool {
+  any levels in networks { levels.has(point) }
+}
+
+pub spec fn are_separate(networks: [Levels]) -> Bool {
+  every i, a in networks {
+    every j, b in networks {
+      every point: Text {
+        if a.has(point) and b.has(point) { i == j }
+      }
+    }
+  }
+}
+
 // Takes the loops in the book's order, except that one waits until it has a point to be joined by.
 pub fn join(loops: [Loop]) -> Joined {
+  claim are_separate(result.networks)
+  claim every point: Text {
+    any_has(result.networks, point) == any circuit in loops { circuit.visits(point) }
+  }
+
   var waiting = loops.map(levels_of), joined = Joined { networks: [], discrepancies: [] }
+  spec all = waiting
   while not waiting.is_empty() {
+    invariant are_separate(joined.networks)
+    invariant every point: Text {
+      not (any_has(joined.networks, point) and any_has(waiting, point))
+    }
+
+    invariant every point: Text {
+      (any_has(joined.networks, point) or any_has(waiting, point)) == any_has(all, point)
+    }
+
     var network = Network {}
     _ = network.add(waiting.remove(0))
     while waiting.find_where(levels => network.touches(levels)) is some(at) {
+      invariant every point: Text {
+        not (any_has(joined.networks, point)
+          and (any_has(waiting, point) or network.values.has(point)))
+      }
+
+      invariant every point: Text {
+        (any_has(joined.networks, point) or any_has(waiting, point) or network.values.has(point))
+          == any_has(all, point)
+      }
+
       if network.add(waiting.remove(at)) is some(found) { joined.discrepancies.push(found) }
     }
 
-    joined.networks.push(
-      Map.of_pairs(network.values.map((point, values) => (Text(point), mean(values))))
-    )
+    joined.networks.push(network.levels())
   }
 
   joined

@@ -3,6 +3,7 @@
 import error
 import json { Json }
 import ./checks { Checks }
+import ./closure
 import ./datum { Heights }
 import ./decision { Decision, HeightCorrection, Replacement, Retirement }
 import ./field_book { FieldBook }
@@ -51,7 +52,18 @@ pub fn Standing.status(self, round: Str) -> Status { @decided.get(round) else :p
 
 pub fn Standing.rejected_count(self) -> Int { @decided.count((_, status) => status is :rejected) }
 
+// The height that a round of that time takes as known. It's none if the reference was retired by
+// then.
+spec fn Standing.known_height(self, name: Str, surveyed_at: Moment) -> Mm? {
+  reference = try @references.get(name)
+  if reference.service is :retired_throughout { return none }
+  if reference.service is :retired_from(from) and from <= surveyed_at { return none }
+  reference.height
+}
+
 fn Standing.references_at(self, surveyed_at: Moment) -> Heights {
+  claim every name: Text { result.get(name) == @known_height(name, surveyed_at) }
+
   var heights = Heights()
   for name, reference in @references {
     if reference.counts_at(surveyed_at) { heights[name] = reference.height }
@@ -61,6 +73,16 @@ fn Standing.references_at(self, surveyed_at: Moment) -> Heights {
 }
 
 pub fn Standing.check(self, book: FieldBook) -> Checks {
+  claim identical(result, Checks(book.loops, @site, @references_at(book.surveyed_at)))
+
+  // A reference gets a verdict just if it wasn't retired by then, and a loop that closes visits it.
+  claim every name: Text {
+    result.references.has(name)
+      == (@known_height(name, book.surveyed_at) is not none and any circuit in book.loops {
+        closure.is_within(circuit, @site.loop_tolerance) and circuit.visits(name)
+      })
+  }
+
   Checks(book.loops, @site, @references_at(book.surveyed_at))
 }
 
