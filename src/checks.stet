@@ -20,6 +20,10 @@ fn LoopCheck.new(circuit: Loop, tolerance: Tolerance) -> LoopCheck {
   claim result.closes == closure.is_within(circuit, tolerance)
   claim result.closes == (result.corrections_mm is not none)
   claim if result.corrections_mm is some(corrections) {
+    corrections == closure.corrections(circuit)
+  }
+
+  claim if result.corrections_mm is some(corrections) {
     result.misclosure_mm.units + corrections.sum(correction => correction.units) == 0
   }
 
@@ -48,6 +52,10 @@ pub fn Checks.new(loops: [Loop], site: Site, references: Heights) -> Checks {
   spec compared =
     datum.compare_references(network.join(closed).networks, references, site.reference_tolerance)
   claim identical(result.references, compared.verdicts) and result.reference_pairs == compared.pairs
+
+  claim identical(result.heights_mm, datum.heights(loops, site.loop_tolerance, references))
+  claim result.loops.size == loops.size
+  claim every at, circuit in loops { result.loops[at] == LoopCheck(circuit, site.loop_tolerance) }
 
   joined = network.join_closed(loops, site.loop_tolerance)
   comparison = datum.compare_references(joined.networks, references, site.reference_tolerance)

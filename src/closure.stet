@@ -46,6 +46,12 @@ pub fn closes(circuit: Loop, tolerance: Tolerance) -> Bool {
   misclosure(circuit).abs() <= allowed_error(length(circuit), tolerance)
 }
 
+// The rise over a loop's first setups, by the raw readings and the corrections in `added`.
+pub spec fn corrected_rise(circuit: Loop, added: [Mm], setup_count: Size) -> Int {
+  rise_of(circuit.setups.first_items(setup_count))
+    + added.first_items(setup_count).sum(correction => correction.units)
+}
+
 // What to add to each setup's rise. The fraction that one setup rounds off is carried to the next,
 // so rounding never builds up along the loop.
 pub fn corrections(circuit: Loop) -> List<Mm> {

@@ -23,15 +23,53 @@ fn offsets_in(levels: Levels, references: Heights) -> Map<Text, Mm> {
   Map.of_pairs(references.filter_map((name, known) => (Text(name), (try levels.get(name)) - known)))
 }
 
+spec fn is_placed(levels: Levels, offsets: [Mm], found: Heights) -> Bool {
+  every point, level in levels {
+    if offsets.is_empty() {
+      not found.has(point)
+    } else {
+      found.get(point) is some(height) and height.units == level.units - units.rounded_mean(offsets)
+    }
+  }
+}
+
 // Each network is placed so that its references have their known heights on average. One without
 // any reference gives no heights.
 fn tie(networks: [Levels], references: Heights) -> Heights {
+  proved require network.are_separate(networks)
+  claim every point: Text {
+    if result.has(point) { network.any_has(networks, point) }
+  }
+
+  claim every levels in networks {
+    is_placed(levels, offsets_in(levels, references).values(), result)
+  }
+
   var found = Heights()
-  for levels in networks {
+  for at, levels in networks {
+    invariant every point: Text {
+      if found.has(point) { network.any_has(networks[..at], point) }
+    }
+
+    invariant every done in networks[..at] {
+      is_placed(done, offsets_in(done, references).values(), found)
+    }
+
+    prove every done in networks[..at] {
+      every point, _ in done { not levels.has(point) }
+    }
+
     offsets = offsets_in(levels, references).values()
     if offsets.is_empty() { continue }
     offset = mean(offsets)
+    spec earlier = found
     for point, level in levels { found[point] = level - offset }
+    prove every point: Text { levels.has(point) or found.get(point) == earlier.get(point) }
+    prove every point, level in levels {
+      found.get(point) is some(height) and height.units == level.units - offset.units
+    }
+
+    prove is_placed(levels, offsets, found)
   }
 
   found
@@ -42,6 +80,11 @@ pub fn heights(loops: [Loop], tolerance: Tolerance, references: Heights) -> Heig
   // They're what they would be if the loops outside tolerance weren't in the book at all.
   spec closed = loops.filter(circuit => closure.is_within(circuit, tolerance))
   claim identical(result, tie(network.join(closed).networks, references))
+  claim every point, _ in result {
+    any circuit in loops {
+      closure.is_within(circuit, tolerance) and circuit.visits(point)
+    }
+  }
 
   tie(network.join_closed(loops, tolerance).networks, references)
 }

@@ -35,6 +35,13 @@ pub spec fn Loop.visits(self, point: Str) -> Bool {
   any setup in @setups { setup.to is some(to) and to == point }
 }
 
+// Whether this setup is the last to reach the point. In a book that was let in, it's the only one.
+pub spec fn Loop.reaches(self, point: Str, at: Int) -> Bool {
+  @setups.get(at) is some(setup)
+    and setup.to == point
+    and every later in at + 1..@setups.size { @setups[later].to != point }
+}
+
 pub type Note = Text where it.size <= 2_000
 
 pub data FieldBook { surveyed_at: Moment, note: Note = "", loops: List<Loop> }

@@ -18,10 +18,26 @@ pub data Joined { networks: List<Levels>, discrepancies: List<Discrepancy> }
 // The corrected levels of a loop's marked points, above its start.
 fn levels_of(circuit: Loop) -> Levels {
   claim every point: Text { result.has(point) == circuit.visits(point) }
+  claim every point, found in result {
+    every at in 0..circuit.setups.size {
+      if circuit.reaches(point, at) {
+        found.units == closure.corrected_rise(circuit, closure.corrections(circuit), at + 1)
+      }
+    }
+  }
 
   corrections = closure.corrections(circuit)
   var levels = Levels(), level = Mm(0)
   for at, setup in circuit.setups {
+    invariant level.units == closure.corrected_rise(circuit, corrections, at)
+    invariant every point, found in levels {
+      every done in 0..at {
+        if circuit.reaches(point, done) {
+          found.units == closure.corrected_rise(circuit, corrections, done + 1)
+        }
+      }
+    }
+
     level += setup.backsight - setup.foresight + corrections[at]
     if setup.to is some(point) { levels[point] = level }
   }

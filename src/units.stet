@@ -11,10 +11,19 @@ pub type Tolerance = Mm where 0 < it <= 100
 // Within 10 km of the datum, so it can be measured from sea level anywhere.
 pub type KnownHeight = Mm where -10_000_000 <= it <= 10_000_000
 
+// The mean in hundredths, to the nearest one.
+pub spec fn rounded_mean(values: [Mm]) -> Int {
+  if values.is_empty() { return 0 }
+  total = values.sum(value => value.units)
+  total.floor_div(values.size) + if 2 * total.floor_mod(values.size) >= values.size { 1 } else { 0 }
+}
+
 // A half always rounds upward, whatever the sign, so adding the same amount to every value adds
 // exactly that to the mean. Heights then don't depend on which point a loop happened to start at.
 pub fn mean(values: [Mm]) -> Mm {
   require not values.is_empty()
+  claim result.units == rounded_mean(values)
+  claim if every value in values { value == values[0] } { result == values[0] }
 
   Mm.units((2 * values.sum().units + values.size).floor_div(2 * values.size))
 }
