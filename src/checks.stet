@@ -57,6 +57,13 @@ pub fn Checks.new(loops: [Loop], site: Site, references: Heights) -> Checks {
   claim result.loops.size == loops.size
   claim every at, circuit in loops { result.loops[at] == LoopCheck(circuit, site.loop_tolerance) }
 
+  // Unless loops disagree and are averaged, the heights follow the very corrections that are shown.
+  claim every at, circuit in loops {
+    if network.join(closed).agrees() and result.loops[at].corrections_mm is some(shown) {
+      network.follow(result.heights_mm, circuit, shown)
+    }
+  }
+
   joined = network.join_closed(loops, site.loop_tolerance)
   comparison = datum.compare_references(joined.networks, references, site.reference_tolerance)
   heights = datum.heights(loops, site.loop_tolerance, references)

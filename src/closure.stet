@@ -57,7 +57,9 @@ pub spec fn corrected_rise(circuit: Loop, added: [Mm], setup_count: Size) -> Int
 pub fn corrections(circuit: Loop) -> List<Mm> {
   spec error = rise_of(circuit.setups)
   spec whole = distance_of(circuit.setups)
+  claim never panics
   claim result.size == circuit.setups.size
+  claim every correction in result { correction.units.abs() <= error.abs() }
   claim error + result.sum(correction => correction.units) == 0
 
   // Each is less than 0.01 mm from its exact share, which is -error * distance / whole.

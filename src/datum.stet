@@ -33,6 +33,10 @@ spec fn is_placed(levels: Levels, offsets: [Mm], found: Heights) -> Bool {
   }
 }
 
+spec fn is_moved_whole(levels: Levels, found: Heights) -> Bool {
+  network.keeps_rises(found, levels) or every point, _ in levels { not found.has(point) }
+}
+
 // Each network is placed so that its references have their known heights on average. One without
 // any reference gives no heights.
 fn tie(networks: [Levels], references: Heights) -> Heights {
@@ -44,6 +48,8 @@ fn tie(networks: [Levels], references: Heights) -> Heights {
   claim every levels in networks {
     is_placed(levels, offsets_in(levels, references).values(), result)
   }
+
+  claim every levels in networks { is_moved_whole(levels, result) }
 
   var found = Heights()
   for at, levels in networks {
@@ -75,6 +81,27 @@ fn tie(networks: [Levels], references: Heights) -> Heights {
   found
 }
 
+// Placing a network moves all of its points alike, so it changes no loop's rises.
+proof fn placing_keeps_rises(
+  found: Heights,
+  networks: [Levels],
+  own: Levels,
+  circuit: Loop,
+  added: [Mm],
+) {
+  require every levels in networks { is_moved_whole(levels, found) }
+  require network.is_kept(own, networks), network.follow(own, circuit, added)
+  require every point: Text { own.has(point) == circuit.visits(point) }
+  claim network.follow(found, circuit, added)
+
+  prove is_moved_whole(own, found)
+  prove every point, _ in found {
+    every at in 0..circuit.setups.size {
+      if circuit.reaches(point, at) { own.has(point) }
+    }
+  }
+}
+
 // The heights that a round contributes to the site's history.
 pub fn heights(loops: [Loop], tolerance: Tolerance, references: Heights) -> Heights {
   // They're what they would be if the loops outside tolerance weren't in the book at all.
@@ -86,7 +113,27 @@ pub fn heights(loops: [Loop], tolerance: Tolerance, references: Heights) -> Heig
     }
   }
 
-  tie(network.join_closed(loops, tolerance).networks, references)
+  claim if network.join(closed).agrees() {
+    every circuit in closed {
+      network.follow(result, circuit, closure.corrections(circuit))
+    }
+  }
+
+  joined = network.join_closed(loops, tolerance)
+  found = tie(joined.networks, references)
+  prove every circuit in closed {
+    if joined.agrees() { network.follow(found, circuit, closure.corrections(circuit)) }
+  } by {
+    placing_keeps_rises(
+      found,
+      joined.networks,
+      network.levels_of(circuit),
+      circuit,
+      closure.corrections(circuit),
+    )
+  }
+
+  found
 }
 
 // `pairs` has the measured rise between every two references, less the rise between their known
