@@ -35,16 +35,114 @@ pub type Standing {
   decided: Map<Text, Status> = Map(),  // by round
 }
 
-pub fn Standing.new(state: State, id: Str) -> Standing {
+// Each of these follows one thing through a site's decisions, of which the latest counts.
+pub spec fn status_after(decisions: [Decision], round: Str) -> Status {
+  match decisions.last() {
+    none => :pending
+    some(:accept_round(choice)) if choice.round == round => :accepted
+    some(:reject_round(choice)) if choice.round == round => :rejected
+    else => status_after(decisions[..decisions.size - 1], round)
+  }
+}
+
+spec fn service_after(decisions: [Decision], name: Str) -> Service {
+  match decisions.last() {
+    none => :in_use
+    some(:retire_reference(retirement)) if retirement.point == name => {
+      if retirement.from is some(from) { :retired_from(from) } else { :retired_throughout }
+    }
+    else => service_after(decisions[..decisions.size - 1], name)
+  }
+}
+
+spec fn height_after(decisions: [Decision], name: Str, entered: Mm) -> Mm {
+  match decisions.last() {
+    none => entered
+    some(:correct_height(correction)) if correction.point == name => correction.height_mm
+    else => height_after(decisions[..decisions.size - 1], name, entered)
+  }
+}
+
+spec fn replacements(decisions: [Decision], name: Str) -> [Moment] {
+  last = decisions.last() else return []
+  earlier = replacements(decisions[..decisions.size - 1], name)
+  if last is :replace_marker(Replacement { point, at }) and point == name {
+    earlier + [at]
+  } else {
+    earlier
+  }
+}
+
+// Whether this is just what these decisions make of the stored site and its points.
+pub spec fn Standing.is_after(self, state: State, decisions: [Decision]) -> Bool {
+  state.sites.row(@id) == @site
+    and @revision == decisions.size
+    and (every round: Text { @status(round) == status_after(decisions, round) })
+    and every name: Text {
+      match state.points.row((@id, name)) {
+        none => not @references.has(name) and not @monitoring.has(name)
+        some(:reference(entered)) => not @monitoring.has(name)
+          and @references.get(name) is some(reference)
+          and reference.height == height_after(decisions, name, entered)
+          and reference.service == service_after(decisions, name)
+        some(:monitoring) => not @references.has(name)
+          and @monitoring.get(name) is some(markers)
+          and markers.replaced_at == replacements(decisions, name)
+      }
+    }
+}
+
+fn Standing.undecided(state: State, id: Str) -> Standing {
+  claim succeeds == (state.sites.row(id) is not none)
+  claim if succeeds { result.id == id and result.is_after(state, []) }
+
   var standing = Standing { id, site: state.site(id) }
-  for ((_, name), point) in state.points.all().under(id).to_list() {
+  rows = state.points.all().under(id).to_list()
+  prove every row in rows { row.0.0 == id and state.points.row((id, row.0.1)) == row.1 }
+  prove every name: Text {
+    state.points.row((id, name)) is none or any row in rows { row.0.1 == name }
+  }
+
+  for at, ((_, name), point) in rows {
+    invariant every other, reference in standing.references {
+      reference.service is :in_use
+        and state.points.row((id, other)) is some(:reference(entered))
+        and entered == reference.height
+    }
+
+    invariant every other, markers in standing.monitoring {
+      markers.replaced_at.is_empty() and state.points.row((id, other)) is some(:monitoring)
+    }
+
+    invariant every row in rows[..at] {
+      standing.references.has(row.0.1) or standing.monitoring.has(row.0.1)
+    }
+
     match point {
       :reference(height) => standing.references[name] = Reference { height }
       :monitoring => standing.monitoring[name] = Markers {}
     }
   }
 
-  for approval in state.approvals.all().under(id).values() { standing.apply(approval.decision) }
+  standing
+}
+
+pub fn Standing.new(state: State, id: Str) -> Standing {
+  claim succeeds == (state.sites.row(id) is not none)
+  claim if succeeds {
+    result.id == id and result.is_after(state, state.approved(id))
+  }
+
+  var standing = Standing.undecided(state, id)
+  decisions = state.decisions(id)
+  for at, decision in decisions {
+    invariant standing.id == id and standing.is_after(state, decisions[..at])
+
+    spec before = standing
+    standing.apply(decision)
+    proof one_more(before, standing, state, decisions[..at], decision)
+  }
+
   standing
 }
 
@@ -75,6 +173,9 @@ fn Standing.references_at(self, surveyed_at: Moment) -> Heights {
 pub fn Standing.check(self, book: FieldBook) -> Checks {
   claim identical(result, Checks(book.loops, @site, @references_at(book.surveyed_at)))
 
+  // The heights in a round's report are the ones that go into the history.
+  claim identical(result.heights_mm, @heights(book))
+
   // A reference gets a verdict just if it wasn't retired by then, and a loop that closes visits it.
   claim every name: Text {
     result.references.has(name)
@@ -90,8 +191,56 @@ pub fn Standing.heights(self, book: FieldBook) -> Heights {
   datum.heights(book.loops, @site.loop_tolerance, @references_at(book.surveyed_at))
 }
 
+// Whether this differs from `before` by the decision, and in nothing else.
+pub spec fn Standing.follows(self, before: Standing, decision: Decision) -> Bool {
+  @id == before.id and every state: State {
+    every earlier: Decisions {
+      if before.is_after(state, earlier.list) { @is_after(state, earlier.list + [decision]) }
+    }
+  }
+}
+
+spec data Decisions { list: List<Decision> }
+
+spec fn Standing.may_retire(self, retirement: Retirement) -> Bool {
+  match @references.get(retirement.point)?.service {
+    some(:in_use) => @references.entry_list().count(entry => entry.value.service is :in_use) > 1
+    some(:retired_from(current)) => retirement.from is not some(from) or from < current
+    some(:retired_throughout) | none => false
+  }
+}
+
 // Where the site would stand after this decision. Fails if it can't be made.
 pub fn Standing.after(self, decision: Decision, state: State) -> Standing {
+  claim if succeeds { result.follows(self, decision) }
+  claim succeeds == match decision {
+    :accept_round(choice) => @status(choice.round) is :pending
+      and state.rounds.row((@id, choice.round)) is some(round)
+      and not @heights(round.book).is_empty()
+    :reject_round(choice) =>
+      @status(choice.round) is :pending and state.rounds.row((@id, choice.round)) is not none
+    :retire_reference(retirement) => @may_retire(retirement)
+    :replace_marker(replacement) => not @references.has(replacement.point)
+      and @monitoring.get(replacement.point) is some(markers)
+      and not markers.replaced_at.has(replacement.at)
+    :correct_height(correction) => @references.has(correction.point)
+  }
+
+  // Nothing is undone: a decided round keeps its status, and a retired reference stays out.
+  claim if succeeds {
+    every round: Text {
+      @status(round) is :pending or result.status(round) == @status(round)
+    }
+  }
+
+  claim if succeeds {
+    every name: Text {
+      every at: Moment {
+        @known_height(name, at) is not none or result.known_height(name, at) is none
+      }
+    }
+  }
+
   match decision {
     :accept_round(choice) => if @heights(@pending_book(choice.round, state)).is_empty() {
       fail error.conflict("No loop that closes is tied to a reference.", code: "no_heights")
@@ -143,7 +292,22 @@ fn Standing.check_replacement(self, replacement: Replacement) {
   }
 }
 
+pub proof fn one_more(
+  before: Standing,
+  after: Standing,
+  state: State,
+  earlier: [Decision],
+  decision: Decision,
+) {
+  require before.is_after(state, earlier), after.follows(before, decision)
+  claim after.is_after(state, earlier + [decision])
+
+  prove before.is_after(state, Decisions { list: earlier }.list)
+}
+
 fn Standing.apply(edit self, decision: Decision) {
+  claim @follows(old self, decision)
+
   match decision {
     :accept_round(choice) => @decided[choice.round] = :accepted
     :reject_round(choice) => @decided[choice.round] = :rejected

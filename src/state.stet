@@ -51,6 +51,31 @@ pub fn State.round(self, site: Str, id: Str) -> Round { error.found(@rounds.get(
 // A site starts at revision 0, and each approval takes it to the next.
 pub fn State.revision(self, site: Str) -> Int { @approvals.count_under(site) }
 
+// What has been approved for a site, in the order of its revisions.
+pub spec fn State.approved(self, site: Str) -> [Decision] {
+  @approvals.entries().filter(row => row.0.0 == site).map(row => row.1.decision)
+}
+
+pub fn State.decisions(self, site: Str) -> List<Decision> {
+  claim result == @approved(site)
+
+  rows = @approvals.all().under(site).to_list()
+  spec stored = @approvals.entries().filter(row => row.0.0 == site)
+  prove rows.strictly_sorted((a, b) => a.0 < b.0)
+  prove @approvals.entries().strictly_sorted((a, b) => a.0 < b.0)
+  prove stored.strictly_sorted((a, b) => a.0 < b.0)
+  prove every row in rows {
+    row.0.0 == site and any other in @approvals.entries() { identical(row, other) }
+  }
+
+  prove every row in stored {
+    any other in rows { identical(row, other) }
+  }
+
+  proof same_members_sorted(rows, stored, (a, b) => a.0 < b.0)
+  rows.map(row => row.1.decision)
+}
+
 pub const database = saved_state.Database<State>.new()
 
 pub State is saved_state.Stored {
