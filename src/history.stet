@@ -4,7 +4,8 @@ import format
 import json { Json }
 import server/http
 import ./datum { Heights }
-import ./settlement { Change, Figure, Figures, Observation }
+import ./field_book { FieldBook }
+import ./settlement { Change, Figure, Figures, Markers, Observation }
 import ./standing { Standing }
 import ./state { State }
 
@@ -13,10 +14,68 @@ pub const route_limits = http.Options { cpu: 60s, memory: 1 << 30, time_limit: 1
 
 data AcceptedRound { id: Text, surveyed_at: Moment, heights: Heights }
 
-// In the order that they were surveyed, and on a tie, that they were uploaded.
+// The round's field book, if it's one of this site's and has been accepted.
+pub spec fn accepted_book(state: State, standing: Standing, id: Str) -> FieldBook? {
+  if standing.status(id) is :accepted { state.rounds.row((standing.id, id))?.book } else { none }
+}
+
+// Rounds are in the order that they were surveyed. On a tie it's that of their ids, which the store
+// gives out in the order of upload.
+spec fn AcceptedRound.precedes(self, other: AcceptedRound) -> Bool {
+  @surveyed_at < other.surveyed_at or (@surveyed_at == other.surveyed_at and @id < other.id)
+}
+
+spec fn are_in_order(rounds: [AcceptedRound]) -> Bool {
+  every j, later in rounds {
+    every i in 0..j { rounds[i].precedes(later) and rounds[i].id != later.id }
+  }
+}
+
 fn accepted_rounds(state: State, standing: Standing) -> List<AcceptedRound> {
+  claim succeeds and are_in_order(result)
+  claim succeeds and every round in result {
+    accepted_book(state, standing, round.id) is some(book)
+      and round.surveyed_at == book.surveyed_at
+      and identical(round.heights, standing.heights(book))
+  }
+
+  claim succeeds and every id: Text {
+    accepted_book(state, standing, id) is none or any round in result { round.id == id }
+  }
+
   var rounds = List<AcceptedRound>()
-  for (site, id) in state.rounds.all().under(standing.id).keys() {
+  keys = state.rounds.all().under(standing.id).keys()
+  prove every key in keys {
+    key.0 == standing.id and state.rounds.row((standing.id, key.1)) is not none
+  }
+
+  prove every id: Text {
+    state.rounds.row((standing.id, id)) is none or any key in keys { key.1 == id }
+  }
+
+  prove every j, later in keys {
+    every i in 0..j { keys[i].1 < later.1 }
+  }
+
+  for done, (site, id) in keys {
+    invariant every j, later in rounds {
+      every i in 0..j { rounds[i].id < later.id }
+    }
+
+    invariant every round in rounds {
+      every at in done..keys.size { round.id < keys[at].1 }
+    }
+
+    invariant every round in rounds {
+      accepted_book(state, standing, round.id) is some(its_book)
+        and round.surveyed_at == its_book.surveyed_at
+        and identical(round.heights, standing.heights(its_book))
+    }
+
+    invariant every key in keys[..done] {
+      standing.status(key.1) is not :accepted or any round in rounds { round.id == key.1 }
+    }
+
     if standing.status(id) is not :accepted { continue }
     book = state.round(site, id).book
     rounds.push(AcceptedRound {
@@ -35,23 +94,133 @@ pub type History {
   figures: Map<Text, Figures>,     // by monitoring point
 }
 
-pub fn History.new(state: State, standing: Standing) -> History {
-  rounds = accepted_rounds(state, standing)
-  var figures = Map<Text, Figures>()
-  for point, markers in standing.monitoring {
-    var ids = List<Text>(), series = List<Observation>()
-    for round in rounds {
-      height = round.heights.get(point) else continue
-      ids.push(round.id)
-      series.push(Observation { marker: markers.number_at(round.surveyed_at), height })
-    }
+// Whether these figures are in order of time, start at zero, and each follow from the one before.
+// Across a replacement the settlement is carried over, and otherwise it grows by the drop in
+// height.
+spec fn accumulates(figures: Figures, markers: Markers, surveyed_at: Map<Text, Moment>) -> Bool {
+  entries = figures.entry_list()
+  every at, entry in entries {
+    surveyed_at.get(entry.key) is some(time)
+      and entry.value.marker == markers.number_at(time)
+      and if at == 0 {
+        entry.value.settlement == 0
+      } else {
+        last = entries[at - 1]
+        surveyed_at.get(last.key) is some(last_time)
+          and (last_time < time or (last_time == time and last.key < entry.key))
+          and entry.value.settlement.units - last.value.settlement.units
+            == if markers.replaced_at.any(it => last_time < it <= time) {
+              0
+            } else {
+              last.value.height.units - entry.value.height.units
+            }
+      }
+  }
+}
 
-    var by_round = Figures()
-    for at, figure in settlement.accumulate(series) { by_round[ids[at]] = figure }
-    figures[point] = by_round
+// One point's figures, from the rounds that gave it a height.
+fn figures_of(point: Str, markers: Markers, rounds: [AcceptedRound]) -> Figures {
+  proved require are_in_order(rounds)
+  claim every round in rounds { result.get(round.id)?.height == round.heights.get(point) }
+  claim every id, _ in result {
+    any round in rounds { round.id == id }
   }
 
-  History { surveyed_at: Map.of(rounds, round => (round.id, round.surveyed_at)), figures }
+  claim every times: Map<Text, Moment> {
+    if every round in rounds { times.get(round.id) == round.surveyed_at } {
+      accumulates(result, markers, times)
+    }
+  }
+
+  spec seen = rounds.filter(round => round.heights.has(point))
+  var ids = List<Text>(), series = List<Observation>()
+  for done, round in rounds {
+    spec so_far = rounds[..done].filter(it => it.heights.has(point))
+
+    invariant ids.size == so_far.size and series.size == so_far.size
+    invariant every at, it in so_far {
+      ids[at] == it.id
+        and it.heights.get(point) == series[at].height
+        and series[at].marker == markers.number_at(it.surveyed_at)
+    }
+
+    height = round.heights.get(point) else continue
+    ids.push(round.id)
+    series.push(Observation { marker: markers.number_at(round.surveyed_at), height })
+  }
+
+  prove are_in_order(seen)
+  figures = settlement.accumulate(series)
+  var by_round = Figures()
+  for at, figure in figures {
+    invariant by_round.size == at
+    invariant every i, entry in by_round.entry_list() {
+      entry.key == ids[i] and entry.value == figures[i]
+    }
+
+    by_round[ids[at]] = figure
+  }
+
+  prove every at, round in seen { by_round.get(round.id) == figures[at] }
+  prove every at in 1..seen.size {
+    (series[at - 1].marker != series[at].marker)
+      == markers.replaced_at.any(it => seen[at - 1].surveyed_at < it <= seen[at].surveyed_at)
+  } by {
+    settlement.markers_differ_just_across_a_replacement(
+      markers,
+      seen[at - 1].surveyed_at,
+      seen[at].surveyed_at,
+    )
+  }
+
+  by_round
+}
+
+pub fn History.new(state: State, standing: Standing) -> History {
+  claim succeeds and every id: Text {
+    result.surveyed_at.get(id) == accepted_book(state, standing, id)?.surveyed_at
+  }
+
+  claim succeeds
+    and every point: Text { result.figures.has(point) == standing.monitoring.has(point) }
+
+  // A point has a figure for each accepted round that gives it a height, and for no other.
+  claim succeeds and every point, figures in result.figures {
+    every id: Text {
+      figures.get(id)?.height
+        == if accepted_book(state, standing, id) is some(book) {
+          standing.heights(book).get(point)
+        } else {
+          none
+        }
+    }
+  }
+
+  claim succeeds and every point, markers in standing.monitoring {
+    result.figures.get(point) is some(figures) and accumulates(figures, markers, result.surveyed_at)
+  }
+
+  rounds = accepted_rounds(state, standing)
+  surveyed_at = Map.of(rounds, round => (round.id, round.surveyed_at))
+  prove every round in rounds { surveyed_at.get(round.id) == round.surveyed_at }
+  var figures = Map<Text, Figures>()
+  for point, markers in standing.monitoring {
+    invariant every name, found in figures {
+      standing.monitoring.get(name) is some(its_markers)
+        and accumulates(found, its_markers, surveyed_at)
+    }
+
+    invariant every name, found in figures {
+      (every round in rounds { found.get(round.id)?.height == round.heights.get(name) })
+        and every id, _ in found {
+          any round in rounds { round.id == id }
+        }
+    }
+
+    figures[point] = figures_of(point, markers, rounds)
+  }
+
+  History { surveyed_at, figures }
 }
 
 pub data DatedFigure is Json { surveyed_at: Moment, round: Text, figure: format.Flat<Figure> }
