@@ -27,6 +27,13 @@ data PreviewView is Json {
 }
 
 fn PreviewView.new(id: Str, state: State, site: Str, decision: Decision) -> PreviewView {
+  claim succeeds == (Standing(state, site) returns now and now.after(decision, state) succeeds)
+  claim if succeeds {
+    now = Standing(state, site)
+    result.decision == decision
+      and History(state, now).differs_by(History(state, now.after(decision, state)), result.changes)
+  }
+
   before = Standing(state, site)
   after = before.after(decision, state)
   checks = if decision is :accept_round(choice) {

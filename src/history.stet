@@ -226,6 +226,17 @@ pub fn History.new(state: State, standing: Standing) -> History {
 pub data DatedFigure is Json { surveyed_at: Moment, round: Text, figure: format.Flat<Figure> }
 
 pub fn History.by_point(self) -> Map<Text, List<DatedFigure>> {
+  claim every point: Text { result.has(point) == @figures.has(point) }
+  claim every point, listed in result {
+    @figures.get(point) is some(figures)
+      and listed.size == figures.size
+      and every at, entry in figures.entry_list() {
+        listed[at].round == entry.key
+          and listed[at].figure.value == entry.value
+          and @surveyed_at.get(entry.key) == listed[at].surveyed_at
+      }
+  }
+
   var found = Map<Text, List<DatedFigure>>()
   for point, figures in @figures {
     found[point] = figures.map((round, figure) => {
@@ -239,18 +250,62 @@ pub fn History.by_point(self) -> Map<Text, List<DatedFigure>> {
 
 pub data DatedChange is Json { surveyed_at: Moment, change: format.Flat<Change> }
 
+pub spec fn History.figure(self, point: Str, round: Str) -> Figure? {
+  (try @figures.get(point)).get(round)
+}
+
+// Whether `shown` has each of the point's figures that differs, with its real values and date, and
+// nothing else.
+spec fn History.differs_at(self, after: History, point: Str, shown: [DatedChange]) -> Bool {
+  is_complete = every round: Text {
+    if @figure(point, round) != after.figure(point, round) {
+      any dated in shown { dated.change.value.round == round }
+    }
+  }
+
+  is_complete and every dated in shown {
+    change = dated.change.value
+    change.before != change.after
+      and change.before == @figure(point, change.round)
+      and change.after == after.figure(point, change.round)
+      and after.surveyed_at.get(change.round) == dated.surveyed_at
+  }
+}
+
+pub spec fn History.differs_by(self, after: History, shown: Map<Text, List<DatedChange>>) -> Bool {
+  every point: Text { @differs_at(after, point, shown.get(point) else []) }
+}
+
+fn History.changes_at(self, after: History, point: Str) -> List<DatedChange> {
+  claim @differs_at(after, point, result)
+
+  figures = @figures.get(point) else panic("the point is one of this history's")
+  new_figures = after.figures.get(point) else panic("no decision removes a point")
+  var changes = settlement.changes(figures, new_figures).map(change => {
+    surveyed_at = after.surveyed_at.get(change.round) else panic("an accepted round stays accepted")
+    DatedChange { surveyed_at, change: format.Flat(change) }
+  })
+
+  changes.sort_by(change => change.surveyed_at)
+  changes
+}
+
 // Compares two histories of one site, and leaves out the points at which nothing changes.
 pub fn History.changes_to(self, after: History) -> Map<Text, List<DatedChange>> {
-  var found = Map<Text, List<DatedChange>>()
-  for point, figures in @figures {
-    new_figures = after.figures.get(point) else panic("no decision removes a point")
-    var changes = settlement.changes(figures, new_figures).map(change => {
-      surveyed_at =
-        after.surveyed_at.get(change.round) else panic("an accepted round stays accepted")
-      DatedChange { surveyed_at, change: format.Flat(change) }
-    })
+  proved require every point: Text { after.figures.has(point) == @figures.has(point) }
+  claim @differs_by(after, result)
 
-    changes.sort_by(change => change.surveyed_at)
+  var found = Map<Text, List<DatedChange>>()
+  for point, _ in @figures {
+    invariant every other: Text {
+      if _rest.has(other) {
+        not found.has(other)
+      } else {
+        @differs_at(after, other, found.get(other) else [])
+      }
+    }
+
+    changes = @changes_at(after, point)
     if not changes.is_empty() { found[point] = changes }
   }
 
