@@ -42,6 +42,12 @@ pub spec fn Loop.reaches(self, point: Str, at: Int) -> Bool {
     and every later in at + 1..@setups.size { @setups[later].to != point }
 }
 
+// Whether it ends where it began, and reaches no point twice.
+spec fn Loop.is_simple(self) -> Bool {
+  @reaches(@start, @setups.size - 1)
+    and every at, setup in @setups { setup.to is not some(point) or @reaches(point, at) }
+}
+
 pub type Note = Text where it.size <= 2_000
 
 pub data FieldBook { surveyed_at: Moment, note: Note = "", loops: List<Loop> }
@@ -50,10 +56,24 @@ pub data FieldBook { surveyed_at: Moment, note: Note = "", loops: List<Loop> }
 
 pub FieldBook is Json
 
+pub fn FieldBook.visits_only(self, is_on_site: fn(Str) -> Bool) -> Bool {
+  @loops.all(circuit => circuit.setups.all(setup => setup.to is not some(to) or is_on_site(to)))
+}
+
 // Fails with a 400 unless each loop leaves a point of the site, visits others once each, and
 // returns.
 pub fn FieldBook.check_routes(self, is_on_site: fn(Str) -> Bool) {
+  claim if succeeds { @visits_only(is_on_site) }
+  claim if succeeds {
+    every circuit in @loops { circuit.is_simple() }
+  }
+
   for index, circuit in @loops {
+    invariant every done in @loops[..index] { done.is_simple() }
+    invariant every done in @loops[..index] {
+      every setup in done.setups { setup.to is not some(to) or is_on_site(to) }
+    }
+
     path = "loops[{index}]"
     if not is_on_site(circuit.start) { fail invalid("{path}.start", "isn't a point of this site") }
 
@@ -64,6 +84,16 @@ pub fn FieldBook.check_routes(self, is_on_site: fn(Str) -> Bool) {
 
     var visited = Set<Text>()
     for at, setup in circuit.setups {
+      invariant every done in circuit.setups[..at] {
+        done.to is not some(to) or (visited.has(to) and is_on_site(to))
+      }
+
+      invariant every j in 0..at {
+        every i in 0..j {
+          circuit.setups[i].to is none or circuit.setups[i].to != circuit.setups[j].to
+        }
+      }
+
       point = setup.to else continue
       field = "{path}.setups[{at}].to"
       if not is_on_site(point) { fail invalid(field, "isn't a point of this site") }

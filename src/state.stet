@@ -86,8 +86,22 @@ pub State is saved_state.Stored {
     // A new table won't compile until it's listed here.
     State { sites, points, rounds, previews, approvals } = after
 
-    tx.guard_rule("a site is never altered", sites.all_old_rows(before.sites, _ => false))
-    tx.guard_rule("a point is never altered", points.all_old_rows(before.points, _ => false))
+    kept_sites =
+      tx.keeps_rule("a site is never altered", sites.all_old_rows(before.sites, _ => false))
+    proved require kept_sites
+
+    kept_points =
+      tx.keeps_rule("a point is never altered", points.all_old_rows(before.points, _ => false))
+    proved require kept_points
+
+    // Otherwise a point that was added later could change old figures, with no approval.
+    names_known_points = rounds.all_changes(before.rounds, ((site, _), _, added) => {
+      added is not some(round) or round.book.visits_only(name => points.has((site, name)))
+    })
+
+    kept_names_known_points =
+      tx.keeps_rule("a round visits only its site's points", names_known_points)
+    proved require kept_names_known_points
 
     kept_readings = tx.keeps_rule(
       "raw readings are never altered",

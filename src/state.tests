@@ -52,6 +52,13 @@ test "a point is never altered" {
   expect not is_allowed(state => state.points.remove(("depot", "A")))
 }
 
+test "a round visits only its site's points" {
+  var stray = round_with(499)
+  stray.book.loops.push(around([("A", 1000), ("Q", 600)]))
+  expect not is_allowed(state => state.rounds.insert(("depot", "second"), stray))
+  expect not is_allowed(state => state.rounds.insert(("other", "second"), round_with(499)))
+}
+
 test "raw readings are never altered" {
   expect is_allowed(state => state.rounds.insert(("depot", "second"), round_with(499)))
   expect not is_allowed(state => state.rounds.put(("depot", "first"), round_with(499)))
