@@ -76,6 +76,57 @@ pub fn State.decisions(self, site: Str) -> List<Decision> {
   rows.map(row => row.1.decision)
 }
 
+// Whether each site's approvals are numbered from 1 up to its revision.
+pub spec fn State.has_numbered_approvals(self) -> Bool {
+  every site: Text {
+    every number: Int {
+      (@approvals.row((site, number)) is not none)
+        == (1 <= number <= @approvals.count_in(:under(site)))
+    }
+  }
+}
+
+// Whether each point that a round visits is stored, and so is each round that has been accepted.
+pub spec fn State.has_all_that_it_names(self) -> Bool {
+  has_points = every key: (Text, Text) {
+    if @rounds.row(key) is some(round) {
+      every circuit in round.book.loops {
+        every setup in circuit.setups {
+          setup.to is not some(to) or @points.row((key.0, to)) is not none
+        }
+      }
+    }
+  }
+
+  has_points and every key: (Text, Int) {
+    if @approvals.row(key)?.decision is some(:accept_round(choice)) {
+      @rounds.row((key.0, choice.round)) is not none
+    }
+  }
+}
+
+// What's true of an empty store, and that `rules` proves every change to keep true.
+pub spec fn State.is_valid(self) -> Bool { @has_numbered_approvals() and @has_all_that_it_names() }
+
+pub proof fn new_state_is_valid() { claim State {}.is_valid() }
+
+// Whether this has every row that `earlier` had, apart from the previews.
+pub spec fn State.extends(self, earlier: State) -> Bool {
+  (every id: Text {
+    earlier.sites.row(id) is none or identical(@sites.row(id), earlier.sites.row(id))
+  })
+    and (every key: (Text, Text) {
+      earlier.points.row(key) is none or identical(@points.row(key), earlier.points.row(key))
+    })
+    and (every key: (Text, Text) {
+      earlier.rounds.row(key) is none or identical(@rounds.row(key), earlier.rounds.row(key))
+    })
+    and (every key: (Text, Int) {
+      earlier.approvals.row(key) is none
+        or identical(@approvals.row(key), earlier.approvals.row(key))
+    })
+}
+
 pub const database = saved_state.Database<State>.new()
 
 pub State is saved_state.Stored {
@@ -130,10 +181,26 @@ pub State is saved_state.Stored {
     )
     proved require kept_is_previewed
 
+    // Otherwise an upload could arrive already accepted. The preview finds the round, but in an
+    // earlier request, so this rule is only checked.
+    accepts_uploaded = approvals.all_changes(before.approvals, ((site, _), _, added) => {
+      added?.decision is not some(:accept_round(choice)) or rounds.has((site, choice.round))
+    })
+
+    tx.guard_rule("only an uploaded round is accepted", accepts_uploaded)
+
     is_engineer = tx.role == Role.engineer.rank
     only_engineers = previews.all_changes(before.previews, (_, _, _) => is_engineer)
       and approvals.all_changes(before.approvals, (_, _, _) => is_engineer)
 
     tx.guard_rule("only an engineer previews or approves", only_engineers)
+
+    if not tx.skips_proof {
+      proved require after.extends(before)
+      proved require if before.has_numbered_approvals() { after.has_numbered_approvals() }
+      proved require if before.has_all_that_it_names() and accepts_uploaded {
+        after.has_all_that_it_names()
+      }
+    }
   }
 }

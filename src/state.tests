@@ -16,6 +16,7 @@ fn round_with(height: Mm) -> Round {
 }
 
 const accept = Decision.accept_round(RoundChoice { round: "first" })
+const accept_missing = Decision.accept_round(RoundChoice { round: "missing" })
 const reject = Decision.reject_round(RoundChoice { round: "earlier" })
 
 fn approve(edit state: State, decision: Decision, preview: Str, revision: Int) {
@@ -33,6 +34,9 @@ fn is_allowed(make_edit: fn(edit State), role: Role = :engineer) -> Bool {
   for (id, revision, engineer) in [("fresh", 1, "eve"), ("stale", 0, "eve"), ("ed's", 1, "ed")] {
     before.previews.insert(("depot", id), Preview { decision: accept, revision, engineer })
   }
+
+  early = Preview { decision: accept_missing, revision: 1, engineer: "eve" }
+  before.previews.insert(("depot", "early"), early)
 
   var after = copy before, tx = saved_state.fake_tx("eve", Moment.epoch(), role.rank)
   make_edit(edit after)
@@ -77,6 +81,10 @@ test "a decision is previewed by its approver, on the current revision" {
   for preview in ["stale", "ed's", "missing"] {
     expect not is_allowed(state => approve(edit state, accept, preview, 2))
   }
+}
+
+test "only an uploaded round is accepted" {
+  expect not is_allowed(state => approve(edit state, accept_missing, "early", 2))
 }
 
 test "only an engineer previews or approves" {
