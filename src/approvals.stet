@@ -13,6 +13,8 @@ import ./paging { Page, Wanted }
 import ./standing { Standing }
 import ./state { Approval, database, Preview, Signature, State }
 
+part proofs/approvals
+
 pub fn add_routes(edit router: http.Router<Text>) {
   router.with(history.route_limits, group => group.write("POST /sites/:site/previews", preview))
   router.write("POST /sites/:site/approvals", approve)

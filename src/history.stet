@@ -4,10 +4,13 @@ import format
 import json { Json }
 import server/http
 import ./datum { Heights }
+import ./decision { Decision }
 import ./field_book { FieldBook }
 import ./settlement { Change, Figure, Figures, Markers, Observation }
 import ./standing { Standing }
 import ./state { State }
+
+part proofs/history
 
 // The limits for a route that recalculates a history. They leave room for the largest site.
 pub const route_limits = http.Options { cpu: 60s, memory: 1 << 30, time_limit: 120s }
@@ -36,6 +39,7 @@ fn accepted_rounds(state: State, standing: Standing) -> List<AcceptedRound> {
   claim succeeds and every round in result {
     accepted_book(state, standing, round.id) is some(book)
       and round.surveyed_at == book.surveyed_at
+      and standing.heights(book) returns _
       and identical(round.heights, standing.heights(book))
   }
 
@@ -69,6 +73,7 @@ fn accepted_rounds(state: State, standing: Standing) -> List<AcceptedRound> {
     invariant every round in rounds {
       accepted_book(state, standing, round.id) is some(its_book)
         and round.surveyed_at == its_book.surveyed_at
+        and standing.heights(its_book) returns _
         and identical(round.heights, standing.heights(its_book))
     }
 
@@ -183,6 +188,10 @@ pub fn History.new(state: State, standing: Standing) -> History {
 
   claim succeeds
     and every point: Text { result.figures.has(point) == standing.monitoring.has(point) }
+
+  claim every id: Text {
+    if accepted_book(state, standing, id) is some(book) { standing.heights(book) returns _ }
+  }
 
   // A point has a figure for each accepted round that gives it a height, and for no other.
   claim succeeds and every point, figures in result.figures {

@@ -37,6 +37,10 @@ pub type Standing {
 
 // Each of these follows one thing through a site's decisions, of which the latest counts.
 pub spec fn status_after(decisions: [Decision], round: Str) -> Status {
+  claim if result is :accepted {
+    any decision in decisions { decision is :accept_round(choice) and choice.round == round }
+  }
+
   match decisions.last() {
     none => :pending
     some(:accept_round(choice)) if choice.round == round => :accepted
@@ -188,6 +192,12 @@ pub fn Standing.check(self, book: FieldBook) -> Checks {
 }
 
 pub fn Standing.heights(self, book: FieldBook) -> Heights {
+  claim every point, _ in result {
+    any circuit in book.loops {
+      closure.is_within(circuit, @site.loop_tolerance) and circuit.visits(point)
+    }
+  }
+
   datum.heights(book.loops, @site.loop_tolerance, @references_at(book.surveyed_at))
 }
 
@@ -326,4 +336,44 @@ fn Standing.apply(edit self, decision: Decision) {
   }
 
   @revision += 1
+}
+
+// Whether these are one site's standings after the same decisions, in a store and in a later one.
+pub spec fn are_alike(
+  then: State,
+  a: Standing,
+  now: State,
+  b: Standing,
+  decisions: [Decision],
+) -> Bool {
+  then.has_all_that_it_names()
+    and now.extends(then)
+    and a.id == b.id
+    and a.is_after(then, decisions)
+    and b.is_after(now, decisions)
+}
+
+pub proof fn same_height(
+  then: State,
+  a: Standing,
+  now: State,
+  b: Standing,
+  decisions: [Decision],
+  id: Str,
+  book: FieldBook,
+  point: Str,
+) {
+  require are_alike(then, a, now, b, decisions)
+  require then.rounds.row((a.id, id)) is some(round) and identical(round.book, book)
+  require a.heights(book) returns _, b.heights(book) returns _
+  claim a.heights(book).get(point) == b.heights(book).get(point)
+
+  at = book.surveyed_at
+  datum.same_height(
+    book.loops,
+    a.site.loop_tolerance,
+    a.references_at(at),
+    b.references_at(at),
+    point,
+  )
 }

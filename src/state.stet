@@ -51,28 +51,31 @@ pub fn State.round(self, site: Str, id: Str) -> Round { error.found(@rounds.get(
 // A site starts at revision 0, and each approval takes it to the next.
 pub fn State.revision(self, site: Str) -> Int { @approvals.count_under(site) }
 
+spec fn State.approvals_of(self, site: Str) -> [((Text, Int), Approval)] {
+  claim result.strictly_sorted((a, b) => a.0 < b.0)
+  claim every row in result {
+    row.0.0 == site and identical(@approvals.row((site, row.0.1)), some(row.1))
+  }
+
+  claim every number: Int {
+    @approvals.row((site, number)) is none or any row in result { row.0.1 == number }
+  }
+
+  prove @approvals.entries().strictly_sorted((a, b) => a.0 < b.0)
+
+  @approvals.entries().filter(row => row.0.0 == site)
+}
+
 // What has been approved for a site, in the order of its revisions.
 pub spec fn State.approved(self, site: Str) -> [Decision] {
-  @approvals.entries().filter(row => row.0.0 == site).map(row => row.1.decision)
+  @approvals_of(site).map(row => row.1.decision)
 }
 
 pub fn State.decisions(self, site: Str) -> List<Decision> {
   claim result == @approved(site)
 
   rows = @approvals.all().under(site).to_list()
-  spec stored = @approvals.entries().filter(row => row.0.0 == site)
-  prove rows.strictly_sorted((a, b) => a.0 < b.0)
-  prove @approvals.entries().strictly_sorted((a, b) => a.0 < b.0)
-  prove stored.strictly_sorted((a, b) => a.0 < b.0)
-  prove every row in rows {
-    row.0.0 == site and any other in @approvals.entries() { identical(row, other) }
-  }
-
-  prove every row in stored {
-    any other in rows { identical(row, other) }
-  }
-
-  proof same_members_sorted(rows, stored, (a, b) => a.0 < b.0)
+  proof same_members_sorted(rows, @approvals_of(site), (a, b) => a.0 < b.0)
   rows.map(row => row.1.decision)
 }
 
@@ -125,6 +128,35 @@ pub spec fn State.extends(self, earlier: State) -> Bool {
       earlier.approvals.row(key) is none
         or identical(@approvals.row(key), earlier.approvals.row(key))
     })
+}
+
+// A site's decisions change only with its revision, and then by the one that was approved.
+pub proof fn decisions_follow_revisions(then: State, now: State, site: Str) {
+  require then.has_numbered_approvals(), now.has_numbered_approvals(), now.extends(then)
+
+  spec revision = now.revision(site)
+  claim if revision == then.revision(site) { now.approved(site) == then.approved(site) }
+  claim if revision == then.revision(site) + 1 {
+    now.approvals.row((site, revision)) is some(approval)
+      and now.approved(site) == then.approved(site) + [approval.decision]
+  }
+
+  (earlier, later) = (then.approvals_of(site), now.approvals_of(site))
+  if revision == then.revision(site) {
+    same_members_sorted(later, earlier, (a, b) => a.0 < b.0)
+  } else if revision == then.revision(site) + 1
+      and later.first_where(row => row.0.1 == revision) is some(added) {
+    prove every row in earlier { row.0 < added.0 }
+    prove every row in later {
+      identical(row, added) or any other in earlier { identical(row, other) }
+    }
+
+    prove every row in earlier {
+      any other in later { identical(row, other) }
+    }
+
+    same_members_sorted(later, earlier + [added], (a, b) => a.0 < b.0)
+  }
 }
 
 pub const database = saved_state.Database<State>.new()

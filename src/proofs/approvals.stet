@@ -1,0 +1,62 @@
+// Proves that no settlement figure changes, except as an approved preview showed. `then` and `now`
+// are the store at two times, with any uploads, new points and other sites' decisions in between.
+// `State.rules` shows that each change leaves it valid, and extends what it had.
+part of approvals
+
+proof fn accepted_rounds_are_stored(state: State, site: Str) {
+  require state.is_valid()
+  claim every id: Text {
+    standing.status_after(state.approved(site), id) is not :accepted
+      or state.rounds.row((site, id)) is not none
+  }
+}
+
+pub proof fn no_figure_changes_without_an_approval(then: State, now: State, site: Str, point: Str) {
+  require then.is_valid(), now.is_valid(), now.extends(then)
+  require now.revision(site) == then.revision(site)
+  require Standing(then, site) returns a and History(then, a) returns _
+  require Standing(now, site) returns b and History(now, b) returns _
+  claim every round: Text {
+    History(now, Standing(now, site)).figure(point, round)
+      == History(then, Standing(then, site)).figure(point, round)
+  }
+
+  state.decisions_follow_revisions(then, now, site)
+  accepted_rounds_are_stored(then, site)
+  history.same_figures(
+    then,
+    Standing(then, site),
+    now,
+    Standing(now, site),
+    then.approved(site),
+    point,
+  )
+}
+
+// The preview was worked out `then`, and its decision is the site's one approval since.
+pub proof fn an_approval_gives_the_previewed_figures(
+  then: State,
+  now: State,
+  site: Str,
+  decision: Decision,
+  point: Str,
+) {
+  require then.is_valid(), now.is_valid(), now.extends(then)
+  require now.revision(site) == then.revision(site) + 1
+  require now.approvals.row((site, now.revision(site)))?.decision == decision
+  require Standing(then, site) returns a
+    and a.after(decision, then) returns next
+    and History(then, next) returns _
+  require Standing(now, site) returns b and History(now, b) returns _
+
+  spec previewed = Standing(then, site).after(decision, then)
+  claim every round: Text {
+    History(now, Standing(now, site)).figure(point, round)
+      == History(then, previewed).figure(point, round)
+  }
+
+  state.decisions_follow_revisions(then, now, site)
+  accepted_rounds_are_stored(then, site)
+  standing.one_more(Standing(then, site), previewed, then, then.approved(site), decision)
+  history.same_figures(then, previewed, now, Standing(now, site), now.approved(site), point)
+}
