@@ -1,7 +1,10 @@
+import random
 import ./books { around, misread }
+import ./round_model { Report }
+
+const site = Site { name: "Depot", loop_tolerance: 2, reference_tolerance: 1 }
 
 fn check(loops: [Loop]) -> Checks {
-  site = Site { name: "Depot", loop_tolerance: 2, reference_tolerance: 1 }
   Checks(loops, site, Map.of_pairs([("A", Mm(1000)), ("B", Mm(1200))]))
 }
 
@@ -19,4 +22,35 @@ test "loops conflict if they differ by more than the reference tolerance" {
   first = around([("A", 1000), ("P", 500)])
   expect check([first, around([("A", 1000), ("P", each(499, 501))])]).loop_conflicts.is_empty()
   expect check([first, around([("A", 1000), ("P", each(498.99, 501.01))])]).loop_conflicts.size == 1
+}
+
+const known: Heights =
+  Map.of_pairs([("A", Mm(1000)), ("B", Mm(1200.01)), ("C", Mm(-900)), ("D", Mm(0))])
+
+// Checks a random field book, and expects the model to agree.
+fn check_random_book(seed: u64) -> Checks {
+  var rng = random.new(seed), points = copy known
+  for name in ["P", "Q", "R", "S"] { points[name] = Mm(rng.below(2_000) - 1_000) }
+  loops = round_model.random_loops(edit rng, points)
+  checks = Checks(loops, site, known)
+  expect json.decode<Report>(json.encode(checks)) == Report(loops, known)
+  checks
+}
+
+test "a round's checks agree with a plain model" (seed: u64) { _ = check_random_book(seed) }
+
+test "the model meets failed, corrected, conflicting and untied loops, and every verdict" {
+  reports = List.filled_by(500, seed => check_random_book(u64(seed)))
+  loops = reports.flat_map(report => report.loops)
+  expect loops.any(it => not it.closes) and loops.any(it => it.closes and it.misclosure_mm != 0)
+  expect reports.any(it => not it.loop_conflicts.is_empty())
+  expect reports.any(it => {
+    it.loops.all(each => each.closes)
+      and not it.heights_mm.is_empty()
+      and not it.without_height.is_empty()
+  })
+
+  for verdict in Stability.all {
+    expect reports.any(it => it.references.values().has(verdict))
+  }
 }
