@@ -10,6 +10,7 @@ import ./firm {
   log_in, month, new_marker, set_up_site, settlement_of, survey, upload,
 }
 import ./model { Model, Step }
+import ./trial
 import ./units { Mm }
 
 with scenarios
@@ -330,6 +331,22 @@ test "previews and the history agree with a plain model" (steps: List<Step>) {
       expected.steps.push(step)
       expect after.values() == expected.figures()
     }
+  })
+}
+
+test "reports, previews and histories agree with a model of whole sites" (seed: u64) {
+  set_time_limit(120s)
+  with_server(() => { _ = trial.run(seed, 40) })
+}
+
+test "a long run against that model meets every decision, status and refusal" {
+  set_time_limit(120s)
+  with_server(() => {
+    expect trial.run(1, 400).keys().sorted() == [
+      "accept_round", "accepted", "already_decided", "already_replaced", "already_retired",
+      "correct_height", "is_reference", "last_reference", "no_heights", "not_found", "pending",
+      "rejected", "replace_marker", "retire_reference",
+    ]
   })
 }
 

@@ -1,0 +1,157 @@
+// A plain model of a whole site, with every kind of decision. It keeps only what was sent, and
+// works out the rest by round_model.tests each time that it's asked.
+import json { Json }
+import random { Rng }
+import ./decision { Decision, HeightCorrection, Replacement, Retirement, RoundChoice }
+import ./field_book { FieldBook }
+import ./model { Figure }
+import ./round_model { Report }
+import ./units { Mm }
+
+pub data Upload { id: Text, book: FieldBook }
+
+// It starts as `set_up_site` leaves a site. A monitoring point's height is only for making up
+// books.
+pub data SiteModel {
+  path: Text,
+  references: Map<Text, Mm> = Map.of_pairs([("A", Mm(1000)), ("B", Mm(1200)), ("C", Mm(900))]),
+  monitoring: Map<Text, Mm> = Map.of_pairs([("P", Mm(500)), ("Q", Mm(600))]),
+  uploads: List<Upload> = [],
+  approved: List<Decision> = [],
+}
+
+pub fn SiteModel.status(self, round: Str) -> Text {
+  if @approved.has(:accept_round(RoundChoice { round })) { return "accepted" }
+  if @approved.has(:reject_round(RoundChoice { round })) { "rejected" } else { "pending" }
+}
+
+// Whether the reference is left out at this time, or with none, at all times.
+fn SiteModel.is_retired(self, name: Str, at: Moment?) -> Bool {
+  @approved.any(decision => {
+    :retire_reference(Retirement { point, from }) = decision else return false
+    point == name and (from is not some(first) or (at is some(time) and first <= time))
+  })
+}
+
+pub fn SiteModel.report(self, book: FieldBook) -> Report {
+  var known = copy @references
+  for decision in @approved {
+    if decision is :correct_height(correction) { known[correction.point] = correction.height_mm }
+  }
+
+  known.retain((name, _) => not @is_retired(name, book.surveyed_at))
+  Report(book.loops, known)
+}
+
+// The code of the error that a preview of this should get.
+pub fn SiteModel.refusal(self, decision: Decision) -> Text? {
+  match decision {
+    :accept_round(choice) | :reject_round(choice) => {
+      upload = @uploads.first_where(it => it.id == choice.round) else return "not_found"
+      if @status(upload.id) != "pending" { return "already_decided" }
+      if decision is :accept_round(_) and @report(upload.book).heights_mm.is_empty() {
+        return "no_heights"
+      }
+    }
+    :retire_reference(Retirement { point, from }) => {
+      if not @references.has(point) { return "not_found" }
+      if @is_retired(point, from) { return "already_retired" }
+      in_use = @references.keys().filter(name => not @is_retired(name, day(day_count)))
+      if in_use == [point] { return "last_reference" }
+    }
+    :replace_marker(Replacement { point, .. }) => {
+      if @references.has(point) { return "is_reference" }
+      if not @monitoring.has(point) { return "not_found" }
+      if @approved.has(decision) { return "already_replaced" }
+    }
+    :correct_height(correction) => if not @references.has(correction.point) { return "not_found" }
+  }
+
+  none
+}
+
+pub data Row { surveyed_at: Moment, round: Text, marker: Int, height_mm: Mm, settlement_mm: Mm }
+pub data Settlement is Json { revision: Int, points: Map<Text, List<Row>> }
+
+fn SiteModel.rows(self, point: Str) -> List<Row> {
+  var rows = List<Row>(), marker = 1, settlement_mm = Mm(0)
+  var unsunk: Mm? = none  // Where the present marker would be if the point had never sunk.
+  for surveyed_at in List.filled_by(day_count, day) {
+    if @approved.has(:replace_marker(Replacement { point, at: surveyed_at })) {
+      marker += 1
+      unsunk = none
+    }
+
+    for Upload { id, book } in @uploads {
+      if book.surveyed_at != surveyed_at or @status(id) != "accepted" { continue }
+      height_mm = @report(book).heights_mm.get(point) else continue
+      origin = unsunk else (height_mm + settlement_mm)
+      unsunk = origin
+      settlement_mm = origin - height_mm
+      rows.push(Row { surveyed_at, round: id, marker, height_mm, settlement_mm })
+    }
+  }
+
+  rows
+}
+
+pub fn SiteModel.settlement(self) -> Settlement {
+  points = Map.of(@monitoring.keys(), point => (point, @rows(point)))
+  Settlement { revision: @approved.size, points }
+}
+
+fn Settlement.figure(self, point: Str, round: Str) -> Figure? {
+  Row { marker, height_mm, settlement_mm, .. } =
+    try (try @points.get(point)).first_where(row => row.round == round)
+  Figure { marker, height_mm, settlement_mm }
+}
+
+pub data Change { surveyed_at: Moment, round: Text, before: Figure?, after: Figure? }
+pub data Preview is Json { decision: Decision, checks: Report?, changes: Map<Text, Set<Change>> }
+
+pub fn SiteModel.preview(self, decision: Decision) -> Preview {
+  (now, next) = (@settlement(), SiteModel { ..self, approved: @approved + [decision] }.settlement())
+  var shown = Preview { decision, checks: none, changes: Map() }
+  for Upload { id, book } in @uploads {
+    if decision == :accept_round(RoundChoice { round: id }) { shown.checks = @report(book) }
+    for point, _ in @monitoring {
+      (before, after) = (now.figure(point, id), next.figure(point, id))
+      if before == after { continue }
+      change = Change { surveyed_at: book.surveyed_at, round: id, before, after }
+      shown.changes.get_or_insert(point, Set()).add(change)
+    }
+  }
+
+  shown
+}
+
+// With so few times, rounds often tie with one another, and with a retirement or a replacement.
+const day_count = 5
+
+fn day(number: Int) -> Moment { Moment.epoch() + 24h * (20_000 + number) }
+
+pub fn SiteModel.random_book(self, edit rng: Rng) -> FieldBook {
+  var points = copy @references
+  for name, height in @monitoring { points[name] = height }
+  FieldBook {
+    surveyed_at: day(rng.below(day_count)),
+    loops: round_model.random_loops(edit rng, points),
+  }
+}
+
+// It may be one that has to be refused.
+pub fn SiteModel.random_decision(self, edit rng: Rng) -> Decision {
+  names = @references.keys() + @monitoring.keys() + ["Z"]
+  (point, at) = (names[rng.below(names.size)], day(rng.below(day_count)))
+  round = rng.choice(@uploads.last_items(3))?.id else "missing"
+  match rng.below(8) {
+    0 => :reject_round(RoundChoice { round })
+    1 => :retire_reference(Retirement { point, from: if rng.below(3) == 0 { none } else { at } })
+    2 | 3 => :replace_marker(Replacement { point, at })
+    4 => {
+      height_mm = (@references.get(point) else Mm(0)) + Mm.units(rng.below(300))
+      :correct_height(HeightCorrection { point, height_mm })
+    }
+    else => :accept_round(RoundChoice { round })
+  }
+}

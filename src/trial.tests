@@ -1,0 +1,86 @@
+// Makes random requests of the real server, and expects each reply to be what site_model.tests
+// says.
+import json
+import random { Rng }
+import server/scenarios { Reply, TestClient, kill, start }
+import ./firm { approve, hire, preview, set_up_site }
+import ./round_model { Report }
+import ./site_model { Preview, Settlement, SiteModel, Upload }
+import ./units { Mm }
+
+// `met` has each refusal's code, each round's status, and the action of each approval that changed
+// a figure.
+type Trial { eve: TestClient, rng: Rng, met: Set<Text> = Set() }
+
+fn checks_in(reply: Reply) -> Report { json.decode<Report>(reply.json_at("checks")) }
+
+fn Trial.upload(edit self, edit site: SiteModel) {
+  book = site.random_book(edit @rng)
+  reply = @eve.post("{site.path}/rounds", json.encode(book))
+  expect checks_in(reply) == site.report(book)
+  site.uploads.push(Upload { id: reply.text_at("id"), book })
+}
+
+// Their names sort among those that the site began with.
+fn Trial.add_points(self, edit site: SiteModel) {
+  if site.references.has("A2") { return }
+  points = `{"references":[{"name":"A2","height_mm":-0.01}],"monitoring":["P2"]}`
+  expect @eve.post("{site.path}/points", points).status() == 201
+  site.references["A2"] = -0.01
+  site.monitoring["P2"] = Mm(-300)
+}
+
+fn Trial.decide(edit self, edit site: SiteModel) {
+  decision = site.random_decision(edit @rng)
+  shown = preview(@eve, site.path, json.encode(decision))
+  if site.refusal(decision) is some(code) {
+    expect shown.text_at("error") == code
+    @met.add(code)
+    return
+  }
+
+  expected = site.preview(decision)
+  expect json.decode<Preview>(shown.body) == expected
+
+  // Neither the preview nor what's added before its approval changes any figure.
+  if @rng.below(8) == 0 { @add_points(edit site) }
+  if @rng.below(4) == 0 { @upload(edit site) }
+  @check_history(site)
+
+  expect approve(@eve, site.path, shown).status() == 201
+  site.approved.push(decision)
+  if not expected.changes.is_empty() { @met.add(shown.text_at("decision.action")) }
+}
+
+fn Trial.check_history(self, site: SiteModel) {
+  expect json.decode<Settlement>(@eve.get("{site.path}/settlement").body) == site.settlement()
+}
+
+fn Trial.check_rounds(edit self, site: SiteModel) {
+  for Upload { id, book } in site.uploads {
+    reply = @eve.get("{site.path}/rounds/{id}")
+    expect reply.text_at("status") == site.status(id) and checks_in(reply) == site.report(book)
+    expect @eve.get("{site.path}/rounds/{id}/field-book").body == json.encode(book)
+    @met.add(site.status(id))
+  }
+}
+
+// Works on two sites whose points have the same names, and returns what it met.
+pub fn run(seed: u64, step_count: Int) -> Set<Text> {
+  var trial = Trial { eve: hire("eve", "engineer"), rng: random.new(seed) }
+  var sites = List.filled_by(2, _ => SiteModel { path: set_up_site(trial.eve) })
+  for step in 0..step_count {
+    edit site = sites[if step % 5 == 0 { 1 } else { 0 }]
+    if trial.rng.below(4) == 0 { trial.upload(edit site) } else { trial.decide(edit site) }
+    trial.check_history(site)
+  }
+
+  kill()
+  start([])
+  for site in sites {
+    trial.check_history(site)
+    trial.check_rounds(site)
+  }
+
+  trial.met
+}
