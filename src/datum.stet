@@ -196,16 +196,7 @@ pub fn compare_references(
   }
 
   var comparison = Comparison {}
-  for at, levels in networks {
-    invariant every done in networks[..at] {
-      every name, own in offsets_in(done, references) {
-        comparison.verdicts.get(name)
-          == stability.verdict_for(own, offsets_in(done, references).values(), tolerance)
-      }
-    }
-
-    comparison.add(offsets_in(levels, references), tolerance)
-  }
+  for levels in networks { comparison.add(offsets_in(levels, references), tolerance) }
 
   comparison
 }

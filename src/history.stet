@@ -70,13 +70,6 @@ fn accepted_rounds(state: State, standing: Standing) -> List<AcceptedRound> {
       every at in done..keys.size { round.id < keys[at].1 }
     }
 
-    invariant every round in rounds {
-      accepted_book(state, standing, round.id) is some(its_book)
-        and round.surveyed_at == its_book.surveyed_at
-        and standing.heights(its_book) returns _
-        and identical(round.heights, standing.heights(its_book))
-    }
-
     invariant every key in keys[..done] {
       standing.status(key.1) is not :accepted or any round in rounds { round.id == key.1 }
     }

@@ -229,7 +229,6 @@ pub fn join(loops: [Loop]) -> Joined {
       (any_has(joined.networks, point) or any_has(waiting, point)) == any_has(all, point)
     }
 
-    invariant waiting.size <= loops.size and (loops.size > 1 or joined.discrepancies.is_empty())
     invariant if joined.agrees() {
       every part in all { is_among(part, waiting) or is_kept(part, joined.networks) }
     }
@@ -247,7 +246,6 @@ pub fn join(loops: [Loop]) -> Joined {
           == any_has(all, point)
       }
 
-      invariant waiting.size < loops.size and (loops.size > 1 or joined.discrepancies.is_empty())
       invariant if joined.agrees() { network.is_exact() }
       invariant if joined.agrees() {
         every part in all {

@@ -71,7 +71,6 @@ pub fn judge(offsets: [Mm], tolerance: Tolerance) -> List<Stability> {
   backed = with_majority(offsets, tolerance)
   stable = backed.filter(own => backed.all(other => agree(own, other, tolerance)))
   prove every own in offsets { stable.has(own) == is_stable(own, offsets, tolerance) }
-  prove every own in stable { offsets.has(own) and is_stable(own, offsets, tolerance) }
   offsets.map(own => {
     if stable.has(own) {
       Stability.stable

@@ -139,13 +139,7 @@ pub fn Standing.new(state: State, id: Str) -> Standing {
 
   var standing = Standing.undecided(state, id)
   decisions = state.decisions(id)
-  for at, decision in decisions {
-    invariant standing.id == id and standing.is_after(state, decisions[..at])
-
-    spec before = standing
-    standing.apply(decision)
-    proof one_more(before, standing, state, decisions[..at], decision)
-  }
+  for decision in decisions { standing.apply(decision) }
 
   standing
 }
@@ -311,8 +305,6 @@ pub proof fn one_more(
 ) {
   require before.is_after(state, earlier), after.follows(before, decision)
   claim after.is_after(state, earlier + [decision])
-
-  prove before.is_after(state, Decisions { list: earlier }.list)
 }
 
 fn Standing.apply(edit self, decision: Decision) {

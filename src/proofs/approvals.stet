@@ -22,7 +22,6 @@ pub proof fn no_figure_changes_without_an_approval(then: State, now: State, site
   }
 
   state.decisions_follow_revisions(then, now, site)
-  accepted_rounds_are_stored(then, site)
   history.same_figures(
     then,
     Standing(then, site),

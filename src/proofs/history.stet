@@ -9,7 +9,7 @@ proof fn accumulates_one_way(a: Figures, b: Figures, markers: Markers, times: Ma
 
   (xs, ys) = (a.entry_list(), b.entry_list())
   is_in_order(a, markers, times)
-  is_in_order(b, markers, times)
+  is_in_order(b, markers, times)  // So they list the same rounds in the same order.
   prove every x in xs { b.has(x.key) }
   prove every y in ys { a.has(y.key) }
   same_members_sorted(xs.map(it => it.key), ys.map(it => it.key), (x, y) => is_earlier(x, y, times))
@@ -17,6 +17,7 @@ proof fn accumulates_one_way(a: Figures, b: Figures, markers: Markers, times: Ma
     x.key == ys[at].key and x.value.height == ys[at].value.height
   }
 
+  // Each figure then follows from the one before.
   prove every at in 1..xs.size {
     xs[at - 1].value != ys[at - 1].value or xs[at].value == ys[at].value
   }
