@@ -15,6 +15,7 @@ pub Discrepancy is Json { difference as "difference_mm" }
 // loop that met earlier loops at several points.
 pub data Joined { networks: List<Levels>, discrepancies: List<Discrepancy> }
 
+// Whether no loops were found to differ about a rise, by even a hundredth.
 pub spec fn Joined.agrees(self) -> Bool {
   every found in @discrepancies { found.difference == 0 }
 }
@@ -98,6 +99,7 @@ spec fn Network.first_value(self, point: Str) -> Int {
   if @values.get(point) is some(values) and values.size > 0 { values[0].units } else { 0 }
 }
 
+// Whether it has each of this loop's points, with the loop's own rises between them.
 spec fn Network.fits(self, levels: Levels) -> Bool {
   every a, level_a in levels {
     @values.has(a) and every b, level_b in levels {

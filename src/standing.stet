@@ -11,6 +11,8 @@ import ./settlement { Markers }
 import ./state { Site, State }
 import ./units { Mm }
 
+part proofs/standing
+
 pub type Status = pending | accepted | rejected
 pub Status is Json
 
@@ -96,6 +98,7 @@ pub spec fn Standing.is_after(self, state: State, decisions: [Decision]) -> Bool
     }
 }
 
+// The site as it was set up, before any decision.
 fn Standing.undecided(state: State, id: Str) -> Standing {
   claim succeeds == (state.sites.row(id) is not none)
   claim if succeeds { result.id == id and result.is_after(state, []) }
@@ -138,9 +141,7 @@ pub fn Standing.new(state: State, id: Str) -> Standing {
   }
 
   var standing = Standing.undecided(state, id)
-  decisions = state.decisions(id)
-  for decision in decisions { standing.apply(decision) }
-
+  for decision in state.decisions(id) { standing.apply(decision) }
   standing
 }
 
@@ -204,6 +205,7 @@ pub spec fn Standing.follows(self, before: Standing, decision: Decision) -> Bool
   }
 }
 
+// A list of any length, where a plain List would have a limit.
 spec data Decisions { list: List<Decision> }
 
 spec fn Standing.may_retire(self, retirement: Retirement) -> Bool {
@@ -296,17 +298,6 @@ fn Standing.check_replacement(self, replacement: Replacement) {
   }
 }
 
-pub proof fn one_more(
-  before: Standing,
-  after: Standing,
-  state: State,
-  earlier: [Decision],
-  decision: Decision,
-) {
-  require before.is_after(state, earlier), after.follows(before, decision)
-  claim after.is_after(state, earlier + [decision])
-}
-
 fn Standing.apply(edit self, decision: Decision) {
   claim @follows(old self, decision)
 
@@ -328,44 +319,4 @@ fn Standing.apply(edit self, decision: Decision) {
   }
 
   @revision += 1
-}
-
-// Whether these are one site's standings after the same decisions, in a store and in a later one.
-pub spec fn are_alike(
-  then: State,
-  a: Standing,
-  now: State,
-  b: Standing,
-  decisions: [Decision],
-) -> Bool {
-  then.has_all_that_it_names()
-    and now.extends(then)
-    and a.id == b.id
-    and a.is_after(then, decisions)
-    and b.is_after(now, decisions)
-}
-
-pub proof fn same_height(
-  then: State,
-  a: Standing,
-  now: State,
-  b: Standing,
-  decisions: [Decision],
-  id: Str,
-  book: FieldBook,
-  point: Str,
-) {
-  require are_alike(then, a, now, b, decisions)
-  require then.rounds.row((a.id, id)) is some(round) and identical(round.book, book)
-  require a.heights(book) returns _, b.heights(book) returns _
-  claim a.heights(book).get(point) == b.heights(book).get(point)
-
-  at = book.surveyed_at
-  datum.same_height(
-    book.loops,
-    a.site.loop_tolerance,
-    a.references_at(at),
-    b.references_at(at),
-    point,
-  )
 }

@@ -8,6 +8,8 @@ import ./decision { Decision }
 import ./field_book { FieldBook }
 import ./units { KnownHeight, Tolerance }
 
+part proofs/state
+
 pub type SiteName = Text where 1 <= it.size <= 200
 
 pub data Site {
@@ -128,35 +130,6 @@ pub spec fn State.extends(self, earlier: State) -> Bool {
       earlier.approvals.row(key) is none
         or identical(@approvals.row(key), earlier.approvals.row(key))
     })
-}
-
-// A site's decisions change only with its revision, and then by the one that was approved.
-pub proof fn decisions_follow_revisions(then: State, now: State, site: Str) {
-  require then.has_numbered_approvals(), now.has_numbered_approvals(), now.extends(then)
-
-  spec revision = now.revision(site)
-  claim if revision == then.revision(site) { now.approved(site) == then.approved(site) }
-  claim if revision == then.revision(site) + 1 {
-    now.approvals.row((site, revision)) is some(approval)
-      and now.approved(site) == then.approved(site) + [approval.decision]
-  }
-
-  (earlier, later) = (then.approvals_of(site), now.approvals_of(site))
-  if revision == then.revision(site) {
-    same_members_sorted(later, earlier, (a, b) => a.0 < b.0)
-  } else if revision == then.revision(site) + 1
-      and later.first_where(row => row.0.1 == revision) is some(added) {
-    prove every row in earlier { row.0 < added.0 }
-    prove every row in later {
-      identical(row, added) or any other in earlier { identical(row, other) }
-    }
-
-    prove every row in earlier {
-      any other in later { identical(row, other) }
-    }
-
-    same_members_sorted(later, earlier + [added], (a, b) => a.0 < b.0)
-  }
 }
 
 pub const database = saved_state.Database<State>.new()

@@ -56,6 +56,6 @@ pub proof fn an_approval_gives_the_previewed_figures(
 
   state.decisions_follow_revisions(then, now, site)
   accepted_rounds_are_stored(then, site)
-  standing.one_more(Standing(then, site), previewed, then, then.approved(site), decision)
+  standing.adds_one_decision(Standing(then, site), previewed, then, then.approved(site), decision)
   history.same_figures(then, previewed, now, Standing(now, site), now.approved(site), point)
 }

@@ -1,0 +1,53 @@
+// Lemmas that compare two standings of one site.
+part of standing
+
+pub proof fn adds_one_decision(
+  before: Standing,
+  after: Standing,
+  state: State,
+  earlier: [Decision],
+  decision: Decision,
+) {
+  require before.is_after(state, earlier), after.follows(before, decision)
+  claim after.is_after(state, earlier + [decision])
+}
+
+// Whether these are one site's standings after the same decisions, in a store and in a later one.
+pub spec fn are_alike(
+  then: State,
+  a: Standing,
+  now: State,
+  b: Standing,
+  decisions: [Decision],
+) -> Bool {
+  then.has_all_that_it_names()
+    and now.extends(then)
+    and a.id == b.id
+    and a.is_after(then, decisions)
+    and b.is_after(now, decisions)
+}
+
+pub proof fn same_height(
+  then: State,
+  a: Standing,
+  now: State,
+  b: Standing,
+  decisions: [Decision],
+  id: Str,
+  book: FieldBook,
+  point: Str,
+) {
+  require are_alike(then, a, now, b, decisions)
+  require then.rounds.row((a.id, id)) is some(round) and identical(round.book, book)
+  require a.heights(book) returns _, b.heights(book) returns _
+  claim a.heights(book).get(point) == b.heights(book).get(point)
+
+  at = book.surveyed_at
+  datum.same_height(
+    book.loops,
+    a.site.loop_tolerance,
+    a.references_at(at),
+    b.references_at(at),
+    point,
+  )
+}
