@@ -31,6 +31,12 @@ test "hundredths that don't divide evenly are spaced along the loop" {
   expect corrections(loop_with(-0.02, [20, 20, 20, 20, 20])) == [0, 0.01, 0, 0.01, 0]
 }
 
+// The claims allow either setup, but a change of choice would alter figures that were approved.
+test "half a hundredth rounds upward" {
+  expect corrections(loop_with(-0.01, [20, 20])) == [0.01, 0]
+  expect corrections(loop_with(0.01, [20, 20])) == [0, -0.01]
+}
+
 test "the largest loop doesn't overflow" {
   steepest = Setup { backsight: 10_000, foresight: -10_000, distance: 1_000 }
   circuit = Loop { start: "A", setups: List.filled(2_000, steepest) }
