@@ -26,12 +26,13 @@
   none twice, and names only the site's points. A loop that merely fails to close is kept.
 - A point's name is 1 to 32 ASCII letters, digits, hyphens, underscores or dots, and case matters.
 - A tolerance is above 0 and at most 100 mm, and a known height is within 10 km of the datum.
-- A survey or a replacement can't be dated more than an hour ahead.
+- A survey, a retirement or a replacement can't be dated more than an hour ahead.
 - A round with some failed loops can be accepted, but one that gives no heights at all can't.
 - A closed loop gives no heights unless closed loops link it to a reference that's in use.
 - Loops that share points are fitted together in the book's order, and a shared point gets the mean
   of its values. If they differ about a rise by more than the reference tolerance, that's listed
   under `loop_conflicts`, and doesn't stop the round being accepted.
+- Half a hundredth rounds upward, in a mean and in the running total of a loop's corrections.
 - The history is in the order of `surveyed_at`, and on a tie, of upload. An older round that's
   accepted late can become the baseline.
 - A round's checks use the site's present decisions, so they can change after a retirement.

@@ -97,24 +97,58 @@ A site at all of those limits takes about a second to recalculate, and the serve
 
 ## What's proved, and what's tested
 
-Proved, for every calculation that finishes:
-- A loop is said to close exactly when it's within tolerance. A round's heights are what they'd be
-  if the other loops weren't in the book.
+The numbers are those of the rules in NOTES.md. A proof covers every calculation that finishes, and
+takes the store's word for what its tables do.
+
+**1. Failed loops.** Proved: a loop is said to close exactly when it's within tolerance. A round's
+heights and verdicts are what they'd be if the failed loops weren't in the book, and a point has a
+height only if a closed loop visits it.
+
+**2. Corrections and heights.** Proved:
 - A loop's corrections cancel its error exactly, in whole hundredths of a millimeter, and each is
   less than 0.01 mm from its share by distance.
-- Among the references that are compared, two that disagree are never both `stable`, and none is
-  `moved` or `suspect` unless it disagrees with another.
-- Along a point's heights, a new marker starts at the old one's settlement, and the same marker adds
-  exactly what it has sunk. The marker changes between two times just if a replacement lies between.
-- Comparing two versions of a point's figures lists all those that differ, and no others.
-- No route alters or removes a field book or an approval. Each approval is of a preview that was
-  saved for the same member, the same decision and the site's current revision, which is its count
-  of approvals. These proofs trust the store.
+- A loop's levels are its raw rises plus the very corrections that the report shows. So are the rises
+  between its points' heights, if it's the only closed loop or no loops were found to differ at all.
+- A group of joined loops is placed so that its references have their known heights on average, to
+  the nearest hundredth. A group with no reference gives no heights.
+- The heights in a round's report are the ones that go into the history.
 
-Checked on every write: only an engineer previews or approves, and stored sites and points never
-change.
+Only tested: which loops make up a group, finding where they differ, and averaging them if they do.
 
-Only tested: adding up corrected rises, joining loops, tying them to references, choosing which
-references to compare and which to blame, putting the history together from rounds and decisions,
-that an approval changes the history just as its preview showed, the other permissions, freedom
-from overflow, and surviving crashes and races.
+**3. References.** Proved:
+- A reference gets a verdict just if a closed loop visits it, and it wasn't retired by the round's
+  time. One that was doesn't count toward the heights either.
+- Each gets the verdict that the rule above gives it, among the references in its group of loops.
+  Two of those that disagree are never both `stable`, and none is `moved` or `suspect` unless it
+  disagrees with another.
+- If more than half of a group's references agree with one another, none of those is called `moved`.
+  If each of the rest disagrees with all of them, each of the rest is.
+
+Only tested: the `reference_pairs` that a report lists, and as above, the groups.
+
+**4. The history.** Proved: a monitoring point has a figure for each accepted round of its site that
+gives it a height, and for no other. They're in order of time, and use the retirements, corrected
+heights and replacements that were approved. Settlement starts at zero. It's carried over unchanged
+across a replacement, and otherwise grows by exactly the drop in height. Rounds that tie are in the
+order of their ids, and that those follow the order of upload is only tested.
+
+**5. Raw readings.** Proved: no route alters or removes a field book, an approval, a site or a point,
+or saves a book that visits a point which its site lacks. Only tested: that the book that's saved is
+the one that was sent, and that it survives crashes and disk failures.
+
+**6. Previews and approvals.** Proved:
+- A preview lists every figure that its decision changes, at every point, with the real values before
+  and after, and no others.
+- Each approval is of a preview that was saved for the same member, the same decision and the site's
+  current revision, which is its count of approvals.
+- No figure changes while the revision stays the same, and after the next approval the figures are
+  those that its decision's preview worked out. Both hold whatever was uploaded or added meanwhile.
+  They rest on the rule that only an uploaded round is accepted, which is checked on every write.
+
+Also checked on every write: only an engineer previews or approves. Only tested: that a preview is
+saved with the decision and the revision that it was worked out from, including in a race.
+
+**The rest is only tested,** such as that each route sends what was calculated, the other
+permissions, the limits, and freedom from overflow. The tests compare the service with three plain
+models: one point's true heights, a round's checks on random books with errors and failed, joined and
+conflicting loops, and whole sites through the server, with every kind of decision.
