@@ -187,6 +187,10 @@ pub fn Standing.check(self, book: FieldBook) -> Checks {
 }
 
 pub fn Standing.heights(self, book: FieldBook) -> Heights {
+  // They rest on the references that hadn't been retired by the round's own time.
+  spec in_use = @references_at(book.surveyed_at)
+  claim identical(result, datum.heights(book.loops, @site.loop_tolerance, in_use))
+
   claim every point, _ in result {
     any circuit in book.loops {
       closure.is_within(circuit, @site.loop_tolerance) and circuit.visits(point)
