@@ -24,6 +24,12 @@ test "loops conflict if they differ by more than the reference tolerance" {
   expect check([first, around([("A", 1000), ("P", each(498.99, 501.01))])]).loop_conflicts.size == 1
 }
 
+test "two loops conflict by their own difference, though a third lies between them" {
+  heights: [Mm; 3] = each([500, 501, 501.50], [501, 501.50, 500], [500, 501.50, 501])
+  conflicts = check(heights[..].map(p => around([("A", 1000), ("P", p)]))).loop_conflicts
+  expect conflicts.map(found => found.difference) == [1.50]
+}
+
 const known: Heights =
   Map.of_pairs([("A", Mm(1000)), ("B", Mm(1200.01)), ("C", Mm(-900)), ("D", Mm(0))])
 
