@@ -1,6 +1,7 @@
 // Everything that the service finds when it checks a field book, as it's shown to people.
 import json { Json }
 import ./closure
+import ./conflicts
 import ./datum { Heights }
 import ./field_book { Loop }
 import ./network { Discrepancy }
@@ -63,6 +64,16 @@ pub fn Checks.new(loops: [Loop], site: Site, references: Heights) -> Checks {
       network.follow(result.heights_mm, circuit, shown)
     }
   }
+
+  // No conflict between two closed loops is hidden or understated, whatever else is in the book.
+  spec measured = closed.map(network.levels_of)
+  claim every j, later in measured {
+    every i in 0..j {
+      conflicts.warns_of(result.loop_conflicts, measured[i], later, site.reference_tolerance)
+    }
+  }
+
+  claim every found in result.loop_conflicts { found.difference > site.reference_tolerance }
 
   joined = network.join_closed(loops, site.loop_tolerance)
   comparison = datum.compare_references(joined.networks, references, site.reference_tolerance)
