@@ -30,8 +30,10 @@
 - A round with some failed loops can be accepted, but one that gives no heights at all can't.
 - A closed loop gives no heights unless closed loops link it to a reference that's in use.
 - Loops that share points are fitted together in the book's order, and a shared point gets the mean
-  of its values. If they differ about a rise by more than the reference tolerance, that's listed
-  under `loop_conflicts`, and doesn't stop the round being accepted.
+  of its values.
+- If two closed loops differ by more than the reference tolerance, the rise that they differ about
+  most is listed under `loop_conflicts`. So is that of a loop which is that far from the fit of the
+  ones before it. Each rise is listed once, worst first, and none stops the round being accepted.
 - Half a hundredth rounds upward, in a mean and in the running total of a loop's corrections.
 - The history is in the order of `surveyed_at`, and on a tie, of upload. An older round that's
   accepted late can become the baseline.

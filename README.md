@@ -112,8 +112,11 @@ height only if a closed loop visits it.
 - A group of joined loops is placed so that its references have their known heights on average, to
   the nearest hundredth. A group with no reference gives no heights.
 - The heights in a round's report are the ones that go into the history.
+- If two closed loops differ about any rise by more than the reference tolerance, `loop_conflicts`
+  has a rise that both measured, with a difference at least that large.
 
-Only tested: which loops make up a group, finding where they differ, and averaging them if they do.
+Only tested: which loops make up a group, averaging those that differ, finding a ring of three or
+more that doesn't close, and that `loop_conflicts` lists nothing more than NOTES.md says.
 
 **3. References.** Proved:
 - A reference gets a verdict just if a closed loop visits it, and it wasn't retired by the round's

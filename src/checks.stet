@@ -66,25 +66,25 @@ pub fn Checks.new(loops: [Loop], site: Site, references: Heights) -> Checks {
   }
 
   // No conflict between two closed loops is hidden or understated, whatever else is in the book.
-  spec measured = closed.map(network.levels_of)
-  claim every j, later in measured {
+  claim every j, later in closed {
     every i in 0..j {
-      conflicts.warns_of(result.loop_conflicts, measured[i], later, site.reference_tolerance)
+      (one, other) = (network.levels_of(closed[i]), network.levels_of(later))
+      conflicts.warns_of(result.loop_conflicts, one, other, site.reference_tolerance)
     }
   }
 
   claim every found in result.loop_conflicts { found.difference > site.reference_tolerance }
 
-  joined = network.join_closed(loops, site.loop_tolerance)
+  closing = loops.filter(circuit => closure.closes(circuit, site.loop_tolerance))
+  prove closing == closed
+  (joined, levels) = (network.join(closing), closing.map(network.levels_of))
   comparison = datum.compare_references(joined.networks, references, site.reference_tolerance)
   heights = datum.heights(loops, site.loop_tolerance, references)
   visited =
     Set.of(loops.flat_map(circuit => circuit.setups.filter_map(setup => Text(try setup.to))))
   Checks {
     loops: loops.map(circuit => LoopCheck(circuit, site.loop_tolerance)),
-    loop_conflicts: joined.discrepancies.filter(
-      found => found.difference > site.reference_tolerance
-    ),
+    loop_conflicts: conflicts.find(levels, joined.discrepancies, site.reference_tolerance),
     references: comparison.verdicts,
     reference_pairs: comparison.pairs,
     without_height: visited.keys().filter(point => not heights.has(point)),

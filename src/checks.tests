@@ -30,6 +30,15 @@ test "two loops conflict by their own difference, though a third lies between th
   expect conflicts.map(found => found.difference) == [1.50]
 }
 
+test "a ring of loops conflicts if it doesn't close, though no two of them share a rise" {
+  ring = [
+    around([("A", 1000), ("P", 500)]),
+    around([("P", 500), ("Q", 600)]),
+    around([("Q", 600), ("A", 1003)]),
+  ]
+  expect check(ring).loop_conflicts == [Discrepancy { from: "Q", to: "A", difference: 3 }]
+}
+
 const known: Heights =
   Map.of_pairs([("A", Mm(1000)), ("B", Mm(1200.01)), ("C", Mm(-900)), ("D", Mm(0))])
 

@@ -30,3 +30,89 @@ pub spec fn warns_of(
     }
   }
 }
+
+// The rise that two loops differ about the most. It's none unless they share two points.
+fn between(earlier: Levels, later: Levels) -> Discrepancy? {
+  claim every tolerance: Tolerance {
+    warns_of(if result is some(found) { [found] } else { [] }, earlier, later, tolerance)
+  }
+
+  gaps = later.filter_map((point, level) => (Text(point), (try earlier.get(point)) - level))
+  [(to, least), .., (from, greatest)] = gaps.sorted_by(((_, gap)) => gap) else return none
+  Discrepancy { from, to, difference: greatest - least }
+}
+
+fn between_every_two(loops: [Levels]) -> List<Discrepancy> {
+  claim every tolerance: Tolerance {
+    every j, later in loops {
+      every i in 0..j { warns_of(result, loops[i], later, tolerance) }
+    }
+  }
+
+  var all = List<Discrepancy>()
+  for j, later in loops {
+    invariant every tolerance: Tolerance {
+      every b in 0..j {
+        every a in 0..b { warns_of(all, loops[a], loops[b], tolerance) }
+      }
+    }
+
+    for i, earlier in loops[..j] {
+      invariant every tolerance: Tolerance {
+        every b in 0..j {
+          every a in 0..b { warns_of(all, loops[a], loops[b], tolerance) }
+        }
+      }
+
+      invariant every tolerance: Tolerance {
+        every a in 0..i { warns_of(all, loops[a], later, tolerance) }
+      }
+
+      if between(earlier, later) is some(found) { all.push(found) }
+    }
+  }
+
+  all
+}
+
+fn are_of_one_rise(a: Discrepancy, b: Discrepancy) -> Bool {
+  (a.from == b.from and a.to == b.to) or (a.from == b.to and a.to == b.from)
+}
+
+// Each rise once, with its greatest difference.
+fn worst_by_rise(all: [Discrepancy]) -> List<Discrepancy> {
+  claim every kept in result { all.has(kept) }
+  claim every found in all {
+    any kept in result {
+      are_of_one_rise(kept, found) and kept.difference >= found.difference
+    }
+  }
+
+  var worst = List<Discrepancy>()
+  for found in all.sorted_by(found => -found.difference) {
+    if not worst.any(kept => are_of_one_rise(kept, found)) { worst.push(found) }
+  }
+
+  worst
+}
+
+// The rises that loops differ about by more than the tolerance, worst first. `misfits` are what
+// joining the loops found. Only those show a ring of loops that doesn't close, but they're measured
+// from means, which can hide a difference between two loops.
+pub fn find(loops: [Levels], misfits: [Discrepancy], tolerance: Tolerance) -> List<Discrepancy> {
+  claim every j, later in loops {
+    every i in 0..j { warns_of(result, loops[i], later, tolerance) }
+  }
+
+  claim every found in result { found.difference > tolerance }
+
+  all = misfits + between_every_two(loops)
+  listed = worst_by_rise(all.filter(found => found.difference > tolerance))
+  prove every found in all {
+    found.difference <= tolerance or any kept in listed {
+      are_of_one_rise(kept, found) and kept.difference >= found.difference
+    }
+  }
+
+  listed
+}

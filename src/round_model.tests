@@ -11,12 +11,11 @@ const reference_tolerance = 100
 
 // The parts of a report that the model predicts.
 pub data LoopReport { closes: Bool, length_m: Meters, misclosure_mm: Mm, corrections_mm: List<Mm>? }
-pub data Conflict { difference_mm: Mm }
 pub data Pair { from: Text, to: Text, difference_mm: Mm }
 
 pub data Report is Json {
   loops: List<LoopReport> = [],
-  loop_conflicts: List<Conflict> = [],
+  loop_conflicts: List<Pair> = [],
   references: Map<Text, Text> = Map(),
   reference_pairs: Set<Pair> = Set(),
   heights_mm: Map<Text, Mm> = Map(),
@@ -65,23 +64,40 @@ fn Report.add_loop(edit self, circuit: Loop) -> List<Level>? {
   if closes { levels } else { none }
 }
 
+// How far each point of the loop is below its level among `others`, from least to most.
+fn gaps_to(others: [Level], own: [Level]) -> List<Level> {
+  own
+    .filter_map(it => Level { ..it, value: (try level_of(it.point, others)) - it.value })
+    .sorted_by(it => it.value)
+}
+
+fn Report.add_conflict(edit self, gaps: [Level]) {
+  [least, .., most] = gaps else return
+  if most.value - least.value <= reference_tolerance { return }
+  difference_mm = Mm.units(most.value - least.value)
+  @loop_conflicts.push(Pair { from: most.point, to: least.point, difference_mm })
+}
+
+// Puts the worst conflicts first, and drops each whose rise has been listed.
+fn Report.rank_conflicts(edit self) {
+  ranked = @loop_conflicts.sorted_by(it => -it.difference_mm)
+  @loop_conflicts =
+    ranked.group_by(it => (min(it.from, it.to), max(it.from, it.to))).values().map(it => it[0])
+}
+
 // Takes the first loop that's waiting, and fits on each one that it leads to.
 fn Report.take_network(edit self, edit waiting: List<List<Level>>) -> List<Level> {
   var network = waiting.remove(0), at = 0
   while at < waiting.size {
-    gaps = waiting[at].filter_map(it => (try level_of(it.point, network)) - it.value).sorted()
+    gaps = gaps_to(network, waiting[at])
     if gaps.is_empty() {
       at += 1
       continue
     }
 
-    spread = gaps[gaps.size - 1] - gaps[0]
-    if spread > reference_tolerance {
-      @loop_conflicts.push(Conflict { difference_mm: Mm.units(spread) })
-    }
-
+    @add_conflict(gaps)
     for it in waiting.remove(at) {
-      network.push(Level { ..it, value: it.value + average(gaps) })
+      network.push(Level { ..it, value: it.value + average(gaps.map(gap => gap.value)) })
     }
 
     at = 0
@@ -131,11 +147,17 @@ pub fn Report.new(loops: [Loop], known: Map<Text, Mm>) -> Report {
     if report.add_loop(circuit) is some(levels) { waiting.push(levels) }
   }
 
+  closed = copy waiting
   while not waiting.is_empty() {
     network = report.take_network(edit waiting)
     report.tie(network, known)
   }
 
+  for at, own in closed {
+    for earlier in closed[..at] { report.add_conflict(gaps_to(earlier, own)) }
+  }
+
+  report.rank_conflicts()
   report
 }
 
