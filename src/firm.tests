@@ -1,6 +1,6 @@
 // Helpers for the tests that run the real server on a simulated network, disk and clock.
 import json
-import server/scenarios { Reply, TestClient, anonymous, as_user }
+import server/scenarios { Reply, TestClient, anonymous, as_user, kill, start }
 import ./books { around }
 import ./field_book { Loop }
 import ./units { Mm }
@@ -19,6 +19,13 @@ pub fn add_member(by: TestClient, name: Str, role: Str) -> Reply {
 
 pub fn hire(name: Str, role: Str) -> TestClient {
   expect add_member(log_in("ada"), name, role).status() == 201
+  log_in(name)
+}
+
+// What the operator does to add an admin.
+pub fn restart_with_admin(name: Str) -> TestClient {
+  kill()
+  start(["ADMIN_NAME={name}", "ADMIN_PASSWORD={name} password"])
   log_in(name)
 }
 

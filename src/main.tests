@@ -7,7 +7,7 @@ import server/scenarios { Reply, TestClient, anonymous }
 import ./books { around, misread }
 import ./firm {
   accept, add_member, approve, decide, preview, reject, retire, book, depot, first_admin, hire,
-  log_in, month, new_marker, set_up_site, settlement_of, survey, upload,
+  log_in, month, new_marker, restart_with_admin, set_up_site, settlement_of, survey, upload,
 }
 import ./model { Model, Step }
 import ./trial
@@ -35,6 +35,18 @@ test "a disabled member is signed out" {
     eve = log_in("eve")
     expect ada.delete("/members/{id}").status() == 204
     expect eve.post("/sites", depot).status() == 401
+  })
+}
+
+test "an admin who has left is shut out by one that the operator adds" {
+  with_server(() => {
+    ada = log_in("ada")
+    id = add_member(ada, "bob", "admin").text_at("id")
+    bob = log_in("bob")
+    expect ada.delete("/members/{id}").text_at("error") == "outranked"
+
+    expect restart_with_admin("root").delete("/members/{id}").status() == 204
+    expect add_member(bob, "max", "engineer").status() == 401
   })
 }
 
