@@ -3,7 +3,7 @@ import json
 import tasks
 import server/access_test { Customer }
 import server/request_search
-import server/scenarios { Reply, TestClient, anonymous }
+import server/scenarios { Reply, TestClient, anonymous, start }
 import ./books { around, misread }
 import ./firm {
   accept, add_member, approve, decide, preview, reject, retire, book, depot, first_admin, hire,
@@ -47,6 +47,44 @@ test "an admin who has left is shut out by one that the operator adds" {
 
     expect restart_with_admin("root").delete("/members/{id}").status() == 204
     expect add_member(bob, "max", "engineer").status() == 401
+  })
+}
+
+type Arrival = by_operator | by_latest_admin(Role)
+
+test "however members were added, the operator can shut them all out, and none can hit back" (
+  arrivals: [Arrival; 4],
+) {
+  set_time_limit(120s)
+  with_server(() => {
+    var admin = log_in("ada")
+    var everyone: List<TestClient> = [admin]
+    for at, arrival in arrivals {
+      name = "member{at}"
+      member = match arrival {
+        :by_operator => restart_with_admin(name)
+        :by_latest_admin(role) => {
+          expect add_member(admin, name, role.name).status() == 201
+          log_in(name)
+        }
+      }
+
+      if arrival is :by_operator | :by_latest_admin(:admin) { admin = member }
+      everyone.push(member)
+    }
+
+    root = restart_with_admin("root")
+    listed = root.get("/members")
+    expect listed.text_at("members.{everyone.size}.role") == "admin"
+    for at, member in everyone {
+      expect member.delete("/members/{listed.text_at("members.{everyone.size}.id")}").status()
+        == 403
+      expect root.delete("/members/{listed.text_at("members.{at}.id")}").status() == 204
+    }
+
+    start(first_admin)  // Naming an old admin again doesn't bring them back.
+    expect everyone.all(member => member.get("/sites").status() == 401)
+    expect anonymous().post("/login", `{"name":"ada","password":"ada password"}`).status() == 403
   })
 }
 
