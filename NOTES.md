@@ -45,5 +45,7 @@
 - A damaged reference isn't replaced. It's retired, and a new one is added under a new name.
 - An admin can read and upload, but can't set up sites or decide. An admin chooses a member's first
   password, and so could act as them until they change it.
-- Accounts are disabled, never removed, and an admin can't disable an admin. A change of role or a
-  forgotten password takes a new account.
+- Accounts are disabled, never removed. A change of role or a forgotten password takes a new account.
+- An admin can't disable an admin, unless the operator added them by `ADMIN_NAME` after the first.
+  Such a one can disable anyone but the operator's later admins, and themselves. Disabling an admin
+  doesn't disable the members that they added.

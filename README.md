@@ -13,6 +13,9 @@ recalculated from the raw readings and the approved decisions.
 It listens on `HOST` and `PORT` (127.0.0.1:8080), and keeps its data in the folder `DATA` (data/).
 Behind a proxy, set `HOSTS` to the names that it's called by.
 
+To shut out an admin, restart it with an `ADMIN_NAME` that hasn't been used. That adds an admin who
+can disable all the earlier ones.
+
 ## A first round
 
 This needs curl and jq. The admin adds an engineer, who sets up a site:

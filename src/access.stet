@@ -5,7 +5,8 @@ import json { Json }
 import server/http { SignedIn }
 import server/verbs
 
-// `rank` is the number that's saved with an account.
+// `rank` is the number that's saved with an account. An admin whom the operator added may have a
+// higher one.
 pub table Role | rank: Int {
   surveyor     | 0
   engineer     | 1
@@ -15,6 +16,7 @@ pub table Role | rank: Int {
 pub Role is Json
 
 pub fn Role.of_rank(rank: Int) -> Role {
+  if rank > Role.admin.rank { return :admin }
   Role.all.first_where(role => role.rank == rank) else panic("every account was given a Role")
 }
 

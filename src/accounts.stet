@@ -21,6 +21,15 @@ pub fn add_routes(edit router: http.Router<Text>) {
   })
 }
 
+// Adds the admin that ADMIN_NAME names, unless it was added before. An admin can disable only those
+// of a lower rank, so this one outranks everyone so far, or an admin who left could never be shut
+// out.
+pub fn add_operators_admin() {
+  highest = database.members().list().items.map(member => member.role).max() else 0
+  rank = max(highest + 1, Role.admin.rank)
+  members.add_admin_from_env("ADMIN_NAME", "ADMIN_PASSWORD", database, rank)
+}
+
 // server/members limits the rate of logins itself.
 fn log_in(_: Anyone<NoLimit>, request: Request) -> Response {
   members.log_in_by_name(request, database)
