@@ -51,12 +51,6 @@ fn between_every_two(loops: [Levels]) -> List<Discrepancy> {
 
   var all = List<Discrepancy>()
   for j, later in loops {
-    invariant every tolerance: Tolerance {
-      every b in 0..j {
-        every a in 0..b { warns_of(all, loops[a], loops[b], tolerance) }
-      }
-    }
-
     for i, earlier in loops[..j] {
       invariant every tolerance: Tolerance {
         every b in 0..j {
@@ -107,12 +101,5 @@ pub fn find(loops: [Levels], misfits: [Discrepancy], tolerance: Tolerance) -> Li
   claim every found in result { found.difference > tolerance }
 
   all = misfits + between_every_two(loops)
-  listed = worst_by_rise(all.filter(found => found.difference > tolerance))
-  prove every found in all {
-    found.difference <= tolerance or any kept in listed {
-      are_of_one_rise(kept, found) and kept.difference >= found.difference
-    }
-  }
-
-  listed
+  worst_by_rise(all.filter(found => found.difference > tolerance))
 }

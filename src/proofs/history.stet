@@ -13,6 +13,8 @@ proof fn accumulates_one_way(a: Figures, b: Figures, markers: Markers, times: Ma
   prove every x in xs { b.has(x.key) }
   prove every y in ys { a.has(y.key) }
   same_members_sorted(xs.map(it => it.key), ys.map(it => it.key), (x, y) => is_earlier(x, y, times))
+
+  // So they pair up, round by round.
   prove xs.size == ys.size and every at, x in xs {
     x.key == ys[at].key and x.value.height == ys[at].value.height
   }
