@@ -2,15 +2,28 @@
 
 ## Open questions
 - **May a round be accepted while a reference is flagged?** Here it may. A flag is advice, and the
-  reference counts toward the heights until an engineer retires it.
+  reference counts toward the heights until an engineer retires it. If one of three sinks 9 mm, that
+  hides 3 mm of settlement. The alternative is to refuse the round until then.
+- **May a round be accepted while its loops conflict?** Here it may, and they're averaged before the
+  references are judged. So one bad reading of 8 mm can have a sound reference called `moved`, or one
+  that sank 2 mm called `stable`. The alternative is to refuse the round, or to give no verdicts.
 - **What about sinking between a marker's last reading and its replacement's first?** Nothing
-  measured it, so it counts as zero. That can understate the settlement.
+  measured it, so it counts as zero. That can understate the settlement. The alternative is to have
+  the engineer enter the rise from the old marker to the new.
 - **Is the service for one firm?** Here it is: every member sees every site.
 - **Can a decision be undone?** Here an acceptance, a rejection, a retirement and a replacement are
-  all final, and so are a site's tolerances.
+  all final, and so are a site's tolerances. So a round that's accepted with 2016 typed for 2026 is
+  the baseline for good. The alternative is a decision that withdraws another, after a preview.
 - **What if a retired reference was an old round's only one?** That round loses its heights, and a
   point's settlement may then start from a later round. The preview shows each lost figure with
   `"after": null`, and retiring `from` a later time keeps them.
+- **May rounds rest on different references?** Here each uses those that it visits. If a known height
+  is 0.9 mm out, which isn't flagged, a still point can seem to move by that much when the route
+  changes. The alternative is to require the same references each time.
+- **Should approved figures be stored?** Here they're recalculated, so a release that changed the
+  calculation would change them with no preview. Only the tests' models guard against that.
+- **What happens after a site's 1,000th round?** Here it takes no more, which daily rounds reach in
+  under three years. Pending rounds count, and each has to be rejected separately.
 
 ## Rules that must always hold
 1. A loop outside its tolerance contributes no heights.

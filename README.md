@@ -92,9 +92,10 @@ A site at all of those limits takes about a second to recalculate, and the serve
   setup without `to` ends on a turning point. Numbers have at most two decimal places.
 - **A loop closes** if its error is at most `loop_tolerance_mm` × √(its length in km).
 - **Two references agree** if the measured rise between them is within `reference_tolerance_mm` of
-  the rise between their known heights. One is `stable` if it agrees with a majority, and with every
-  other that does. It's `moved` if it disagrees with a stable one, `suspect` if the readings can't
-  say which moved, and `unchecked` if no closed loops link it to another.
+  the rise between their known heights. It's measured after loops that differ are averaged, so doubt
+  the verdicts of a report that has `loop_conflicts`. One is `stable` if it agrees with a majority,
+  and with every other that does. It's `moved` if it disagrees with a stable one, `suspect` if the
+  readings can't say which moved, and `unchecked` if no closed loops link it to another.
 - **Heights** are set so that the references in use have their known heights on average.
 - **Settlement** is the drop since the point's first accepted height, so sinking is positive.
 
@@ -130,7 +131,8 @@ more that doesn't close, and that `loop_conflicts` lists nothing more than NOTES
 - If more than half of a group's references agree with one another, none of those is called `moved`.
   If each of the rest disagrees with all of them, each of the rest is.
 
-Only tested: the `reference_pairs` that a report lists, and as above, the groups.
+Only tested: the `reference_pairs` that a report lists, and as above, the groups and the averaging
+that the verdicts rest on.
 
 **4. The history.** Proved: a monitoring point has a figure for each accepted round of its site that
 gives it a height, and for no other. They're in order of time, and use the retirements, corrected
