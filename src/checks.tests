@@ -5,7 +5,7 @@ import ./round_model { Report }
 const site = Site { name: "Depot", loop_tolerance: 2, reference_tolerance: 1 }
 
 fn check(loops: [Loop]) -> Checks {
-  Checks(loops, site, Map.of_pairs([("A", Mm(1000)), ("B", Mm(1200))]))
+  Checks(loops, site, Map.of_pairs([("A", Mm(1000)), ("B", Mm(1200)), ("C", Mm(900))]))
 }
 
 test "a failed loop has no corrections or heights, and casts no doubt on a reference" {
@@ -37,6 +37,22 @@ test "a ring of loops conflicts if it doesn't close, though no two of them share
     around([("Q", 600), ("A", 1003)]),
   ]
   expect check(ring).loop_conflicts == [Discrepancy { from: "Q", to: "A", difference: 3 }]
+}
+
+// One loop puts P at 500, and a second one from B puts it at `p`.
+fn check_two_loops(b: Mm, p: Mm) -> Checks {
+  check([around([("A", 1000), ("P", 500), ("B", b), ("C", 900)]), around([("B", b), ("P", p)])])
+}
+
+test "a misreading in one of two loops doesn't have a sound reference called moved" {
+  checks = check_two_loops(b: 1200, p: 492)
+  expect checks.loop_conflicts.map(found => found.difference) == [8]
+  expect checks.heights_mm.get("P") == Mm(497.33)
+  expect checks.references.values() == [:suspect, :suspect, :suspect]
+}
+
+test "a misreading in one of two loops doesn't have a sunken reference called stable" {
+  expect check_two_loops(b: 1198, p: 492).references.values() == [:suspect, :suspect, :suspect]
 }
 
 const known: Heights =
