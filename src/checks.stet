@@ -75,6 +75,13 @@ pub fn Checks.new(loops: [Loop], site: Site, references: Heights) -> Checks {
 
   claim every found in result.loop_conflicts { found.difference > site.reference_tolerance }
 
+  // No reference is called stable in a group of loops that has a conflict.
+  claim every levels in network.join(closed).networks {
+    if any found in result.loop_conflicts { levels.has(found.from) and levels.has(found.to) } {
+      every name, _ in levels { result.references.get(name) is not some(:stable) }
+    }
+  }
+
   closing = loops.filter(circuit => closure.closes(circuit, site.loop_tolerance))
   prove closing == closed
   (joined, levels) = (network.join(closing), closing.map(network.levels_of))

@@ -58,6 +58,28 @@ test "a misreading in one of two loops doesn't have a sunken reference called st
 const known: Heights =
   Map.of_pairs([("A", Mm(1000)), ("B", Mm(1200.01)), ("C", Mm(-900)), ("D", Mm(0))])
 
+// The loops are exact and nothing has moved, but one point of one loop is out by up to 50 mm.
+test "a misreading that brings a conflict has no reference near it called stable, and none moved" (
+  seed: u64,
+) {
+  var rng = random.new(seed)
+  var ground = known.map((name, height) => (Text(name), height)) + [("P", 500), ("Q", 600)]
+  var routes = List<List<(Text, Mm)>>()
+  for _ in 0..2 + rng.below(4) {
+    rng.shuffle(edit ground)
+    routes.push(copy ground[..2 + rng.below(5)])
+  }
+
+  wrong = rng.below(routes.size)
+  routes[wrong][0].1 += Mm.units(rng.below(10_001) - 5_000)
+  loops = routes.map(route => around(route.map(((name, height)) => (name[..], height))))
+  checks = Checks(loops, site, known)
+  if checks.loop_conflicts.is_empty() { return }
+
+  expect not checks.references.values().has(:moved)
+  for (name, _) in routes[wrong] { expect checks.references.get(name) is not some(:stable) }
+}
+
 // Checks a random field book, and expects the model to agree.
 fn check_random_book(seed: u64) -> Checks {
   var rng = random.new(seed), points = copy known
