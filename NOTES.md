@@ -4,9 +4,6 @@
 - **May a round be accepted while a reference is flagged?** Here it may. A flag is advice, and the
   reference counts toward the heights until an engineer retires it. If one of three sinks 9 mm, that
   hides 3 mm of settlement. The alternative is to refuse the round until then.
-- **May a round be accepted while its loops conflict?** Here it may, and they're averaged before the
-  references are judged. So one bad reading of 8 mm can have a sound reference called `moved`, or one
-  that sank 2 mm called `stable`. The alternative is to refuse the round, or to give no verdicts.
 - **What about sinking between a marker's last reading and its replacement's first?** Nothing
   measured it, so it counts as zero. That can understate the settlement. The alternative is to have
   the engineer enter the rise from the old marker to the new.
@@ -29,7 +26,8 @@
 1. A loop outside its tolerance contributes no heights.
 2. The corrections in an accepted loop cancel its error exactly, in whole hundredths of a
    millimeter, and are spread by distance.
-3. Two references that disagree are never both called stable.
+3. Two references that disagree are never both called stable, and none is called stable on the
+   strength of loops that conflict.
 4. Replacing a damaged marker preserves its accumulated settlement.
 5. Raw readings are never altered or lost.
 6. No settlement figure changes until an engineer has previewed that very change and approved it.

@@ -92,10 +92,17 @@ A site at all of those limits takes about a second to recalculate, and the serve
   setup without `to` ends on a turning point. Numbers have at most two decimal places.
 - **A loop closes** if its error is at most `loop_tolerance_mm` × √(its length in km).
 - **Two references agree** if the measured rise between them is within `reference_tolerance_mm` of
-  the rise between their known heights. It's measured after loops that differ are averaged, so doubt
-  the verdicts of a report that has `loop_conflicts`. One is `stable` if it agrees with a majority,
-  and with every other that does. It's `moved` if it disagrees with a stable one, `suspect` if the
-  readings can't say which moved, and `unchecked` if no closed loops link it to another.
+  the rise between their known heights. It's measured after loops that differ are averaged. One is
+  `stable` if it agrees with a majority, and with every other that does. It's `moved` if it disagrees
+  with a stable one, `suspect` if the readings can't say which moved, and `unchecked` if no closed
+  loops link it to another.
+- **Loops conflict** if they differ about a rise by more than `reference_tolerance_mm`. One
+  misreading can bring several entries in `loop_conflicts`, so level the largest again first.
+- **In a group of joined loops that has a conflict,** a reference that would be `stable` is
+  `suspect`. One that would be `moved` stays so only if it differs from each that would be `stable`
+  by more than `reference_tolerance_mm` plus the group's largest conflict, and is otherwise `suspect`.
+  That limit allows for one misreading. Several can add up to more, and still have a sound reference
+  called `moved`. Nor does it help with a misreading that no other loop contradicts.
 - **Heights** are set so that the references in use have their known heights on average.
 - **Settlement** is the drop since the point's first accepted height, so sinking is positive.
 
@@ -125,11 +132,13 @@ more that doesn't close, and that `loop_conflicts` lists nothing more than NOTES
 **3. References.** Proved:
 - A reference gets a verdict just if a closed loop visits it, and it wasn't retired by the round's
   time. One that was doesn't count toward the heights either.
-- Each gets the verdict that the rule above gives it, among the references in its group of loops.
-  Two of those that disagree are never both `stable`, and none is `moved` or `suspect` unless it
-  disagrees with another.
+- Each gets the verdict that the rules above give it, from the references and the listed conflicts of
+  its own group of loops. Two that disagree are never both `stable`, and none is `stable` in a group
+  that has an entry in `loop_conflicts`.
+- None is `moved` unless it disagrees with another, or `suspect` unless it does or its group has a
+  conflict.
 - If more than half of a group's references agree with one another, none of those is called `moved`.
-  If each of the rest disagrees with all of them, each of the rest is.
+  If each of the rest disagrees with all of them, and the group has no conflict, each of the rest is.
 
 Only tested: the `reference_pairs` that a report lists, and as above, the groups and the averaging
 that the verdicts rest on.

@@ -50,8 +50,12 @@ pub data Checks is Json {
 pub fn Checks.new(loops: [Loop], site: Site, references: Heights) -> Checks {
   // The references are judged by the loops that close, and by no others.
   spec closed = loops.filter(circuit => closure.is_within(circuit, site.loop_tolerance))
-  spec compared =
-    datum.compare_references(network.join(closed).networks, references, site.reference_tolerance)
+  spec compared = datum.compare_references(
+    network.join(closed).networks,
+    references,
+    site.reference_tolerance,
+    result.loop_conflicts,
+  )
   claim identical(result.references, compared.verdicts) and result.reference_pairs == compared.pairs
 
   claim identical(result.heights_mm, datum.heights(loops, site.loop_tolerance, references))
@@ -85,13 +89,15 @@ pub fn Checks.new(loops: [Loop], site: Site, references: Heights) -> Checks {
   closing = loops.filter(circuit => closure.closes(circuit, site.loop_tolerance))
   prove closing == closed
   (joined, levels) = (network.join(closing), closing.map(network.levels_of))
-  comparison = datum.compare_references(joined.networks, references, site.reference_tolerance)
+  loop_conflicts = conflicts.find(levels, joined.discrepancies, site.reference_tolerance)
+  comparison =
+    datum.compare_references(joined.networks, references, site.reference_tolerance, loop_conflicts)
   heights = datum.heights(loops, site.loop_tolerance, references)
   visited =
     Set.of(loops.flat_map(circuit => circuit.setups.filter_map(setup => Text(try setup.to))))
   Checks {
     loops: loops.map(circuit => LoopCheck(circuit, site.loop_tolerance)),
-    loop_conflicts: conflicts.find(levels, joined.discrepancies, site.reference_tolerance),
+    loop_conflicts,
     references: comparison.verdicts,
     reference_pairs: comparison.pairs,
     without_height: visited.keys().filter(point => not heights.has(point)),

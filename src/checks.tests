@@ -55,6 +55,40 @@ test "a misreading in one of two loops doesn't have a sunken reference called st
   expect check_two_loops(b: 1198, p: 492).references.values() == [:suspect, :suspect, :suspect]
 }
 
+test "loops cast doubt on the references only once they conflict" {
+  expect check_two_loops(b: 1200, p: 499).references.values() == [:stable, :stable, :stable]
+  expect check_two_loops(b: 1200, p: 498.99).references.values() == [:suspect, :suspect, :suspect]
+}
+
+test "a reference is still called moved if it's beyond the tolerance plus the conflict" {
+  expect check_two_loops(b: 1196.49, p: 498).references.values() == [:suspect, :moved, :suspect]
+  expect check_two_loops(b: 1196.50, p: 498).references.values() == [:suspect, :suspect, :suspect]
+}
+
+test "a conflict casts no doubt on another group of loops" {
+  checks = check([
+    around([("A", 1000), ("C", 900)]),
+    around([("B", 1200), ("P", 500)]),
+    around([("B", 1200), ("P", 492)]),
+  ])
+  expect checks.references
+    == Map.of_pairs([("A", Stability.stable), ("B", :unchecked), ("C", :stable)])
+}
+
+// This is the limit of the rule that README.md gives.
+test "several misreadings can add up to more than the largest conflict" {
+  checks = check([
+    around([("A", 1000), ("C", 900), ("P", 492)]),
+    around([("A", 1000), ("C", 900), ("P", 500)]),
+    around([("P", 500), ("Q", 592)]),
+    around([("P", 500), ("Q", 600)]),
+    around([("Q", 600), ("B", 1200)]),
+    around([("Q", 600), ("B", 1192)]),
+  ])
+  expect checks.loop_conflicts[0].difference == 8
+  expect checks.references.values() == [:suspect, :moved, :suspect]
+}
+
 const known: Heights =
   Map.of_pairs([("A", Mm(1000)), ("B", Mm(1200.01)), ("C", Mm(-900)), ("D", Mm(0))])
 
@@ -106,4 +140,6 @@ test "the model meets failed, corrected, conflicting and untied loops, and every
   for verdict in Stability.all {
     expect reports.any(it => it.references.values().has(verdict))
   }
+
+  expect reports.any(it => it.references.values().has(:moved) and not it.loop_conflicts.is_empty())
 }

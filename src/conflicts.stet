@@ -1,6 +1,6 @@
 // Finds where loops that each close disagree with one another.
 import ./network { Discrepancy, Levels }
-import ./units { Tolerance }
+import ./units { Mm, Tolerance }
 
 // Whether `listed` has a rise that both loops measured, with a difference of at least `least`.
 spec fn has_one_of(listed: [Discrepancy], one: Levels, other: Levels, least: Int) -> Bool {
@@ -102,4 +102,18 @@ pub fn find(loops: [Levels], misfits: [Discrepancy], tolerance: Tolerance) -> Li
 
   all = misfits + between_every_two(loops)
   worst_by_rise(all.filter(found => found.difference > tolerance))
+}
+
+// The largest of the conflicts that are in this network. A rise's two points are in the same one.
+pub fn largest_in(levels: Levels, listed: [Discrepancy]) -> Mm? {
+  claim never panics
+  claim every found in listed {
+    if levels.has(found.from) { result is some(largest) and largest >= found.difference }
+  }
+
+  claim if result is some(largest) {
+    any found in listed { levels.has(found.from) and found.difference == largest }
+  }
+
+  listed.filter(found => levels.has(found.from)).map(found => found.difference).max()
 }

@@ -1,5 +1,6 @@
 // Ties a round's levels to the site's references, which turns them into heights.
 import ./closure
+import ./conflicts
 import ./field_book { Loop }
 import ./network { Discrepancy, Levels }
 import ./stability { Stability }
@@ -123,10 +124,10 @@ pub fn heights(loops: [Loop], tolerance: Tolerance, references: Heights) -> Heig
 // heights.
 pub data Comparison { verdicts: Map<Text, Stability> = Map(), pairs: List<Discrepancy> = [] }
 
-// Adds one network's references, given their offsets by name.
-fn Comparison.add(edit self, found: Map<Text, Mm>, tolerance: Tolerance) {
+// Adds one network's references, given their offsets by name and its largest conflict.
+fn Comparison.add(edit self, found: Map<Text, Mm>, tolerance: Tolerance, conflict: Mm?) {
   claim every name, own in found {
-    @verdicts.get(name) == stability.verdict_for(own, found.values(), tolerance)
+    @verdicts.get(name) == stability.verdict_given(conflict, own, found.values(), tolerance)
   }
 
   claim every name: Text {
@@ -134,7 +135,7 @@ fn Comparison.add(edit self, found: Map<Text, Mm>, tolerance: Tolerance) {
   }
 
   (names, offsets) = (found.keys(), found.values())
-  for i, verdict in stability.judge(offsets, tolerance) {
+  for i, verdict in stability.judge(offsets, tolerance, conflict) {
     @verdicts[names[i]] = verdict
     for j in i + 1..names.size {
       @pairs.push(Discrepancy { from: names[i], to: names[j], difference: offsets[j] - offsets[i] })
@@ -147,6 +148,7 @@ pub fn compare_references(
   networks: [Levels],
   references: Heights,
   tolerance: Tolerance,
+  loop_conflicts: [Discrepancy],
 ) -> Comparison {
   proved require network.are_separate(networks)
 
@@ -155,11 +157,23 @@ pub fn compare_references(
     result.verdicts.has(name) == (references.has(name) and network.any_has(networks, name))
   }
 
-  // Each gets the verdict for its own offset, among those of its network.
+  // Each gets the verdict for its own offset, among those of its network. Another network's
+  // conflicts don't count.
   claim every levels in networks {
+    conflict = conflicts.largest_in(levels, loop_conflicts)
     every name, own in offsets_in(levels, references) {
-      result.verdicts.get(name)
-        == stability.verdict_for(own, offsets_in(levels, references).values(), tolerance)
+      result.verdicts.get(name) == stability.verdict_given(
+        conflict,
+        own,
+        offsets_in(levels, references).values(),
+        tolerance,
+      )
+    }
+  }
+
+  claim every levels in networks {
+    if any found in loop_conflicts { levels.has(found.from) } {
+      every name, _ in levels { result.verdicts.get(name) is not some(:stable) }
     }
   }
 
@@ -178,7 +192,10 @@ pub fn compare_references(
   }
 
   var comparison = Comparison {}
-  for levels in networks { comparison.add(offsets_in(levels, references), tolerance) }
+  for levels in networks {
+    conflict = conflicts.largest_in(levels, loop_conflicts)
+    comparison.add(offsets_in(levels, references), tolerance, conflict)
+  }
 
   comparison
 }

@@ -114,6 +114,16 @@ fn verdict(own: Int, offsets: [Int]) -> Text {
   if stable.has(own) { "stable" } else { "suspect" }
 }
 
+// The verdict in a network whose loops conflict by at most this much.
+fn doubted_verdict(own: Int, offsets: [Int], conflict: Int) -> Text {
+  usual = verdict(own, offsets)
+  is_near_stable = offsets.any(other => {
+    verdict(other, offsets) == "stable" and (own - other).abs() <= reference_tolerance + conflict
+  })
+
+  if usual == "stable" or (usual == "moved" and is_near_stable) { "suspect" } else { usual }
+}
+
 fn agree(a: Int, b: Int) -> Bool { max(a, b) - min(a, b) <= reference_tolerance }
 
 fn Report.tie(edit self, network: [Level], known: Map<Text, Mm>) {
@@ -125,8 +135,13 @@ fn Report.tie(edit self, network: [Level], known: Map<Text, Mm>) {
   if offsets.is_empty() { return }
 
   values = offsets.map(it => it.value)
+  worst = @loop_conflicts.first_where(it => level_of(it.to, network) is not none)?.difference_mm
   for own in offsets {
-    @references[own.point] = verdict(own.value, values)
+    @references[own.point] = match worst {
+      some(conflict) => doubted_verdict(own.value, values, conflict.units)
+      none => verdict(own.value, values)
+    }
+
     for other in offsets.filter(it => own.point < it.point) {
       difference_mm = Mm.units(other.value - own.value)
       @reference_pairs.add(Pair { from: own.point, to: other.point, difference_mm })
@@ -148,16 +163,15 @@ pub fn Report.new(loops: [Loop], known: Map<Text, Mm>) -> Report {
   }
 
   closed = copy waiting
-  while not waiting.is_empty() {
-    network = report.take_network(edit waiting)
-    report.tie(network, known)
-  }
+  var networks = List<List<Level>>()
+  while not waiting.is_empty() { networks.push(report.take_network(edit waiting)) }
 
   for at, own in closed {
     for earlier in closed[..at] { report.add_conflict(gaps_to(earlier, own)) }
   }
 
   report.rank_conflicts()
+  for network in networks { report.tie(network, known) }
   report
 }
 

@@ -7,8 +7,8 @@ import ./units { Mm, Tolerance }
 
 pub type Stability =
   | stable     // It agrees with a majority, and with every other reference that does.
-  | moved      // It disagrees with a stable reference.
-  | suspect    // It disagrees with another, and the rest can't say which of them moved.
+  | moved      // It disagrees with a reference that's stable, or would be but for a conflict.
+  | suspect    // The readings can't say whether it moved.
   | unchecked  // There is no other reference to compare it with.
 
 pub Stability is Json
@@ -36,7 +36,7 @@ spec fn is_stable(own: Mm, offsets: [Mm], tolerance: Tolerance) -> Bool {
   }
 }
 
-// The rule for one reference, whose offset is among `offsets`.
+// The rule for one reference, whose offset is among `offsets`, if no loops conflict.
 pub spec fn verdict_for(own: Mm, offsets: [Mm], tolerance: Tolerance) -> Stability {
   if offsets.size == 1 { return :unchecked }
   if is_stable(own, offsets, tolerance) { return :stable }
@@ -47,9 +47,36 @@ pub spec fn verdict_for(own: Mm, offsets: [Mm], tolerance: Tolerance) -> Stabili
   if has_left_a_stable_one { :moved } else { :suspect }
 }
 
-pub fn judge(offsets: [Mm], tolerance: Tolerance) -> List<Stability> {
+// What becomes of that verdict, given the largest conflict between the loops, if there is one.
+pub spec fn verdict_given(
+  conflict: Mm?,
+  own: Mm,
+  offsets: [Mm],
+  tolerance: Tolerance,
+) -> Stability {
+  verdict = verdict_for(own, offsets, tolerance)
+  doubt = conflict else return verdict
+  is_beyond_doubt = every other in offsets {
+    if is_stable(other, offsets, tolerance) {
+      max(own.units - other.units, other.units - own.units) > tolerance.units + doubt.units
+    }
+  }
+
+  match verdict {
+    :moved if is_beyond_doubt => :moved
+    :stable | :moved | :suspect => :suspect
+    :unchecked => :unchecked
+  }
+}
+
+// `conflict` is the largest between the loops that the offsets come from. Those loops were
+// averaged, so one misreading may have shifted an offset by up to that much.
+pub fn judge(offsets: [Mm], tolerance: Tolerance, conflict: Mm?) -> List<Stability> {
   claim result.size == offsets.size
-  claim every i, own in offsets { result[i] == verdict_for(own, offsets, tolerance) }
+  claim every i, own in offsets {
+    result[i] == verdict_given(conflict, own, offsets, tolerance)
+  }
+
   claim every verdict in result { (verdict is :unchecked) == (offsets.size == 1) }
 
   // No disagreement goes unflagged.
@@ -59,9 +86,9 @@ pub fn judge(offsets: [Mm], tolerance: Tolerance) -> List<Stability> {
     }
   }
 
-  // No reference is flagged without one.
+  // No reference is called moved without one, nor suspect unless loops conflict.
   claim every i, a in offsets {
-    if result[i] is :moved | :suspect {
+    if result[i] is :moved or (result[i] is :suspect and conflict is none) {
       any b in offsets { are_apart(a, b, tolerance) }
     }
   }
@@ -72,9 +99,11 @@ pub fn judge(offsets: [Mm], tolerance: Tolerance) -> List<Stability> {
   stable = backed.filter(own => backed.all(other => agree(own, other, tolerance)))
   prove every own in offsets { stable.has(own) == is_stable(own, offsets, tolerance) }
   offsets.map(own => {
-    if stable.has(own) {
+    is_beyond_doubt =
+      conflict is not some(doubt) or stable.all(other => (own - other).abs() > tolerance + doubt)
+    if stable.has(own) and conflict is none {
       Stability.stable
-    } else if stable.any(other => not agree(own, other, tolerance)) {
+    } else if stable.any(other => not agree(own, other, tolerance)) and is_beyond_doubt {
       :moved
     } else {
       :suspect
@@ -95,7 +124,7 @@ pub proof fn the_right_references_are_blamed(offsets: [Mm], lowest: Mm, toleranc
     if stayed(own, lowest, tolerance) { verdict_for(own, offsets, tolerance) is not :moved }
   }
 
-  // If the rest have each moved clear of them, every one of the rest is said to have.
+  // If the rest have each moved clear of them, and no loops conflict, each is said to have.
   spec are_clear = every a in offsets {
     every b in offsets {
       if stayed(a, lowest, tolerance) and not stayed(b, lowest, tolerance) {
