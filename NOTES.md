@@ -1,26 +1,9 @@
 # Notes
 
 ## Open questions
-- **May a round be accepted while a reference is flagged?** Here it may. A flag is advice, and the
-  reference counts toward the heights until an engineer retires it. If one of three sinks 9 mm, that
-  hides 3 mm of settlement. The alternative is to refuse the round until then.
-- **What about sinking between a marker's last reading and its replacement's first?** Nothing
-  measured it, so it counts as zero. That can understate the settlement. The alternative is to have
-  the engineer enter the rise from the old marker to the new.
-- **Is the service for one firm?** Here it is: every member sees every site.
-- **Can a decision be undone?** Here an acceptance, a rejection, a retirement and a replacement are
-  all final, and so are a site's tolerances. So a round that's accepted with 2016 typed for 2026 is
-  the baseline for good. The alternative is a decision that withdraws another, after a preview.
-- **What if a retired reference was an old round's only one?** That round loses its heights, and a
-  point's settlement may then start from a later round. The preview shows each lost figure with
-  `"after": null`, and retiring `from` a later time keeps them.
-- **May rounds rest on different references?** Here each uses those that it visits. If a known height
-  is 0.9 mm out, which isn't flagged, a still point can seem to move by that much when the route
-  changes. The alternative is to require the same references each time.
-- **Should approved figures be stored?** Here they're recalculated, so a release that changed the
-  calculation would change them with no preview. Only the tests' models guard against that.
-- **What happens after a site's 1,000th round?** Here it takes no more, which daily rounds reach in
-  under three years. Pending rounds count, and each has to be rejected separately.
+- **Should a group's conflicts be added up?** Here only the largest counts, so three misreadings of
+  8 mm along a chain of loops still have a sound reference called `moved`. The alternative is to
+  allow for their sum, or to call none moved in such a group.
 
 ## Rules that must always hold
 1. A loop outside its tolerance contributes no heights.
@@ -31,8 +14,16 @@
 4. Replacing a damaged marker preserves its accumulated settlement.
 5. Raw readings are never altered or lost.
 6. No settlement figure changes until an engineer has previewed that very change and approved it.
+   Figures are recalculated and not stored, so no release may change approved ones.
+7. An engineer who previews accepting a round with a flagged reference or conflicting loops gives a
+   reason, and its approval keeps it. Previews and approvals from before this rule stand without one.
+8. After a withdrawal, the figures are just those that the remaining decisions give, its preview
+   showed every change, and no approval or reading is altered or lost.
 
 ## Other rules
+- The service is for one firm, so every member sees every site.
+- A site has at most 1,000 rounds. Pending ones count, and rejected ones don't.
+- A site's tolerances can't be changed.
 - A field book is refused unless each loop returns to its start, visits another marked point, visits
   none twice, and names only the site's points. A loop that merely fails to close is kept.
 - A point's name is 1 to 32 ASCII letters, digits, hyphens, underscores or dots, and case matters.
@@ -44,11 +35,18 @@
   of its values.
 - If two closed loops differ by more than the reference tolerance, the rise that they differ about
   most is listed under `loop_conflicts`. So is that of a loop which is that far from the fit of the
-  ones before it. Each rise is listed once, worst first, and none stops the round being accepted.
+  ones before it. Each rise is listed once, worst first.
+- Each round rests on the references that it visits, so a still point can seem to move when the route
+  changes. A flagged reference counts toward the heights until it's retired.
+- Retiring a round's only reference loses its figures, which the preview shows with `"after": null`.
+- Sinking between a marker's last reading and its replacement's first counts as zero.
 - Half a hundredth rounds upward, in a mean and in the running total of a loop's corrections.
 - The history is in the order of `surveyed_at`, and on a tie, of upload. An older round that's
   accepted late can become the baseline.
-- A round's checks use the site's present decisions, so they can change after a retirement.
+- A round's checks use the site's present decisions, so they can change after a retirement, a height
+  correction or a withdrawal. An accepted round stays accepted, even if it would then need a reason.
+- A reason is kept as it was sent, even a blank one that wasn't needed. Only an acceptance takes one.
+- A reference that was retired twice is back in use only once both retirements are withdrawn.
 - Only the engineer who made a preview can approve it. Any approval makes the site's other previews
   stale, and they then get 409 `stale_preview`.
 - The last reference in use can't be retired. A retired one can be retired again from further back,
