@@ -74,10 +74,15 @@ api $site/settlement | jq -c .points.P  # P is at 500 mm, and has settled by 0 s
 
 | A decision's `action` | Its fields | Effect |
 |-|-|-|
-| `accept_round`, `reject_round` | `round` | Only accepted rounds are in the history |
+| `accept_round` | `round`, and optionally `reason` | Puts the round in the history |
+| `reject_round` | `round` | Keeps it out for good |
 | `retire_reference` | `point`, and optionally `from` | Leaves it out of every round, or those surveyed from that time on |
 | `replace_marker` | `point`, `at` | Rounds surveyed from that time on read a new marker |
 | `correct_height` | `point`, `height_mm` | Mends a reference's mistyped height, in every round |
+
+Accepting a round takes a `reason` that isn't blank if its checks have a `moved` or `suspect`
+reference, or any loop conflict. Without one the preview gets 409 `needs_reason`, whose message says
+what's in doubt. A reason is shown wherever its decision is, and like a note has at most 2,000 bytes.
 
 Lists of sites, rounds and approvals have `items` and `next`, and take `?from=NEXT&limit=N`. An error
 has an `error` code, a `message`, and the `field` that's at fault if there is one.

@@ -1,4 +1,5 @@
 // Everything that the service finds when it checks a field book, as it's shown to people.
+import error
 import json { Json }
 import ./closure
 import ./conflicts
@@ -103,4 +104,26 @@ pub fn Checks.new(loops: [Loop], site: Site, references: Heights) -> Checks {
     without_height: visited.keys().filter(point => not heights.has(point)),
     heights_mm: heights,
   }
+}
+
+// Whether an engineer has to give a reason for accepting the round.
+pub spec fn Checks.is_doubtful(self) -> Bool {
+  @loop_conflicts.size > 0 or any _, verdict in @references { verdict is :moved | :suspect }
+}
+
+pub fn Checks.refuse_if_doubtful(self) {
+  claim fails == @is_doubtful()
+
+  flagged = @references.entry_list().filter(entry => entry.value is :moved | :suspect)
+  if flagged.is_empty() and @loop_conflicts.is_empty() { return }
+
+  var message: LogLine = "Give a reason for accepting this round."
+  for entry in flagged {
+    message.add(" Reference {entry.key} is flagged as {entry.value}.")
+  }
+
+  if not @loop_conflicts.is_empty() { message.add(" The round's loops conflict.") }
+
+  // A point's name is one plain word, so it's safe in a reply and in the log.
+  fail error.conflict(error.any_text(message), code: "needs_reason")
 }

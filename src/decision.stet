@@ -1,16 +1,20 @@
 // What an engineer can decide about a site. Nothing else changes its settlement figures.
 import json { Json }
+import ./field_book { Note }
 import ./times
 import ./units { KnownHeight }
 
 pub type Decision =
-  | accept_round(RoundChoice)
+  | accept_round(Acceptance)
   | reject_round(RoundChoice)
   | retire_reference(Retirement)
   | replace_marker(Replacement)
   | correct_height(HeightCorrection)
 
 pub Decision is Json { tag = :member("action") }
+
+// `reason` says why the round is accepted, and is needed if its checks cast doubt on it.
+pub data Acceptance { round: Text, reason: Note? = none }
 
 pub data RoundChoice { round: Text }
 

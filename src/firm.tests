@@ -58,7 +58,11 @@ pub fn upload(by: TestClient, site: Str, in_month: Int, loops: List<Loop>) -> Te
   by.post("{site}/rounds", book(month(in_month), loops)).text_at("id")
 }
 
-pub fn accept(round: Str) -> Text { `{"action":"accept_round","round":"` + round + `"}` }
+pub fn accept(round: Str, reason: Str? = none) -> Text {
+  decision = json.object().put("action", "accept_round").put("round", round)
+  if reason is some(why) { decision.put("reason", why).finish() } else { decision.finish() }
+}
+
 pub fn reject(round: Str) -> Text { `{"action":"reject_round","round":"` + round + `"}` }
 
 pub fn retire(point: Str, from_month: Int? = none) -> Text {

@@ -1,9 +1,10 @@
 // These tests run the real server on a simulated network, disk and clock.
+import arrays
 import json
 import tasks
 import server/access_test { Customer }
 import server/request_search
-import server/scenarios { Reply, TestClient, anonymous, start }
+import server/scenarios { Reply, TestClient, anonymous, kill, start }
 import ./books { around, misread }
 import ./firm {
   accept, add_member, approve, decide, preview, reject, retire, book, depot, first_admin, hire,
@@ -257,7 +258,7 @@ test "retiring a reference that sank reveals the settlement that it hid" {
     site = set_up_site(eve)
     decide(eve, site, accept(upload(eve, site, 1, [survey(500)])))
     round = upload(eve, site, 2, [survey(495, b: 1197)])
-    decide(eve, site, accept(round))
+    decide(eve, site, accept(round, "B is being watched"))
     readings = eve.get("{site}/rounds/{round}/field-book").body
 
     shown = preview(eve, site, retire("B"))
@@ -280,7 +281,7 @@ test "a dated retirement spares earlier rounds, and a preview shows the figures 
     eve = hire("eve", "engineer")
     site = set_up_site(eve)
     decide(eve, site, accept(upload(eve, site, 1, [around([("B", 1200), ("P", 500)])])))
-    decide(eve, site, accept(upload(eve, site, 2, [survey(495, b: 1197)])))
+    decide(eve, site, accept(upload(eve, site, 2, [survey(495, b: 1197)]), "B sank"))
     decide(eve, site, retire("B", from_month: 2))
     expect settlement_of(eve, site, "P") == "0.00 5.00"
     expect eve.get("{site}/points").text_at("references.1.retired_from") == month(2)
@@ -310,11 +311,11 @@ test "a new marker takes over the old one's settlement, even when that is recalc
     eve = hire("eve", "engineer")
     site = set_up_site(eve)
     decide(eve, site, accept(upload(eve, site, 1, [survey(500)])))
-    decide(eve, site, accept(upload(eve, site, 2, [survey(495, b: 1197)])))
+    decide(eve, site, accept(upload(eve, site, 2, [survey(495, b: 1197)]), "B sank"))
     expect preview(eve, site, new_marker("P", month(3))).json_at("changes") == `{}`
     decide(eve, site, new_marker("P", month(3)))
-    decide(eve, site, accept(upload(eve, site, 3, [survey(830, b: 1197)])))
-    decide(eve, site, accept(upload(eve, site, 4, [survey(828, b: 1197)])))
+    decide(eve, site, accept(upload(eve, site, 3, [survey(830, b: 1197)]), "B sank"))
+    decide(eve, site, accept(upload(eve, site, 4, [survey(828, b: 1197)]), "B sank"))
     expect settlement_of(eve, site, "P") == "0.00 4.00 4.00 6.00"
 
     decide(eve, site, retire("B"))
@@ -345,12 +346,112 @@ test "a reference's mistyped height can be corrected" {
     eve = hire("eve", "engineer")
     site = set_up_site(eve)
     round = upload(eve, site, 1, [survey(500, b: 2100)])
-    decide(eve, site, accept(round))
+    decide(eve, site, accept(round, "B's height is mistyped"))
     shown = preview(eve, site, `{"action":"correct_height","point":"B","height_mm":2100}`)
     expect shown.json_at("changes.P.0.before.height_mm") == "200.00"
     expect shown.json_at("changes.P.0.after.height_mm") == "500.00"
     expect approve(eve, site, shown).status() == 201
     expect eve.get("{site}/rounds/{round}").text_at("checks.references.B") == "stable"
+  })
+}
+
+test "a round with a flagged reference needs a reason, until that one is retired" {
+  with_server(() => {
+    eve = hire("eve", "engineer")
+    site = set_up_site(eve)
+    round = upload(eve, site, 2, [survey(497, b: 1191)])
+    refused = preview(eve, site, accept(round))
+    expect refused.status() == 409 and refused.text_at("error") == "needs_reason"
+    expect refused.text_at("message")
+      == "Give a reason for accepting this round. Reference B is flagged as moved."
+
+    decide(eve, site, retire("B"))
+    decide(eve, site, accept(round))
+  })
+}
+
+test "loops that differ need a reason only once they conflict" {
+  with_server(() => {
+    eve = hire("eve", "engineer")
+    site = set_up_site(eve)
+    [within, beyond] = arrays.map([Mm(499), 498.99], p => {
+      upload(eve, site, 1, [survey(500), around([("B", 1200), ("P", p)])])
+    })
+
+    decide(eve, site, accept(within))
+    refused = preview(eve, site, accept(beyond))
+    expect refused.text_at("error") == "needs_reason" and refused.contains("loops conflict")
+    for name in ["A", "B", "C"] { expect refused.contains("{name} is flagged as suspect") }
+  })
+}
+
+test "a conflict needs a reason though no reference is flagged, and the approval keeps it" {
+  with_server(() => {
+    eve = hire("eve", "engineer")
+    site = set_up_site(eve)
+    round = upload(eve, site, 1, [
+      around([("A", 1000), ("C", 900)]),
+      around([("B", 1200), ("P", 500)]),
+      around([("B", 1200), ("P", 492)]),
+    ])
+    for decision in [
+      accept(round),
+      accept(round, ""),
+      accept(round, "  "),
+      accept(round, "\n\u{a0}"),
+    ] {
+      refused = preview(eve, site, decision)
+      expect refused.status() == 409 and refused.text_at("error") == "needs_reason"
+      expect refused.text_at("message")
+        == "Give a reason for accepting this round. The round's loops conflict."
+    }
+
+    reason = "P will be leveled again"
+    shown = preview(eve, site, accept(round, reason))
+    expect shown.text_at("decision.reason") == reason
+    expect approve(eve, site, shown).text_at("decision.reason") == reason
+    kill()
+    start([])
+    expect eve.get("{site}/approvals").text_at("items.0.decision.reason") == reason
+    expect preview(eve, site, accept(round)).text_at("error") == "already_decided"
+  })
+}
+
+test "a round that gives no heights is refused for that, before a reason is asked for" {
+  with_server(() => {
+    eve = hire("eve", "engineer")
+    site = set_up_site(eve)
+    round =
+      upload(eve, site, 1, [around([("P", 500), ("Q", 600)]), around([("P", 500), ("Q", 608)])])
+    expect preview(eve, site, accept(round)).text_at("error") == "no_heights"
+  })
+}
+
+test "a failed loop or an unchecked reference needs no reason, but may have one as long as a note" {
+  with_server(() => {
+    eve = hire("eve", "engineer")
+    site = set_up_site(eve)
+    round = upload(eve, site, 1, [around([("A", 1000), ("P", 500)]), misread(survey(500), 9)])
+    expect preview(eve, site, accept(round)).status() == 201
+
+    longest = "x".repeat(2_000)
+    expect preview(eve, site, accept(round, longest)).text_at("decision.reason") == longest
+    expect preview(eve, site, accept(round, "{longest}x")).status() == 400
+    expect preview(eve, site, accept(round, "why").replace("accept", "reject")).status() == 400
+  })
+}
+
+test "a refusal names every flagged reference, however many and long their names" {
+  with_server(() => {
+    eve = hire("eve", "engineer")
+    site = "/sites/{eve.post("/sites", depot).text_at("id")}"
+    names = List.filled_by(50, n => n.zero_pad(32))
+    all = names.map(name => json.object().put("name", name).put("height_mm", 0).finish())
+    expect eve.post("{site}/points", `{"references":[` + all.join(",") + `]}`).status() == 201
+
+    round = upload(eve, site, 1, [around(List.filled_by(50, n => (names[n][..], Mm(5 * n))))])
+    message = preview(eve, site, accept(round)).text_at("message")
+    for name in names { expect message.contains(name) }
   })
 }
 
@@ -362,7 +463,7 @@ test "previews and the history agree with a plain model" (steps: List<Step>) {
     var expected = Model {}
     for step in steps {
       decision = match step {
-        :level(visit) => accept(upload(eve, site, visit.month, [model.route(visit)]))
+        :level(visit) => accept(upload(eve, site, visit.month, [model.route(visit)]), "B may sink")
         :retire_b(from) => retire("B", from.map(it => Int(it)))
         :replace_p(at) => new_marker("P", month(at))
       }
@@ -394,8 +495,8 @@ test "a long run against that model meets every decision, status and refusal" {
   with_server(() => {
     expect trial.run(1, 400).keys().sorted() == [
       "accept_round", "accepted", "already_decided", "already_replaced", "already_retired",
-      "correct_height", "is_reference", "last_reference", "no_heights", "not_found", "pending",
-      "rejected", "replace_marker", "retire_reference",
+      "correct_height", "is_reference", "last_reference", "needs_reason", "no_heights", "not_found",
+      "pending", "rejected", "replace_marker", "retire_reference",
     ]
   })
 }
@@ -421,7 +522,11 @@ test "a preview that races an approval can be approved only if it showed that on
     round = upload(eve, site, 1, [survey(500, b: 1197)])
     retirement = preview(eve, site, retire("B"))
     replies = simulate(only: [], () => tasks.map_index(2, i => {
-      if i == 0 { preview(eve, site, accept(round)) } else { approve(eve, site, retirement) }
+      if i == 0 {
+        preview(eve, site, accept(round, "B sank"))
+      } else {
+        approve(eve, site, retirement)
+      }
     }))
 
     is_current = replies[0].json_at("changes.P.0.after.height_mm") == "500.00"

@@ -2,7 +2,7 @@
 // works out the rest by round_model.tests each time that it's asked.
 import json { Json }
 import random { Rng }
-import ./decision { Decision, HeightCorrection, Replacement, Retirement, RoundChoice }
+import ./decision { Acceptance, Decision, HeightCorrection, Replacement, Retirement, RoundChoice }
 import ./field_book { FieldBook }
 import ./model { Figure }
 import ./round_model { Report }
@@ -20,8 +20,12 @@ pub data SiteModel {
   approved: List<Decision> = [],
 }
 
+fn accepts(decision: Decision, round: Str) -> Bool {
+  decision is :accept_round(acceptance) and acceptance.round == round
+}
+
 pub fn SiteModel.status(self, round: Str) -> Text {
-  if @approved.has(:accept_round(RoundChoice { round })) { return "accepted" }
+  if @approved.any(decision => accepts(decision, round)) { return "accepted" }
   if @approved.has(:reject_round(RoundChoice { round })) { "rejected" } else { "pending" }
 }
 
@@ -46,12 +50,15 @@ pub fn SiteModel.report(self, book: FieldBook) -> Report {
 // The code of the error that a preview of this should get.
 pub fn SiteModel.refusal(self, decision: Decision) -> Text? {
   match decision {
-    :accept_round(choice) | :reject_round(choice) => {
-      upload = @uploads.first_where(it => it.id == choice.round) else return "not_found"
+    :accept_round(Acceptance { round, .. }) | :reject_round(RoundChoice { round }) => {
+      upload = @uploads.first_where(it => it.id == round) else return "not_found"
       if @status(upload.id) != "pending" { return "already_decided" }
-      if decision is :accept_round(_) and @report(upload.book).heights_mm.is_empty() {
-        return "no_heights"
-      }
+      :accept_round(Acceptance { reason, .. }) = decision else return none
+      report = @report(upload.book)
+      if report.heights_mm.is_empty() { return "no_heights" }
+      is_routine = report.loop_conflicts.is_empty()
+        and report.references.all((_, verdict) => verdict == "stable" or verdict == "unchecked")
+      if not is_routine and (reason else "").trim() == "" { return "needs_reason" }
     }
     :retire_reference(Retirement { point, from }) => {
       if not @references.has(point) { return "not_found" }
@@ -113,7 +120,7 @@ pub fn SiteModel.preview(self, decision: Decision) -> Preview {
   (now, next) = (@settlement(), SiteModel { ..self, approved: @approved + [decision] }.settlement())
   var shown = Preview { decision, checks: none, changes: Map() }
   for Upload { id, book } in @uploads {
-    if decision == :accept_round(RoundChoice { round: id }) { shown.checks = @report(book) }
+    if accepts(decision, id) { shown.checks = @report(book) }
     for point, _ in @monitoring {
       (before, after) = (now.figure(point, id), next.figure(point, id))
       if before == after { continue }
@@ -152,6 +159,7 @@ pub fn SiteModel.random_decision(self, edit rng: Rng) -> Decision {
       height_mm = (@references.get(point) else Mm(0)) + Mm.units(rng.below(300))
       :correct_height(HeightCorrection { point, height_mm })
     }
-    else => :accept_round(RoundChoice { round })
+    5 => :accept_round(Acceptance { round, reason: if rng.below(2) == 0 { none } else { " " } })
+    else => :accept_round(Acceptance { round, reason: "It will do" })
   }
 }

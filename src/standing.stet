@@ -5,7 +5,7 @@ import json { Json }
 import ./checks { Checks }
 import ./closure
 import ./datum { Heights }
-import ./decision { Decision, HeightCorrection, Replacement, Retirement }
+import ./decision { Acceptance, Decision, HeightCorrection, Replacement, Retirement }
 import ./field_book { FieldBook }
 import ./settlement { Markers }
 import ./state { Site, State }
@@ -227,6 +227,8 @@ pub fn Standing.after(self, decision: Decision, state: State) -> Standing {
     :accept_round(choice) => @status(choice.round) is :pending
       and state.rounds.row((@id, choice.round)) is some(round)
       and not @heights(round.book).is_empty()
+      and (not @check(round.book).is_doubtful()
+        or (choice.reason is some(reason) and not reason.is_blank()))
     :reject_round(choice) =>
       @status(choice.round) is :pending and state.rounds.row((@id, choice.round)) is not none
     :retire_reference(retirement) => @may_retire(retirement)
@@ -252,9 +254,7 @@ pub fn Standing.after(self, decision: Decision, state: State) -> Standing {
   }
 
   match decision {
-    :accept_round(choice) => if @heights(@pending_book(choice.round, state)).is_empty() {
-      fail error.conflict("No loop that closes is tied to a reference.", code: "no_heights")
-    }
+    :accept_round(acceptance) => @check_acceptance(acceptance, state)
     :reject_round(choice) => _ = @pending_book(choice.round, state)
     :retire_reference(retirement) => @check_retirement(retirement)
     :replace_marker(replacement) => @check_replacement(replacement)
@@ -272,6 +272,15 @@ fn Standing.pending_book(self, round: Str, state: State) -> FieldBook {
   }
 
   state.round(@id, round).book
+}
+
+fn Standing.check_acceptance(self, acceptance: Acceptance, state: State) {
+  checks = @check(@pending_book(acceptance.round, state))
+  if checks.heights_mm.is_empty() {
+    fail error.conflict("No loop that closes is tied to a reference.", code: "no_heights")
+  }
+
+  if acceptance.reason is not some(reason) or reason.is_blank() { checks.refuse_if_doubtful() }
 }
 
 fn Standing.reference(self, name: Str) -> Reference {

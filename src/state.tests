@@ -2,7 +2,7 @@
 // would notice if a rule were weakened or removed.
 
 import ./books { around }
-import ./decision { RoundChoice }
+import ./decision { Acceptance, RoundChoice }
 import ./field_book { Loop }
 import ./units { Mm }
 
@@ -15,8 +15,8 @@ fn round_with(height: Mm) -> Round {
   Round { book: FieldBook { surveyed_at: Moment.epoch(), loops }, uploaded: by_eve }
 }
 
-const accept = Decision.accept_round(RoundChoice { round: "first" })
-const accept_missing = Decision.accept_round(RoundChoice { round: "missing" })
+const accept = Decision.accept_round(Acceptance { round: "first", reason: "B sank" })
+const accept_missing = Decision.accept_round(Acceptance { round: "missing" })
 const reject = Decision.reject_round(RoundChoice { round: "earlier" })
 
 fn approve(edit state: State, decision: Decision, preview: Str, revision: Int) {
@@ -81,6 +81,11 @@ test "a decision is previewed by its approver, on the current revision" {
   for preview in ["stale", "ed's", "missing"] {
     expect not is_allowed(state => approve(edit state, accept, preview, 2))
   }
+}
+
+test "an approval keeps its preview's reason" {
+  unexplained = Decision.accept_round(Acceptance { round: "first" })
+  expect not is_allowed(state => approve(edit state, unexplained, "fresh", 2))
 }
 
 test "only an uploaded round is accepted" {

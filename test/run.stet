@@ -65,9 +65,15 @@ fn largest_book(sunk: Int) -> Text {
 data Change {}
 data Preview is Json { id: Text, changes: Map<Text, List<Change>> }
 
-fn decide(engineer: web.Client, site: Str, action: Str, field: Str, value: Str) -> Preview {
-  decision = json.object().put("action", action).put(field, value).finish()
-  shown = engineer.post_json<Preview>("/sites/{site}/previews", decision)
+data Decision is Json {
+  action: Text,
+  round: Text? = none,
+  reason: Text? = none,
+  point: Text? = none,
+}
+
+fn decide(engineer: web.Client, site: Str, decision: Decision) -> Preview {
+  shown = engineer.post_json<Preview>("/sites/{site}/previews", json.encode(decision))
   _ = engineer.post_json<json.RawJson>(
     "/sites/{site}/approvals",
     json.object().put("preview", shown.id).finish(),
@@ -104,15 +110,17 @@ fn main() {
   for count in 0..1_000 {
     round =
       eve.post_json<Made>("/sites/{site}/rounds", if count == 0 { baseline } else { later }).id
-    if count < rounds_to_accept { _ = decide(eve, site, "accept_round", "round", round) }
+    if count < rounds_to_accept {
+      _ = decide(eve, site, Decision { action: "accept_round", round, reason: "x".repeat(2_000) })
+    }
   }
 
   extra = eve.send("/sites/{site}/rounds", web.Request { method: "POST", body: :json(later) })
   if extra.status() != 409 { panic("a full site should refuse another round") }
-  _ = decide(eve, site, "reject_round", "round", round)
+  _ = decide(eve, site, Decision { action: "reject_round", round })
   _ = eve.post_json<Made>("/sites/{site}/rounds", later)
 
-  changes = decide(eve, site, "retire_reference", "point", point(0)).changes
+  changes = decide(eve, site, Decision { action: "retire_reference", point: point(0) }).changes
   if changes.values().sum(of_point => of_point.size) != 450 * (rounds_to_accept - 1) {
     panic("the preview should list every figure after the baseline")
   }
