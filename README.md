@@ -79,10 +79,16 @@ api $site/settlement | jq -c .points.P  # P is at 500 mm, and has settled by 0 s
 | `retire_reference` | `point`, and optionally `from` | Leaves it out of every round, or those surveyed from that time on |
 | `replace_marker` | `point`, `at` | Rounds surveyed from that time on read a new marker |
 | `correct_height` | `point`, `height_mm` | Mends a reference's mistyped height, in every round |
+| `withdraw` | `revision` | The site stands as if that approval had never been made |
 
 Accepting a round takes a `reason` that isn't blank if its checks have a `moved` or `suspect`
 reference, or any loop conflict. Without one the preview gets 409 `needs_reason`, whose message says
 what's in doubt. A reason is shown wherever its decision is, and like a note has at most 2,000 bytes.
+
+An acceptance, a retirement or a replacement can be withdrawn, and then decided again. A withdrawn
+acceptance leaves its round pending. Every other decision stays in force, and the old approval stays
+in the list. An unknown revision gets 404, a withdrawn one 409 `already_withdrawn`, and any other
+kind of decision 409 `cannot_withdraw`.
 
 Lists of sites, rounds and approvals have `items` and `next`, and take `?from=NEXT&limit=N`. An error
 has an `error` code, a `message`, and the `field` that's at fault if there is one.

@@ -10,6 +10,7 @@ pub type Decision =
   | retire_reference(Retirement)
   | replace_marker(Replacement)
   | correct_height(HeightCorrection)
+  | withdraw(Withdrawal)
 
 pub Decision is Json { tag = :member("action") }
 
@@ -27,12 +28,57 @@ pub data Replacement { point: Text, at: Moment }
 // Mends a reference's known height that was entered wrongly. It applies to every round.
 pub data HeightCorrection { point: Text, height_mm: KnownHeight }
 
+// The site stands as if the approval with this revision had never been made.
+pub data Withdrawal { revision: Int }
+
 pub fn Decision.check_is_past(self, now: Moment) {
   match self {
     :retire_reference(Retirement { from, .. }) => if from is some(at) {
       times.check_is_past("from", at, now)
     }
     :replace_marker(Replacement { at, .. }) => times.check_is_past("at", at, now)
-    :accept_round(_) | :reject_round(_) | :correct_height(_) => {}
+    :accept_round(_) | :reject_round(_) | :correct_height(_) | :withdraw(_) => {}
   }
+}
+
+pub fn Decision.can_be_withdrawn(self) -> Bool {
+  match self {
+    :accept_round(_) | :retire_reference(_) | :replace_marker(_) => true
+    :reject_round(_) | :correct_height(_) | :withdraw(_) => false
+  }
+}
+
+// `approved` is all of a site's decisions, and its first is revision 1.
+pub spec fn is_withdrawn(approved: [Decision], revision: Int) -> Bool {
+  any at, decision in approved {
+    at >= revision and decision is :withdraw(withdrawal) and withdrawal.revision == revision
+  }
+}
+
+// The decisions up to this revision, without the withdrawals and what they withdrew.
+spec fn remaining_through(approved: [Decision], revision: Int) -> [Decision] {
+  last = approved.get(revision - 1) else return []
+  earlier = remaining_through(approved, revision - 1)
+  if last is :withdraw(_) or is_withdrawn(approved, revision) { earlier } else { earlier + [last] }
+}
+
+pub spec fn remaining(approved: [Decision]) -> [Decision] {
+  remaining_through(approved, approved.size)
+}
+
+// The decisions that count, in the order of their approval.
+pub fn in_force(approved: [Decision]) -> List<Decision> {
+  claim result == remaining(approved)
+
+  var by_revision = List<Decision?>()
+  for decision in approved {
+    if decision is :withdraw(withdrawal) {
+      by_revision[withdrawal.revision - 1] = none
+      by_revision.push(none)
+    } else {
+      by_revision.push(decision)
+    }
+  }
+
+  by_revision.filter_map(decision => decision)
 }

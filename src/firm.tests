@@ -78,6 +78,10 @@ pub fn new_marker(point: Str, at: Str) -> Text {
   json.object().put("action", "replace_marker").put("point", point).put("at", at).finish()
 }
 
+pub fn withdraw(revision: Int) -> Text {
+  json.object().put("action", "withdraw").put("revision", revision).finish()
+}
+
 pub fn preview(by: TestClient, site: Str, decision: Str) -> Reply {
   by.post("{site}/previews", decision)
 }

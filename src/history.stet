@@ -270,7 +270,8 @@ spec fn History.differs_at(self, after: History, point: Str, shown: [DatedChange
     change.before != change.after
       and change.before == @figure(point, change.round)
       and change.after == after.figure(point, change.round)
-      and after.surveyed_at.get(change.round) == dated.surveyed_at
+      and (after.surveyed_at.get(change.round) else @surveyed_at.get(change.round))
+        == dated.surveyed_at
   }
 }
 
@@ -284,7 +285,9 @@ fn History.changes_at(self, after: History, point: Str) -> List<DatedChange> {
   figures = @figures.get(point) else panic("the point is one of this history's")
   new_figures = after.figures.get(point) else panic("no decision removes a point")
   var changes = settlement.changes(figures, new_figures).map(change => {
-    surveyed_at = after.surveyed_at.get(change.round) else panic("an accepted round stays accepted")
+    surveyed_at = after.surveyed_at.get(change.round)
+      else @surveyed_at.get(change.round)
+      else panic("a figure comes from an accepted round")
     DatedChange { surveyed_at, change: format.Flat(change) }
   })
 

@@ -9,6 +9,7 @@ import ./books { around, misread }
 import ./firm {
   accept, add_member, approve, decide, preview, reject, retire, book, depot, first_admin, hire,
   log_in, month, new_marker, restart_with_admin, set_up_site, settlement_of, survey, upload,
+  withdraw,
 }
 import ./model { Model, Step }
 import ./trial
@@ -352,6 +353,7 @@ test "a reference's mistyped height can be corrected" {
     expect shown.json_at("changes.P.0.after.height_mm") == "500.00"
     expect approve(eve, site, shown).status() == 201
     expect eve.get("{site}/rounds/{round}").text_at("checks.references.B") == "stable"
+    expect preview(eve, site, withdraw(2)).text_at("error") == "cannot_withdraw"
   })
 }
 
@@ -455,6 +457,114 @@ test "a refusal names every flagged reference, however many and long their names
   })
 }
 
+test "withdrawing a retirement puts the reference back, and every acceptance stands" {
+  with_server(() => {
+    eve = hire("eve", "engineer")
+    site = set_up_site(eve)
+    rounds = [(1, Mm(500), Mm(1200)), (2, 497, 1191)].map(((at, p, b)) => {
+      upload(eve, site, at, [around([("A", 1000), ("P", p), ("B", b), ("C", 900)])])
+    })
+
+    for decision in [accept(rounds[0]), retire("B"), accept(rounds[1])] {
+      decide(eve, site, decision)
+    }
+
+    expect settlement_of(eve, site, "P") == "0.00 3.00"
+
+    shown = preview(eve, site, withdraw(2))
+    expect shown.json_at("changes")
+      == `{"P":[{"surveyed_at":"`
+        + month(2)
+        + `","round":"`
+        + rounds[1]
+        + `",`
+        + `"before":{"marker":1,"height_mm":497.00,"settlement_mm":3.00},`
+        + `"after":{"marker":1,"height_mm":500.00,"settlement_mm":0.00}}]}`
+    expect approve(eve, site, shown).int_at("revision") == 4
+    expect eve.get("{site}/points").json_at("references.1.retired") == "false"
+    for round in rounds {
+      expect eve.get("{site}/rounds/{round}").text_at("status") == "accepted"
+    }
+  })
+}
+
+test "a round that was accepted with the wrong year can be withdrawn, and nothing is lost" {
+  with_server(() => {
+    eve = hire("eve", "engineer")
+    site = set_up_site(eve)
+    decide(eve, site, accept(upload(eve, site, 1, [survey(500)])))
+    decide(eve, site, accept(upload(eve, site, 2, [survey(495)])))
+    mistyped = month(3).replace("2026", "2016")
+    round = eve.post("{site}/rounds", book(mistyped, [survey(490)])).text_at("id")
+    readings = eve.get("{site}/rounds/{round}/field-book").body
+    acceptance = approve(eve, site, preview(eve, site, accept(round))).body
+    expect settlement_of(eve, site, "P") == "0.00 -10.00 -5.00"
+
+    shown = preview(eve, site, withdraw(3))
+    expect shown.text_at("changes.P.0.surveyed_at") == mistyped
+    expect shown.json_at("changes.P.0.after") == "null"
+    expect shown.json_at("changes.P.1.after.settlement_mm") == "0.00"
+    expect shown.json_at("changes.P.2.after.settlement_mm") == "5.00"
+    expect approve(eve, site, shown).int_at("revision") == 4
+    expect settlement_of(eve, site, "P") == "0.00 5.00"
+    expect eve.get("{site}/rounds/{round}").text_at("status") == "pending"
+    expect eve.get("{site}/rounds/{round}/field-book").body == readings
+
+    decide(eve, site, reject(round))
+    for (revision, code) in [
+      (3, "already_withdrawn"),
+      (4, "cannot_withdraw"),
+      (5, "cannot_withdraw"),
+    ] {
+      refused = preview(eve, site, withdraw(revision))
+      expect refused.status() == 409 and refused.text_at("error") == code
+    }
+
+    for unknown in [6, 0, -1, Int.min_value(), Int.max_value()] {
+      expect preview(eve, site, withdraw(unknown)).status() == 404
+    }
+
+    approvals = eve.get("{site}/approvals")
+    expect approvals.int_at("items.size") == 5 and approvals.json_at("items.2") == acceptance
+  })
+}
+
+test "a replacement can be withdrawn, and then approved again" {
+  with_server(() => {
+    eve = hire("eve", "engineer")
+    site = set_up_site(eve)
+    for at, height in [Mm(500), 495, 490] {
+      decide(eve, site, accept(upload(eve, site, at + 1, [survey(height)])))
+    }
+
+    replacement = new_marker("P", "2026-02-15T09:00:00Z")
+    decide(eve, site, replacement)
+    expect settlement_of(eve, site, "P") == "0.00 5.00 5.00"
+
+    decide(eve, site, withdraw(4))
+    expect settlement_of(eve, site, "P") == "0.00 5.00 10.00"
+    history = eve.get("{site}/settlement")
+    for at in 0..3 { expect history.int_at("points.P.{at}.marker") == 1 }
+    kill()
+    start([])
+    expect eve.get("{site}/settlement").body == history.body
+
+    decide(eve, site, replacement)
+    expect settlement_of(eve, site, "P") == "0.00 5.00 5.00"
+  })
+}
+
+test "withdrawing either of a reference's two retirements leaves the other in force" {
+  with_server(() => {
+    eve = hire("eve", "engineer")
+    site = set_up_site(eve)
+    for from in [5, 2] { decide(eve, site, retire("B", from)) }
+    (revision, left) = each((1, 2), (2, 5))
+    decide(eve, site, withdraw(revision))
+    expect eve.get("{site}/points").text_at("references.1.retired_from") == month(left)
+  })
+}
+
 test "previews and the history agree with a plain model" (steps: List<Step>) {
   set_time_limit(120s)
   with_server(() => {
@@ -511,6 +621,24 @@ test "of two engineers who approve at once, one has to preview again" {
       only: [],
       () => tasks.map_index(2, i => approve(engineers[i], site, shown[i]).status()),
     )
+    expect statuses.sorted() == [201, 409]
+  })
+}
+
+test "of two engineers who withdraw one decision at once, only one does" {
+  with_server(() => {
+    engineers = [hire("eve", "engineer"), hire("ed", "engineer")]
+    site = set_up_site(engineers[0])
+    decide(engineers[0], site, retire("B"))
+    statuses = simulate(only: [], () => tasks.map_index(2, i => {
+      shown = preview(engineers[i], site, withdraw(1))
+      if shown.status() == 201 {
+        approve(engineers[i], site, shown).status()
+      } else {
+        shown.status()
+      }
+    }))
+
     expect statuses.sorted() == [201, 409]
   })
 }
@@ -574,6 +702,9 @@ fn set_up_team(name: Str) -> Customer {
   decide(engineer, site, accept(upload(surveyor, site, 1, [survey(500)])))
   decide(engineer, site, new_marker("P", month(2)))
   decide(engineer, site, retire("B", from_month: 2))
+  decide(engineer, site, withdraw(2))
+  decide(engineer, site, reject(upload(surveyor, site, 2, [survey(400)])))
+  decide(engineer, site, `{"action":"correct_height","point":"C","height_mm":900.01}`)
   Customer {
     people: [engineer, surveyor],
     staff: [ada],

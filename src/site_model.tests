@@ -72,6 +72,7 @@ pub fn SiteModel.refusal(self, decision: Decision) -> Text? {
       if @approved.has(decision) { return "already_replaced" }
     }
     :correct_height(correction) => if not @references.has(correction.point) { return "not_found" }
+    :withdraw(_) => panic("the model doesn't draw withdrawals")
   }
 
   none

@@ -64,10 +64,9 @@ data SettlementView is Json { revision: Int, points: Map<Text, List<DatedFigure>
 // A long history is encoded inside the read, where it doesn't hold up other requests.
 fn show_settlement(_: SignedIn<Text>, request: Request, site: Str) -> Response {
   body = database.read(request, state => {
-    standing = Standing(state, site)
     json.encode(SettlementView {
-      revision: standing.revision,
-      points: History(state, standing).by_point(),
+      revision: state.revision(site),
+      points: History(state, Standing(state, site)).by_point(),
     })
   })
 

@@ -5,7 +5,10 @@ import json { Json }
 import ./checks { Checks }
 import ./closure
 import ./datum { Heights }
-import ./decision { Acceptance, Decision, HeightCorrection, Replacement, Retirement }
+import ./decision {
+  Acceptance, Decision, HeightCorrection, Replacement, Retirement, Withdrawal, in_force,
+  is_withdrawn, remaining,
+}
 import ./field_book { FieldBook }
 import ./settlement { Markers }
 import ./state { Site, State }
@@ -30,14 +33,13 @@ fn Reference.counts_at(self, surveyed_at: Moment) -> Bool {
 
 pub type Standing {
   pub readonly id: Text,
-  pub readonly revision: Int = 0,  // How many decisions have been applied.
   site: Site,
   pub readonly references: Map<Text, Reference> = Map(),
   pub readonly monitoring: Map<Text, Markers> = Map(),
   decided: Map<Text, Status> = Map(),  // by round
 }
 
-// Each of these follows one thing through a site's decisions, of which the latest counts.
+// Each of these follows one thing through the decisions in force, of which the latest counts.
 pub spec fn status_after(decisions: [Decision], round: Str) -> Status {
   claim if result is :accepted {
     any decision in decisions { decision is :accept_round(choice) and choice.round == round }
@@ -82,7 +84,6 @@ spec fn replacements(decisions: [Decision], name: Str) -> [Moment] {
 // Whether this is just what these decisions make of the stored site and its points.
 pub spec fn Standing.is_after(self, state: State, decisions: [Decision]) -> Bool {
   state.sites.row(@id) == @site
-    and @revision == decisions.size
     and (every round: Text { @status(round) == status_after(decisions, round) })
     and every name: Text {
       match state.points.row((@id, name)) {
@@ -134,15 +135,24 @@ fn Standing.undecided(state: State, id: Str) -> Standing {
   standing
 }
 
-pub fn Standing.new(state: State, id: Str) -> Standing {
+fn Standing.replay(state: State, id: Str, approved: [Decision]) -> Standing {
   claim succeeds == (state.sites.row(id) is not none)
   claim if succeeds {
-    result.id == id and result.is_after(state, state.approved(id))
+    result.id == id and result.is_after(state, remaining(approved))
   }
 
   var standing = Standing.undecided(state, id)
-  for decision in state.decisions(id) { standing.apply(decision) }
+  for decision in in_force(approved) { standing.apply(decision) }
   standing
+}
+
+pub fn Standing.new(state: State, id: Str) -> Standing {
+  claim succeeds == (state.sites.row(id) is not none)
+  claim if succeeds {
+    result.id == id and result.is_after(state, remaining(state.approved(id)))
+  }
+
+  Standing.replay(state, id, state.decisions(id))
 }
 
 pub fn Standing.status(self, round: Str) -> Status { @decided.get(round) else :pending }
@@ -222,7 +232,11 @@ spec fn Standing.may_retire(self, retirement: Retirement) -> Bool {
 
 // Where the site would stand after this decision. Fails if it can't be made.
 pub fn Standing.after(self, decision: Decision, state: State) -> Standing {
-  claim if succeeds { result.follows(self, decision) }
+  claim if succeeds and decision is not :withdraw(_) { result.follows(self, decision) }
+  claim if succeeds and decision is :withdraw(_) {
+    result.id == @id and result.is_after(state, remaining(state.approved(@id) + [decision]))
+  }
+
   claim succeeds == match decision {
     :accept_round(choice) => @status(choice.round) is :pending
       and state.rounds.row((@id, choice.round)) is some(round)
@@ -236,16 +250,20 @@ pub fn Standing.after(self, decision: Decision, state: State) -> Standing {
       and @monitoring.get(replacement.point) is some(markers)
       and not markers.replaced_at.has(replacement.at)
     :correct_height(correction) => @references.has(correction.point)
+    :withdraw(Withdrawal { revision }) => state.sites.row(@id) is not none
+      and state.approved(@id).get(revision - 1)
+        is some(:accept_round(_) | :retire_reference(_) | :replace_marker(_))
+      and not is_withdrawn(state.approved(@id), revision)
   }
 
-  // Nothing is undone: a decided round keeps its status, and a retired reference stays out.
-  claim if succeeds {
+  // Short of a withdrawal, a decided round keeps its status, and a retired reference stays out.
+  claim if succeeds and decision is not :withdraw(_) {
     every round: Text {
       @status(round) is :pending or result.status(round) == @status(round)
     }
   }
 
-  claim if succeeds {
+  claim if succeeds and decision is not :withdraw(_) {
     every name: Text {
       every at: Moment {
         @known_height(name, at) is not none or result.known_height(name, at) is none
@@ -259,6 +277,11 @@ pub fn Standing.after(self, decision: Decision, state: State) -> Standing {
     :retire_reference(retirement) => @check_retirement(retirement)
     :replace_marker(replacement) => @check_replacement(replacement)
     :correct_height(correction) => _ = @reference(correction.point)
+    :withdraw(withdrawal) => {
+      approved = state.decisions(@id)
+      check_withdrawal(withdrawal, approved)
+      return Standing.replay(state, @id, approved + [decision])
+    }
   }
 
   var next = copy self
@@ -311,6 +334,24 @@ fn Standing.check_replacement(self, replacement: Replacement) {
   }
 }
 
+fn check_withdrawal(withdrawal: Withdrawal, approved: [Decision]) {
+  revision = withdrawal.revision
+  if not (1 <= revision <= approved.size) {
+    fail error.not_found("The site has no approval with that revision.")
+  }
+
+  if not approved[revision - 1].can_be_withdrawn() {
+    fail error.conflict(
+      "Only an acceptance, a retirement or a replacement can be withdrawn.",
+      code: "cannot_withdraw",
+    )
+  }
+
+  if approved[revision..].has(:withdraw(withdrawal)) {
+    fail error.conflict("That decision is withdrawn already.", code: "already_withdrawn")
+  }
+}
+
 fn Standing.apply(edit self, decision: Decision) {
   claim @follows(old self, decision)
 
@@ -329,7 +370,6 @@ fn Standing.apply(edit self, decision: Decision) {
       edit reference = @references.get(point) else panic("the preview found this reference")
       reference.height = height_mm
     }
+    :withdraw(_) => panic("a withdrawal isn't applied, but leaves a decision out of the replay")
   }
-
-  @revision += 1
 }
