@@ -605,8 +605,9 @@ test "a long run against that model meets every decision, status and refusal" {
   with_server(() => {
     expect trial.run(1, 400).keys().sorted() == [
       "accept_round", "accepted", "already_decided", "already_replaced", "already_retired",
-      "correct_height", "is_reference", "last_reference", "needs_reason", "no_heights", "not_found",
-      "pending", "rejected", "replace_marker", "retire_reference",
+      "already_withdrawn", "cannot_withdraw", "correct_height", "is_reference", "last_reference",
+      "needs_reason", "no_heights", "not_found", "pending", "rejected", "replace_marker",
+      "retire_reference", "withdraw",
     ]
   })
 }

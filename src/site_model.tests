@@ -2,7 +2,9 @@
 // works out the rest by round_model.tests each time that it's asked.
 import json { Json }
 import random { Rng }
-import ./decision { Acceptance, Decision, HeightCorrection, Replacement, Retirement, RoundChoice }
+import ./decision {
+  Acceptance, Decision, HeightCorrection, Replacement, Retirement, RoundChoice, Withdrawal,
+}
 import ./field_book { FieldBook }
 import ./model { Figure }
 import ./round_model { Report }
@@ -18,6 +20,16 @@ pub data SiteModel {
   monitoring: Map<Text, Mm> = Map.of_pairs([("P", Mm(500)), ("Q", Mm(600))]),
   uploads: List<Upload> = [],
   approved: List<Decision> = [],
+  in_force: Map<Int, Decision> = Map(),  // by revision
+}
+
+pub fn SiteModel.approve(edit self, decision: Decision) {
+  @approved.push(decision)
+  if decision is :withdraw(withdrawal) {
+    @in_force.retain((revision, _) => revision != withdrawal.revision)
+  } else {
+    @in_force[@approved.size] = decision
+  }
 }
 
 fn accepts(decision: Decision, round: Str) -> Bool {
@@ -25,13 +37,13 @@ fn accepts(decision: Decision, round: Str) -> Bool {
 }
 
 pub fn SiteModel.status(self, round: Str) -> Text {
-  if @approved.any(decision => accepts(decision, round)) { return "accepted" }
-  if @approved.has(:reject_round(RoundChoice { round })) { "rejected" } else { "pending" }
+  if @in_force.any((_, decision) => accepts(decision, round)) { return "accepted" }
+  if @in_force.values().has(:reject_round(RoundChoice { round })) { "rejected" } else { "pending" }
 }
 
 // Whether the reference is left out at this time, or with none, at all times.
 fn SiteModel.is_retired(self, name: Str, at: Moment?) -> Bool {
-  @approved.any(decision => {
+  @in_force.any((_, decision) => {
     :retire_reference(Retirement { point, from }) = decision else return false
     point == name and (from is not some(first) or (at is some(time) and first <= time))
   })
@@ -39,7 +51,7 @@ fn SiteModel.is_retired(self, name: Str, at: Moment?) -> Bool {
 
 pub fn SiteModel.report(self, book: FieldBook) -> Report {
   var known = copy @references
-  for decision in @approved {
+  for _, decision in @in_force {
     if decision is :correct_height(correction) { known[correction.point] = correction.height_mm }
   }
 
@@ -69,10 +81,14 @@ pub fn SiteModel.refusal(self, decision: Decision) -> Text? {
     :replace_marker(Replacement { point, .. }) => {
       if @references.has(point) { return "is_reference" }
       if not @monitoring.has(point) { return "not_found" }
-      if @approved.has(decision) { return "already_replaced" }
+      if @in_force.values().has(decision) { return "already_replaced" }
     }
     :correct_height(correction) => if not @references.has(correction.point) { return "not_found" }
-    :withdraw(_) => panic("the model doesn't draw withdrawals")
+    :withdraw(Withdrawal { revision }) => {
+      target = @approved.get(revision - 1) else return "not_found"
+      if target is :reject_round(_) | :correct_height(_) | :withdraw(_) { return "cannot_withdraw" }
+      if not @in_force.has(revision) { return "already_withdrawn" }
+    }
   }
 
   none
@@ -85,7 +101,7 @@ fn SiteModel.rows(self, point: Str) -> List<Row> {
   var rows = List<Row>(), marker = 1, settlement_mm = Mm(0)
   var unsunk: Mm? = none  // Where the present marker would be if the point had never sunk.
   for surveyed_at in List.filled_by(day_count, day) {
-    if @approved.has(:replace_marker(Replacement { point, at: surveyed_at })) {
+    if @in_force.values().has(:replace_marker(Replacement { point, at: surveyed_at })) {
       marker += 1
       unsunk = none
     }
@@ -118,7 +134,9 @@ pub data Change { surveyed_at: Moment, round: Text, before: Figure?, after: Figu
 pub data Preview is Json { decision: Decision, checks: Report?, changes: Map<Text, Set<Change>> }
 
 pub fn SiteModel.preview(self, decision: Decision) -> Preview {
-  (now, next) = (@settlement(), SiteModel { ..self, approved: @approved + [decision] }.settlement())
+  var decided = copy self
+  decided.approve(decision)
+  (now, next) = (@settlement(), decided.settlement())
   var shown = Preview { decision, checks: none, changes: Map() }
   for Upload { id, book } in @uploads {
     if accepts(decision, id) { shown.checks = @report(book) }
@@ -152,7 +170,7 @@ pub fn SiteModel.random_decision(self, edit rng: Rng) -> Decision {
   names = @references.keys() + @monitoring.keys() + ["Z"]
   (point, at) = (names[rng.below(names.size)], day(rng.below(day_count)))
   round = rng.choice(@uploads.last_items(3))?.id else "missing"
-  match rng.below(8) {
+  match rng.below(10) {
     0 => :reject_round(RoundChoice { round })
     1 => :retire_reference(Retirement { point, from: if rng.below(3) == 0 { none } else { at } })
     2 | 3 => :replace_marker(Replacement { point, at })
@@ -161,6 +179,7 @@ pub fn SiteModel.random_decision(self, edit rng: Rng) -> Decision {
       :correct_height(HeightCorrection { point, height_mm })
     }
     5 => :accept_round(Acceptance { round, reason: if rng.below(2) == 0 { none } else { " " } })
+    6 | 7 => :withdraw(Withdrawal { revision: rng.below(@approved.size + 2) })
     else => :accept_round(Acceptance { round, reason: "It will do" })
   }
 }

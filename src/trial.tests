@@ -48,7 +48,7 @@ fn Trial.decide(edit self, edit site: SiteModel) {
   @check_history(site)
 
   expect approve(@eve, site.path, shown).status() == 201
-  site.approved.push(decision)
+  site.approve(decision)
   if not expected.changes.is_empty() { @met.add(shown.text_at("decision.action")) }
 }
 

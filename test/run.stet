@@ -70,6 +70,7 @@ data Decision is Json {
   round: Text? = none,
   reason: Text? = none,
   point: Text? = none,
+  revision: Int? = none,
 }
 
 fn decide(engineer: web.Client, site: Str, decision: Decision) -> Preview {
@@ -123,6 +124,11 @@ fn main() {
   changes = decide(eve, site, Decision { action: "retire_reference", point: point(0) }).changes
   if changes.values().sum(of_point => of_point.size) != 450 * (rounds_to_accept - 1) {
     panic("the preview should list every figure after the baseline")
+  }
+
+  lost = decide(eve, site, Decision { action: "withdraw", revision: 1 }).changes
+  if lost.values().sum(of_point => of_point.size) != 450 {
+    panic("withdrawing the baseline should lose its figures, and change no others")
   }
 
   // It's all really on the disk.
