@@ -156,7 +156,7 @@ that the verdicts rest on.
 
 **4. The history.** Proved: a monitoring point has a figure for each accepted round of its site that
 gives it a height, and for no other. They're in order of time, and use the retirements, corrected
-heights and replacements that were approved. Settlement starts at zero. It's carried over unchanged
+heights and replacements that are in force. Settlement starts at zero. It's carried over unchanged
 across a replacement, and otherwise grows by exactly the drop in height. Rounds that tie are in the
 order of their ids, and that those follow the order of upload is only tested.
 
@@ -174,7 +174,19 @@ the one that was sent, and that it survives crashes and disk failures.
   They rest on the rule that only an uploaded round is accepted, which is checked on every write.
 
 Also checked on every write: only an engineer previews or approves. Only tested: that a preview is
-saved with the decision and the revision that it was worked out from, including in a race.
+saved with the decision and the revision that it was worked out from, including in a race. Only the
+tests' models stop a release from changing the calculation.
+
+**7. Reasons.** Proved: a pending round that gives heights is refused a preview of its acceptance just
+if it has a flagged reference or a loop conflict, and the reason is missing or blank. A preview shows
+the reason that it was given, and an approval has its saved preview's. Only tested: the refusal's code
+and message, and which refusal comes first.
+
+**8. Withdrawals.** Proved: a site's rounds, references and markers, and so its figures, are what its
+approvals give with the withdrawn ones left out. No other decision is lost. A withdrawal can be
+previewed just if it names an acceptance, a retirement or a replacement that's still in force. All
+that's under 5 and 6 holds for withdrawals too. Only tested: the refusals' codes, and that what was
+withdrawn can be decided again.
 
 **The rest is only tested,** such as that each route sends what was calculated, the other
 permissions, the limits, and freedom from overflow. The tests compare the service with three plain

@@ -6,7 +6,7 @@ import server/http { Created, Reply, Request, Response, SignedIn }
 import server/verbs { Verbs }
 import ./access { Engineer }
 import ./checks { Checks }
-import ./decision { Decision }
+import ./decision { Decision, adds_to_remaining, remaining }
 import ./field_book { Note }
 import ./history { DatedChange, History }
 import ./paging { Page, Wanted }
@@ -36,10 +36,15 @@ fn PreviewView.new(id: Str, state: State, site: Str, decision: Decision) -> Prev
       and History(state, now).differs_by(History(state, now.after(decision, state)), result.changes)
   }
 
+  // No engineer is shown doubtful checks to approve without having given a reason.
+  claim if succeeds and result.checks is some(shown) and shown.is_doubtful() {
+    decision is :accept_round(choice) and choice.reason is some(reason) and not reason.is_blank()
+  }
+
   before = Standing(state, site)
   after = before.after(decision, state)
   checks = if decision is :accept_round(choice) {
-    some(after.check(state.round(site, choice.round).book))
+    some(before.check(state.round(site, choice.round).book))
   } else {
     none
   }

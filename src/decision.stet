@@ -4,6 +4,8 @@ import ./field_book { Note }
 import ./times
 import ./units { KnownHeight }
 
+part proofs/decision
+
 pub type Decision =
   | accept_round(Acceptance)
   | reject_round(RoundChoice)
@@ -57,6 +59,21 @@ pub spec fn is_withdrawn(approved: [Decision], revision: Int) -> Bool {
 
 // The decisions up to this revision, without the withdrawals and what they withdrew.
 spec fn remaining_through(approved: [Decision], revision: Int) -> [Decision] {
+  decreases revision
+
+  // Nothing counts unless it was approved and not withdrawn, and no other decision is lost.
+  claim every kept in result {
+    any at, decision in approved { decision == kept and not is_withdrawn(approved, at + 1) }
+  }
+
+  claim every at, decision in approved {
+    if at < revision <= approved.size
+        and decision is not :withdraw(_)
+        and not is_withdrawn(approved, at + 1) {
+      result.has(decision)
+    }
+  }
+
   last = approved.get(revision - 1) else return []
   earlier = remaining_through(approved, revision - 1)
   if last is :withdraw(_) or is_withdrawn(approved, revision) { earlier } else { earlier + [last] }
@@ -71,13 +88,26 @@ pub fn in_force(approved: [Decision]) -> List<Decision> {
   claim result == remaining(approved)
 
   var by_revision = List<Decision?>()
-  for decision in approved {
+  for done, decision in approved {
+    invariant by_revision.size == done
+    invariant every at, kept in by_revision {
+      if approved[at] is :withdraw(_) or is_withdrawn(approved[..done], at + 1) {
+        kept is none
+      } else {
+        kept == approved[at]
+      }
+    }
+
     if decision is :withdraw(withdrawal) {
       by_revision[withdrawal.revision - 1] = none
       by_revision.push(none)
     } else {
       by_revision.push(decision)
     }
+  }
+
+  prove every done in 0..=approved.size {
+    by_revision[..done].filter_map(decision => decision) == remaining_through(approved, done)
   }
 
   by_revision.filter_map(decision => decision)

@@ -5,9 +5,8 @@ part of approvals
 
 proof fn accepted_rounds_are_stored(state: State, site: Str) {
   require state.is_valid()
-  claim every id: Text {
-    standing.status_after(state.approved(site), id) is not :accepted
-      or state.rounds.row((site, id)) is not none
+  claim every decision in state.approved(site) {
+    decision is not :accept_round(choice) or state.rounds.row((site, choice.round)) is not none
   }
 }
 
@@ -27,7 +26,7 @@ pub proof fn no_figure_changes_without_an_approval(then: State, now: State, site
     Standing(then, site),
     now,
     Standing(now, site),
-    then.approved(site),
+    remaining(then.approved(site)),
     point,
   )
 }
@@ -56,6 +55,16 @@ pub proof fn an_approval_gives_the_previewed_figures(
 
   state.decisions_follow_revisions(then, now, site)
   accepted_rounds_are_stored(then, site)
-  standing.adds_one_decision(Standing(then, site), previewed, then, then.approved(site), decision)
-  history.same_figures(then, previewed, now, Standing(now, site), now.approved(site), point)
+  if decision is not :withdraw(_) {
+    earlier = remaining(then.approved(site))
+    standing.adds_one_decision(Standing(then, site), previewed, then, earlier, decision)
+    adds_to_remaining(then.approved(site), decision)
+  }
+
+  decisions = remaining(now.approved(site))
+  prove every kept in decisions {
+    kept is not :accept_round(choice) or then.rounds.row((site, choice.round)) is not none
+  }
+
+  history.same_figures(then, previewed, now, Standing(now, site), decisions, point)
 }
