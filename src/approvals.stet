@@ -5,7 +5,7 @@ import uuid
 import server/http { Created, Reply, Request, Response, SignedIn }
 import server/verbs { Verbs }
 import ./access { Engineer }
-import ./checks { Checks }
+import ./checks { Checks, NeedsReason }
 import ./decision { Decision, adds_to_remaining, remaining }
 import ./field_book { Note }
 import ./history { DatedChange, History }
@@ -60,7 +60,10 @@ fn preview(engineer: Engineer, request: Request, site: Str, decision: Decision) 
   id = "{uuid.v4(Random.bytes(16))}"
   (revision, body) = database.read(request, state => {
     (state.revision(site), json.encode(PreviewView(id, state, site, decision)))
-  })
+  }) catch NeedsReason(refusal) {
+    reply = json.object().put("error", "needs_reason").put("message", refusal.message)
+    return http.json(409, reply.finish())
+  }
 
   database.change(engineer.caller, (state, tx) => {
     state.previews.insert((site, id), Preview { decision, revision, engineer: tx.user_id })

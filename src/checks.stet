@@ -1,5 +1,4 @@
 // Everything that the service finds when it checks a field book, as it's shown to people.
-import error
 import json { Json }
 import ./closure
 import ./conflicts
@@ -111,19 +110,20 @@ pub spec fn Checks.is_doubtful(self) -> Bool {
   @loop_conflicts.size > 0 or any _, verdict in @references { verdict is :moved | :suspect }
 }
 
+// It isn't an error.Error, whose message is logged and so can't have names that members chose.
+pub data NeedsReason { message: Text }
+
 pub fn Checks.refuse_if_doubtful(self) {
   claim fails == @is_doubtful()
 
   flagged = @references.entry_list().filter(entry => entry.value is :moved | :suspect)
   if flagged.is_empty() and @loop_conflicts.is_empty() { return }
 
-  var message: LogLine = "Give a reason for accepting this round."
+  var message = "Give a reason for accepting this round."
   for entry in flagged {
     message.add(" Reference {entry.key} is flagged as {entry.value}.")
   }
 
   if not @loop_conflicts.is_empty() { message.add(" The round's loops conflict.") }
-
-  // A point's name is one plain word, so it's safe in a reply and in the log.
-  fail error.conflict(error.any_text(message), code: "needs_reason")
+  fail NeedsReason { message }
 }
