@@ -1,5 +1,4 @@
 // These tests run the real server on a simulated network, disk and clock.
-import arrays
 import json
 import tasks
 import server/access_test { Customer }
@@ -376,12 +375,12 @@ test "loops that differ need a reason only once they conflict" {
   with_server(() => {
     eve = hire("eve", "engineer")
     site = set_up_site(eve)
-    [within, beyond] = arrays.map([Mm(499), 498.99], p => {
+    rounds = [Mm(499), 498.99].map(p => {
       upload(eve, site, 1, [survey(500), around([("B", 1200), ("P", p)])])
     })
 
-    decide(eve, site, accept(within))
-    refused = preview(eve, site, accept(beyond))
+    decide(eve, site, accept(rounds[0]))
+    refused = preview(eve, site, accept(rounds[1]))
     expect refused.text_at("error") == "needs_reason" and refused.contains("loops conflict")
     for name in ["A", "B", "C"] { expect refused.contains("{name} is flagged as suspect") }
   })
@@ -703,9 +702,10 @@ fn set_up_team(name: Str) -> Customer {
   decide(engineer, site, accept(upload(surveyor, site, 1, [survey(500)])))
   decide(engineer, site, new_marker("P", month(2)))
   decide(engineer, site, retire("B", from_month: 2))
-  decide(engineer, site, withdraw(2))
+  decide(engineer, site, withdraw(3))
   decide(engineer, site, reject(upload(surveyor, site, 2, [survey(400)])))
   decide(engineer, site, `{"action":"correct_height","point":"C","height_mm":900.01}`)
+  expect preview(engineer, site, withdraw(2)).status() == 201
   Customer {
     people: [engineer, surveyor],
     staff: [ada],
