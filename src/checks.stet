@@ -50,6 +50,12 @@ pub data Checks is Json {
 pub fn Checks.new(loops: [Loop], site: Site, references: Heights) -> Checks {
   // The references are judged by the loops that close, and by no others.
   spec closed = loops.filter(circuit => closure.is_within(circuit, site.loop_tolerance))
+  claim result.loop_conflicts == conflicts.find(
+    closed.map(network.levels_of),
+    network.join(closed).discrepancies,
+    site.reference_tolerance,
+  )
+
   spec compared = datum.compare_references(
     network.join(closed).networks,
     references,
