@@ -90,8 +90,9 @@ acceptance leaves its round pending. Every other decision stays in force, and th
 in the list. An unknown revision gets 404, a withdrawn one 409 `already_withdrawn`, and any other
 kind of decision 409 `cannot_withdraw`.
 
-Lists of sites, rounds and approvals have `items` and `next`, and take `?from=NEXT&limit=N`. An error
-has an `error` code, a `message`, and the `field` that's at fault if there is one.
+Lists of sites, rounds and approvals have `items` and `next`, and take `?from=NEXT&limit=N`. A damaged
+page cursor gives the first page. An error has an `error` code, a `message`, and the `field` that's
+at fault if there is one.
 
 A site may have 500 points, 50 of them references, and 1,000 rounds that aren't rejected. A field
 book may have 50 loops and 2,000 setups. Readings are within ±10 m, and a setup is at most 1 km.

@@ -115,6 +115,7 @@ test "sites are listed in pages" {
     sites = [set_up_site(eve), set_up_site(eve)]
     next = eve.get("/sites?limit=1").text_at("next")
     expect eve.get("/sites?from={next}").json_at("items") == "[{eve.get(sites[1]).body}]"
+    expect eve.get("/sites?from=damaged").body == eve.get("/sites").body
     expect eve.get("/sites/nowhere").status() == 404
   })
 }
