@@ -1,9 +1,7 @@
 # Notes
 
 ## Open questions
-- **Should a group's conflicts be added up?** Here only the largest counts, so three misreadings of
-  8 mm along a chain of loops still have a sound reference called `moved`. The alternative is to
-  allow for their sum, or to call none moved in such a group.
+None.
 
 ## Rules that must always hold
 1. A loop outside its tolerance contributes no heights.
@@ -19,6 +17,12 @@
    reason, and its approval keeps it. Previews and approvals from before this rule stand without one.
 8. After a withdrawal, the figures are just those that the remaining decisions give, its preview
    showed every change, and no approval or reading is altered or lost.
+9. A measure whose latest value reaches a trigger is never shown at a lower level, nor is its site,
+   even when later rounds miss the point.
+10. No level changes until an engineer has previewed that very change and approved it. Levels are
+    recalculated too, so no release may change approved ones.
+11. Two points that sink together show no tilt, even if one is missed, added late or given a new
+    marker.
 
 ## Other rules
 - The service is for one firm, so every member sees every site.
@@ -36,6 +40,7 @@
 - If two closed loops differ by more than the reference tolerance, the rise that they differ about
   most is listed under `loop_conflicts`. So is that of a loop which is that far from the fit of the
   ones before it. Each rise is listed once, worst first.
+- A group's conflicts aren't added up. Only the largest counts against a verdict of `moved`.
 - Each round rests on the references that it visits, so a still point can seem to move when the route
   changes. A flagged reference counts toward the heights until it's retired.
 - Retiring a round's only reference loses its figures, which the preview shows with `"after": null`.
@@ -47,6 +52,13 @@
   correction or a withdrawal. An accepted round stays accepted, even if it would then need a reason.
 - A reason is kept as it was sent, even a blank one that wasn't needed. Only an acceptance takes one.
 - A reference that was retired twice is back in use only once both retirements are withdrawn.
+- A `set_triggers` with nothing in it clears the triggers, and they then read as `{"spans":[]}`.
+  They're null only while no such decision is in force.
+- A span that's set again the other way round is the same measure, whose signs change. A preview
+  lists it only if its level changes.
+- Within a new level, `alert_changes` are in the order of the measures. A span sorts by `from` and
+  then `to`, as they were given.
+- A measure with no value is neither stale nor doubtful.
 - Only the engineer who made a preview can approve it. Any approval makes the site's other previews
   stale, and they then get 409 `stale_preview`.
 - The last reference in use can't be retired. A retired one can be retired again from further back,
