@@ -16,7 +16,11 @@ import ./state { Approval, database, Preview, Signature, State }
 part proofs/approvals
 
 pub fn add_routes(edit router: http.Router<Text>) {
-  router.with(history.route_limits, group => group.write("POST /sites/:site/previews", preview))
+  // The usual limit on a body is too small for 500 spans, once they're indented.
+  router.with(
+    http.Options { ..history.route_limits, max_body: 1 << 20 },
+    group => group.write("POST /sites/:site/previews", preview),
+  )
   router.write("POST /sites/:site/approvals", approve)
   router.read("GET /sites/:site/approvals", list)
 }

@@ -1,7 +1,8 @@
-// What an engineer can decide about a site. Nothing else changes its settlement figures.
+// What an engineer can decide about a site. Nothing else changes its figures or its levels.
 import json { Json }
 import ./field_book { Note }
 import ./times
+import ./triggers { Triggers }
 import ./units { KnownHeight }
 
 part proofs/decision
@@ -13,6 +14,7 @@ pub type Decision =
   | replace_marker(Replacement)
   | correct_height(HeightCorrection)
   | withdraw(Withdrawal)
+  | set_triggers(Triggers)
 
 pub Decision is Json { tag = :member("action") }
 
@@ -39,13 +41,13 @@ pub fn Decision.check_is_past(self, now: Moment) {
       times.check_is_past("from", at, now)
     }
     :replace_marker(Replacement { at, .. }) => times.check_is_past("at", at, now)
-    :accept_round(_) | :reject_round(_) | :correct_height(_) | :withdraw(_) => {}
+    :accept_round(_) | :reject_round(_) | :correct_height(_) | :withdraw(_) | :set_triggers(_) => {}
   }
 }
 
 pub fn Decision.can_be_withdrawn(self) -> Bool {
   match self {
-    :accept_round(_) | :retire_reference(_) | :replace_marker(_) => true
+    :accept_round(_) | :retire_reference(_) | :replace_marker(_) | :set_triggers(_) => true
     :reject_round(_) | :correct_height(_) | :withdraw(_) => false
   }
 }

@@ -82,6 +82,11 @@ pub fn withdraw(revision: Int) -> Text {
   json.object().put("action", "withdraw").put("revision", revision).finish()
 }
 
+// Amber and red are 10 and 20 mm, 3 and 6 mm per 30 days, and 1 and 2 mm per m.
+pub const usual_triggers = `{"action":"set_triggers","settlement_mm":{"amber":10,"red":20},`
+  + `"rate_mm_per_30_days":{"amber":3,"red":6},"tilt_mm_per_m":{"amber":1,"red":2},`
+  + `"spans":[{"from":"P","to":"Q","distance_m":6}]}`
+
 pub fn preview(by: TestClient, site: Str, decision: Str) -> Reply {
   by.post("{site}/previews", decision)
 }

@@ -8,7 +8,7 @@ import ./books { around, misread }
 import ./firm {
   accept, add_member, approve, decide, preview, reject, retire, book, depot, first_admin, hire,
   log_in, month, new_marker, restart_with_admin, set_up_site, settlement_of, survey, upload,
-  withdraw,
+  usual_triggers, withdraw,
 }
 import ./model { Model, Step }
 import ./trial
@@ -565,6 +565,76 @@ test "withdrawing either of a reference's two retirements leaves the other in fo
   })
 }
 
+test "triggers are previewed, approved and withdrawn like any other decision" {
+  with_server(() => {
+    (eve, sam) = (hire("eve", "engineer"), hire("sam", "surveyor"))
+    site = set_up_site(eve)
+    expect preview(sam, site, usual_triggers).status() == 403
+
+    shown = preview(eve, site, usual_triggers)
+    expect shown.json_at("changes") == `{}`
+    expect shown.json_at("decision.spans") == `[{"from":"P","to":"Q","distance_m":6.00}]`
+    expect approve(eve, site, shown).json_at("decision") == shown.json_at("decision")
+    decide(eve, site, withdraw(1))
+    expect preview(eve, site, withdraw(1)).text_at("error") == "already_withdrawn"
+  })
+}
+
+test "unfit triggers and spans are refused, with the field at fault" {
+  with_server(() => {
+    eve = hire("eve", "engineer")
+    site = set_up_site(eve)
+    for (fit, unfit, field) in [
+      (`"red":20`, `"red":10`, "settlement_mm"),
+      (`"amber":3`, `"amber":7`, "rate_mm_per_30_days"),
+      (`"amber":10`, `"amber":0`, "settlement_mm.amber"),
+      (`"red":20`, `"red":10000.01`, "settlement_mm.red"),
+      (`"amber":1,`, `"amber":1.001,`, "tilt_mm_per_m.amber"),
+      (`,"red":6`, "", "rate_mm_per_30_days.red"),
+      (`"to":"Q"`, `"to":"P"`, "spans[0].to"),
+      (`"to":"Q"`, `"to":"A"`, "spans[0].to"),
+      (`"to":"Q"`, `"to":"Z"`, "spans[0].to"),
+      (`"from":"P"`, `"from":"A"`, "spans[0].from"),
+      (`"distance_m":6`, `"distance_m":0`, "spans[0].distance_m"),
+      (`"distance_m":6`, `"distance_m":1000.01`, "spans[0].distance_m"),
+      (`}]`, `},{"from":"Q","to":"P","distance_m":7}]`, "spans[1]"),
+      (`}]`, `},{"from":"P","to":"Q","distance_m":6}]`, "spans[1]"),
+      (`"spans"`, `"span"`, "span"),
+    ] {
+      refused = preview(eve, site, usual_triggers.replace(fit, unfit))
+      expect refused.status() == 400 and refused.text_at("field") == field
+    }
+
+    for (usual, extreme) in [
+      (`"amber":10,"red":20`, `"amber":0.01,"red":10000`),
+      (`"distance_m":6`, `"distance_m":0.01`),
+      (`"distance_m":6`, `"distance_m":1000`),
+    ] {
+      expect preview(eve, site, usual_triggers.replace(usual, extreme)).status() == 201
+    }
+  })
+}
+
+test "a site may have 500 spans, however long their names and however they're indented" {
+  with_server(() => {
+    eve = hire("eve", "engineer")
+    site = set_up_site(eve)
+    names = List.filled_by(46, n => n.zero_pad(32))
+    expect eve.post("{site}/points", json.object().put("monitoring", names).finish()).status()
+      == 201
+
+    spans = List.filled_by(501, n => {
+      span = json.object().put("from", names[n / 23]).put("to", names[23 + n % 23])
+      span.put("distance_m", 1000).finish().replace(",", ",\n" + " ".repeat(16))
+    })
+
+    opening = `{"action":"set_triggers","spans":[`
+    decide(eve, site, opening + spans[..500].join(",") + "]}")
+    refused = preview(eve, site, opening + spans.join(",") + "]}")
+    expect refused.status() == 400 and refused.text_at("field") == "spans"
+  })
+}
+
 test "previews and the history agree with a plain model" (steps: List<Step>) {
   set_time_limit(120s)
   with_server(() => {
@@ -706,6 +776,7 @@ fn set_up_team(name: Str) -> Customer {
   decide(engineer, site, withdraw(3))
   decide(engineer, site, reject(upload(surveyor, site, 2, [survey(400)])))
   decide(engineer, site, `{"action":"correct_height","point":"C","height_mm":900.01}`)
+  decide(engineer, site, usual_triggers)
   expect preview(engineer, site, withdraw(2)).status() == 201
   Customer {
     people: [engineer, surveyor],

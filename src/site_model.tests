@@ -8,6 +8,7 @@ import ./decision {
 import ./field_book { FieldBook }
 import ./model { Figure }
 import ./round_model { Report }
+import ./triggers { Span }
 import ./units { Mm }
 
 pub data Upload { id: Text, book: FieldBook }
@@ -88,6 +89,11 @@ pub fn SiteModel.refusal(self, decision: Decision) -> Text? {
       target = @approved.get(revision - 1) else return "not_found"
       if target is :reject_round(_) | :correct_height(_) | :withdraw(_) { return "cannot_withdraw" }
       if not @in_force.has(revision) { return "already_withdrawn" }
+    }
+    :set_triggers(agreed) => for Span { from, to, .. } in agreed.spans {
+      if from == to or not @monitoring.has(from) or not @monitoring.has(to) { return "bad_span" }
+      alike = agreed.spans.count(it => Set.of([it.from, it.to]) == Set.of([from, to]))
+      if alike > 1 { return "bad_span" }
     }
   }
 

@@ -1,5 +1,6 @@
-// Where a site stands after its decisions: all that its figures depend on, apart from the readings.
-// It's never stored, but replayed from the decisions, so a preview is just one more of them.
+// Where a site stands after its decisions: all that its figures and levels depend on, apart from
+// the readings. It's never stored, but replayed from the decisions, so a preview is just one more
+// of them.
 import error
 import json { Json }
 import ./checks { Checks }
@@ -12,6 +13,7 @@ import ./decision {
 import ./field_book { FieldBook }
 import ./settlement { Markers }
 import ./state { Site, State }
+import ./triggers { Triggers }
 import ./units { Mm }
 
 part proofs/standing
@@ -36,6 +38,7 @@ pub type Standing {
   site: Site,
   pub readonly references: Map<Text, Reference> = Map(),
   pub readonly monitoring: Map<Text, Markers> = Map(),
+  pub readonly triggers: Triggers? = none,
   decided: Map<Text, Status> = Map(),  // by round
 }
 
@@ -81,9 +84,18 @@ spec fn replacements(decisions: [Decision], name: Str) -> [Moment] {
   }
 }
 
+spec fn triggers_after(decisions: [Decision]) -> Triggers? {
+  match decisions.last() {
+    none => none
+    some(:set_triggers(agreed)) => agreed
+    else => triggers_after(decisions[..decisions.size - 1])
+  }
+}
+
 // Whether this is just what these decisions make of the stored site and its points.
 pub spec fn Standing.is_after(self, state: State, decisions: [Decision]) -> Bool {
   state.sites.row(@id) == @site
+    and @triggers == triggers_after(decisions)
     and (every round: Text { @status(round) == status_after(decisions, round) })
     and every name: Text {
       match state.points.row((@id, name)) {
@@ -252,8 +264,9 @@ pub fn Standing.after(self, decision: Decision, state: State) -> Standing {
     :correct_height(correction) => @references.has(correction.point)
     :withdraw(Withdrawal { revision }) => state.sites.row(@id) is not none
       and state.approved(@id).get(revision - 1)
-        is some(:accept_round(_) | :retire_reference(_) | :replace_marker(_))
+        is some(:accept_round(_) | :retire_reference(_) | :replace_marker(_) | :set_triggers(_))
       and not is_withdrawn(state.approved(@id), revision)
+    :set_triggers(agreed) => agreed.fit(@monitoring.keys())
   }
 
   // Short of a withdrawal, a decided round keeps its status, and a retired reference stays out.
@@ -277,6 +290,7 @@ pub fn Standing.after(self, decision: Decision, state: State) -> Standing {
     :retire_reference(retirement) => @check_retirement(retirement)
     :replace_marker(replacement) => @check_replacement(replacement)
     :correct_height(correction) => _ = @reference(correction.point)
+    :set_triggers(agreed) => agreed.check_spans(@monitoring.keys())
     :withdraw(withdrawal) => {
       approved = state.decisions(@id)
       check_withdrawal(withdrawal, approved)
@@ -342,7 +356,7 @@ fn check_withdrawal(withdrawal: Withdrawal, approved: [Decision]) {
 
   if not approved[revision - 1].can_be_withdrawn() {
     fail error.conflict(
-      "Only an acceptance, a retirement or a replacement can be withdrawn.",
+      "Only an acceptance, a retirement, a replacement or a set of triggers can be withdrawn.",
       code: "cannot_withdraw",
     )
   }
@@ -370,6 +384,7 @@ fn Standing.apply(edit self, decision: Decision) {
       edit reference = @references.get(point) else panic("the preview found this reference")
       reference.height = height_mm
     }
+    :set_triggers(agreed) => @triggers = agreed
     :withdraw(_) => panic("a withdrawal isn't applied, but leaves a decision out of the replay")
   }
 }
