@@ -9,6 +9,7 @@ import ./field_book { FieldBook }
 import ./settlement { Change, Figure, Figures, Markers, Observation }
 import ./standing { Standing }
 import ./state { State }
+import ./units { Mm }
 
 part proofs/history
 
@@ -226,6 +227,10 @@ pub fn History.new(state: State, standing: Standing) -> History {
 }
 
 pub data DatedFigure is Json { surveyed_at: Moment, round: Text, figure: format.Flat<Figure> }
+
+pub fn DatedFigure.marker(self) -> Int { @figure.value.marker }
+
+pub fn DatedFigure.settlement(self) -> Mm { @figure.value.settlement }
 
 pub fn History.by_point(self) -> Map<Text, List<DatedFigure>> {
   claim every point: Text { result.has(point) == @figures.has(point) }

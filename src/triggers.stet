@@ -2,11 +2,10 @@
 import error
 import json { Json }
 import ./field_book { Distance, PointName }
+import ./units { Mm }
 
-// A measure's value, in its own unit: mm, mm per 30 days or mm per m.
-pub type Value = Decimal(2)
-
-pub type Threshold = Value where 0 < it <= 10_000
+// Every measure is in millimeters: in all, per 30 days or per meter.
+pub type Threshold = Mm where 0 < it <= 10_000
 
 pub data Trigger { amber: Threshold, red: Threshold } where amber < red, "must have amber below red"
 
