@@ -116,6 +116,12 @@ pub spec fn Checks.is_doubtful(self) -> Bool {
   @loop_conflicts.size > 0 or any _, verdict in @references { verdict is :moved | :suspect }
 }
 
+pub fn Checks.has_flags(self) -> Bool {
+  claim result == @is_doubtful()
+
+  not @loop_conflicts.is_empty() or @references.any((_, verdict) => verdict is :moved | :suspect)
+}
+
 // It isn't an error.Error, whose message is logged and so can't have names that members chose.
 pub data NeedsReason { message: Text }
 

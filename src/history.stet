@@ -226,6 +226,9 @@ pub fn History.new(state: State, standing: Standing) -> History {
   History { surveyed_at, figures }
 }
 
+// When the latest accepted round was surveyed, whether or not it gave any figures.
+pub fn History.last_surveyed(self) -> Moment? { @surveyed_at.values().max() }
+
 pub data DatedFigure is Json { surveyed_at: Moment, round: Text, figure: format.Flat<Figure> }
 
 pub fn DatedFigure.marker(self) -> Int { @figure.value.marker }

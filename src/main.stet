@@ -10,6 +10,7 @@ import server/members
 import server/saved_state
 import ./access { Role }
 import ./accounts
+import ./alerts
 import ./approvals
 import ./points
 import ./rounds
@@ -22,6 +23,7 @@ fn add_routes(edit router: http.Router<Text>) {
   points.add_routes(edit router)
   rounds.add_routes(edit router)
   approvals.add_routes(edit router)
+  alerts.add_routes(edit router)
   router.health("/healthz", () => true)
 }
 

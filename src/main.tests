@@ -13,6 +13,7 @@ import ./firm {
 import ./model { Model, Step }
 import ./trial
 import ./units { Mm }
+import ./watch { Watch, day }
 
 with scenarios
 
@@ -632,6 +633,114 @@ test "a site may have 500 spans, however long their names and however they're in
     decide(eve, site, opening + spans[..500].join(",") + "]}")
     refused = preview(eve, site, opening + spans.join(",") + "]}")
     expect refused.status() == 400 and refused.text_at("field") == "spans"
+  })
+}
+
+test "any member reads a site's alerts, which have values even without triggers" {
+  with_server(() => {
+    (eve, sam) = (hire("eve", "engineer"), hire("sam", "surveyor"))
+    site = set_up_site(eve)
+    round = upload(sam, site, 1, [survey(500)])
+    decide(eve, site, accept(round))
+    expect anonymous().get("{site}/alerts").status() == 401
+    expect sam.get("/sites/nowhere/alerts").status() == 404
+
+    shown = sam.get("{site}/alerts")
+    expect shown.body.starts_with(`{"revision":1,"level":null,"triggers":null,"measures":[`)
+    expect shown.int_at("measures.size") == 4
+    expect shown.json_at("measures.0")
+      == `{"kind":"settlement","point":"P","value":0.00,"level":null,"round":"`
+        + round
+        + `","surveyed_at":"2026-01-01T09:00:00.000Z","stale":false,"doubtful":false}`
+  })
+}
+
+test "there are no levels before any round, and then a rise counts as much as a drop" {
+  with_server(() => {
+    site = Watch()
+    expect site.level() == "null"
+    expect site.measures()
+      == ["settlement P null", "settlement Q null", "rate P null", "rate Q null", "tilt P-Q null"]
+    expect site.alerts().json_at("measures.4")
+      == `{"kind":"tilt","from":"P","to":"Q","differential_mm":null,"value":null,"level":null,`
+        + `"round":null,"surveyed_at":null,"stale":false,"doubtful":false}`
+    expect site.alerts().json_at("triggers")
+      == `{"settlement_mm":{"amber":10.00,"red":20.00},`
+        + `"rate_mm_per_30_days":{"amber":3.00,"red":6.00},`
+        + `"tilt_mm_per_m":{"amber":1.00,"red":2.00},`
+        + `"spans":[{"from":"P","to":"Q","distance_m":6.00}]}`
+
+    site.accept(0, 500, 600)
+    site.accept(60, 494.01, 605.99)
+    expect site.measures() == [
+      "tilt P-Q -11.98 -2.00 red day 60",
+      "rate P 3.00 amber day 60",
+      "rate Q -3.00 amber day 60",
+      "settlement P 5.99 green day 60",
+      "settlement Q -5.99 green day 60",
+    ]
+
+    site.accept(360, 490.01, 620)
+    expect site.measures().has("settlement P 9.99 green day 360")
+    expect site.measures().has("settlement Q -20.00 red day 360")
+  })
+}
+
+test "a rate is measured from the latest figure that's at least a week older" {
+  with_server(() => {
+    site = Watch()
+    site.accept(0, 500)
+    site.accept(6, 499)
+    expect site.measures().has("rate P null")
+    site.accept(7, 498.60)
+    expect site.measures()[0] == "rate P 6.00 red day 7"
+    site.accept(13, 498.30)
+    expect site.measures() == [
+      "rate P 3.00 amber day 13",
+      "settlement P 1.70 green day 13",
+      "settlement Q null",
+      "rate Q null",
+      "tilt P-Q null",
+    ]
+  })
+}
+
+test "a new marker shows no tilt, and the old one's rate stands until it has its own" {
+  with_server(() => {
+    site = Watch()
+    site.accept(0, 500, 600)
+    site.accept(30, 492, 592)
+    site.decide(new_marker("P", day(45)))
+    site.accept(60, 530, 584)
+    expect site.measures() == [
+      "rate P 8.00 red day 30 stale",
+      "rate Q 8.00 red day 60",
+      "settlement Q 16.00 amber day 60",
+      "settlement P 8.00 green day 60",
+      "tilt P-Q 0.00 0.00 green day 60",
+    ]
+
+    site.accept(90, 529, 583)
+    expect site.level() == "amber"
+    expect site.measures() == [
+      "settlement Q 17.00 amber day 90",
+      "settlement P 9.00 green day 90",
+      "rate P 1.00 green day 90",
+      "rate Q 1.00 green day 90",
+      "tilt P-Q 0.00 0.00 green day 90",
+    ]
+  })
+}
+
+test "a measure is stale once a round is accepted from a week later, even one with no figures" {
+  with_server(() => {
+    site = Watch()
+    site.accept(0, 500)
+    site.accept(6, none)
+    round = site.upload(7, none)
+    expect site.measures()[0] == "settlement P 0.00 green day 0"
+    site.decide(accept(round))
+    expect site.measures()[0] == "settlement P 0.00 green day 0 stale"
   })
 }
 

@@ -1,0 +1,70 @@
+// Helpers for the tests of alerts, which follow one site day by day.
+import json { Json }
+import server/scenarios { Reply, TestClient }
+import ./books { around }
+import ./firm { accept, book, decide, hire, preview, set_up_site, usual_triggers }
+import ./units { Mm }
+
+// Day 0 is 2026-01-01 at 09:00.
+pub fn day(number: Int) -> Text { "{Moment.from_seconds(1_767_258_000) + 24h * number}" }
+
+pub data Watch { eve: TestClient, site: Text }
+
+// A new site, with the usual triggers as its revision 1.
+pub fn Watch.new() -> Watch {
+  eve = hire("eve", "engineer")
+  site = set_up_site(eve)
+  decide(eve, site, usual_triggers)
+  Watch { eve, site }
+}
+
+// One loop through A, the points that have heights, B and C. Returns the round's id.
+pub fn Watch.upload(self, on_day: Int, p: Mm?, q: Mm? = none, b: Mm = 1200) -> Text {
+  var stops: List<(Str, Mm)> = [("A", Mm(1000))]
+  if p is some(height) { stops.push(("P", height)) }
+  if q is some(height) { stops.push(("Q", height)) }
+  stops.extend([("B", b), ("C", Mm(900))])
+  @eve.post("{@site}/rounds", book(day(on_day), [around(stops)])).text_at("id")
+}
+
+pub fn Watch.decide(self, decision: Str) { decide(@eve, @site, decision) }
+
+pub fn Watch.accept(self, on_day: Int, p: Mm?, q: Mm? = none) {
+  @decide(accept(@upload(on_day, p, q)))
+}
+
+pub fn Watch.alerts(self) -> Reply { @eve.get("{@site}/alerts") }
+
+pub fn Watch.level(self) -> Text { @alerts().json_at("level").replace(`"`, "") }
+
+pub data Measure is Json {
+  kind: Text,
+  point: Text? = none,
+  from: Text? = none,
+  to: Text? = none,
+  differential_mm: Mm? = none,
+  value: Mm? = none,
+  level: Text? = none,
+  round: Text? = none,
+  surveyed_at: Moment? = none,
+  stale: Bool = false,
+  doubtful: Bool = false,
+}
+
+// As in "tilt P-Q 8.00 1.33 amber day 60 stale", where 8.00 is the differential.
+fn Measure.in_words(self) -> Text {
+  var words: List<Text> = [@kind, @point else "{@from else ""}-{@to else ""}"]
+  for number in [@differential_mm, @value] {
+    if number is some(it) { words.push("{it}") }
+  }
+
+  words.push(@level else "null")
+  if @surveyed_at is some(at) { words.push("day {(at.seconds() - 1_767_258_000) / 86_400}") }
+  if @stale { words.push("stale") }
+  if @doubtful { words.push("doubtful") }
+  words.join(" ")
+}
+
+pub fn Watch.measures(self) -> List<Text> {
+  json.decode<List<Measure>>(@alerts().json_at("measures")).map(it => it.in_words())
+}
