@@ -25,7 +25,7 @@ fn Caveats.new(state: State, standing: Standing, history: History, found: [Findi
 }
 
 // It has either `point`, or the three fields after that. The others are left out, and aren't null.
-data Measure {
+pub data Measure {
   kind: Text,
   point: Text?? = none,
   from: Text?? = none,
@@ -39,7 +39,7 @@ data Measure {
   doubtful: Bool,
 }
 
-Measure is Json { writes_null = true }
+pub Measure is Json { writes_null = true }
 
 fn Measure.new(finding: Finding, caveats: Caveats) -> Measure {
   shown = Measure {
@@ -60,13 +60,37 @@ fn Measure.new(finding: Finding, caveats: Caveats) -> Measure {
   }
 }
 
+pub data AlertChange { before: Measure?, after: Measure? }
+pub AlertChange is Json { writes_null = true }
+
+// What a preview shows of the levels, given where the site stands now and would stand next.
+pub fn changes(
+  state: State,
+  now: Standing,
+  history_now: History,
+  next: Standing,
+  history_next: History,
+) -> List<AlertChange> {
+  changed = levels.changes(
+    levels.findings(history_now, now.triggers),
+    levels.findings(history_next, next.triggers),
+  )
+
+  caveats_now = Caveats(state, now, history_now, changed.filter_map(change => change.before))
+  caveats_next = Caveats(state, next, history_next, changed.filter_map(change => change.after))
+  changed.map(change => AlertChange {
+    before: change.before.map(finding => Measure(finding, caveats_now)),
+    after: change.after.map(finding => Measure(finding, caveats_next)),
+  })
+}
+
 data AlertsView { revision: Int, level: Level?, triggers: Triggers?, measures: List<Measure> }
 AlertsView is Json { writes_null = true }
 
 fn AlertsView.new(state: State, site: Str) -> AlertsView {
   standing = Standing(state, site)
   history = History(state, standing)
-  found = levels.findings(history, standing.triggers)
+  found = levels.worst_first(levels.findings(history, standing.triggers))
   caveats = Caveats(state, standing, history, found)
   AlertsView {
     revision: state.revision(site),

@@ -5,6 +5,7 @@ import uuid
 import server/http { Created, Reply, Request, Response, SignedIn }
 import server/verbs { Verbs }
 import ./access { Engineer }
+import ./alerts { AlertChange }
 import ./checks { Checks, NeedsReason }
 import ./decision { Decision, adds_to_remaining, remaining }
 import ./field_book { Note }
@@ -30,6 +31,7 @@ data PreviewView is Json {
   decision: Decision,
   checks: Checks?,                        // Of a round that would be accepted.
   changes: Map<Text, List<DatedChange>>,  // by point
+  alert_changes: List<AlertChange>,
 }
 
 fn PreviewView.new(id: Str, state: State, site: Str, decision: Decision) -> PreviewView {
@@ -53,8 +55,10 @@ fn PreviewView.new(id: Str, state: State, site: Str, decision: Decision) -> Prev
     none
   }
 
-  changes = History(state, before).changes_to(History(state, after))
-  PreviewView { id, decision, checks, changes }
+  (history_before, history_after) = (History(state, before), History(state, after))
+  changes = history_before.changes_to(history_after)
+  alert_changes = alerts.changes(state, before, history_before, after, history_after)
+  PreviewView { id, decision, checks, changes, alert_changes }
 }
 
 // The recalculation is done in a read, so that other writers don't wait for it. The preview keeps

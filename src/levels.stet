@@ -59,27 +59,56 @@ fn Subject.place(self, level: Level?) -> (Int, Int, Text, Text) {
   }
 }
 
-// Every measure of the site, worst first.
-pub fn findings(history: History, in_force: Triggers?) -> List<Finding> {
+// Every measure of a site. A span's key has its ends in ASCII order.
+pub type Findings = Map<Subject, Finding>
+
+pub fn findings(history: History, in_force: Triggers?) -> Findings {
   (agreed, by_point) = (in_force else Triggers {}, history.by_point())
-  var found = List<Finding>()
+  var found = Findings()
   for point, series in by_point {
-    found.push(
+    found[:settlement(point)] =
       Finding.at_point(:settlement(point), measures.settlement(series), agreed.settlement_mm)
-    )
-    found.push(Finding.at_point(:rate(point), measures.rate(series), agreed.rate_mm_per_30_days))
+    found[:rate(point)] =
+      Finding.at_point(:rate(point), measures.rate(series), agreed.rate_mm_per_30_days)
   }
 
   for span in agreed.spans.value {
     from = by_point.get(span.from) else panic("the preview found this point")
     to = by_point.get(span.to) else panic("the preview found this point")
-    found.push(Finding.across(span, measures.differential(from, to), agreed.tilt_mm_per_m))
+    found[key_of(span)] =
+      Finding.across(span, measures.differential(from, to), agreed.tilt_mm_per_m)
   }
 
-  found.sort_by(finding => finding.subject.place(finding.level))
   found
+}
+
+// A span is the same measure either way round.
+fn key_of(span: Span) -> Subject {
+  (first, second) = triggers.ends(span.from, span.to)
+  :tilt(first, second)
+}
+
+pub fn worst_first(found: Findings) -> List<Finding> {
+  found.values().sorted_by(finding => finding.subject.place(finding.level))
 }
 
 pub fn worst(found: [Finding]) -> Level? {
   (try found.max_by(finding => severity(finding.level))).level
+}
+
+// `before` is none for a new span, and `after` is none for one that would be dropped.
+pub data Change { before: Finding?, after: Finding? }
+
+fn Change.place(self) -> (Int, Int, Text, Text) {
+  finding = @after else @before else panic("a measure is on at least one side")
+  finding.subject.place(@after?.level)
+}
+
+// The measures whose levels differ, worst new level first.
+pub fn changes(before: Findings, after: Findings) -> List<Change> {
+  keys = before.keys() + after.keys().filter(key => not before.has(key))
+  keys
+    .filter(key => before.get(key)?.level != after.get(key)?.level)
+    .map(key => Change { before: before.get(key), after: after.get(key) })
+    .sorted_by(change => change.place())
 }

@@ -744,6 +744,146 @@ test "a measure is stale once a round is accepted from a week later, even one wi
   })
 }
 
+const sinking_unevenly: List<Text> = [
+  "rate Q 8.00 red day 60",
+  "settlement Q 12.00 amber day 60",
+  "tilt P-Q 8.00 1.33 amber day 60",
+  "settlement P 4.00 green day 60",
+  "rate P 2.00 green day 60",
+]
+
+test "a preview lists the levels that a round would change, and none does until it's approved" {
+  with_server(() => {
+    site = Watch()
+    site.accept(0, 500, 600)
+    site.accept(30, 498, 596)
+    before = site.alerts().body
+    round = site.upload(60, 496, 588)
+    expect site.changes(accept(round)) == [
+      "rate Q 4.00 amber day 30 > rate Q 8.00 red day 60",
+      "settlement Q 4.00 green day 30 > settlement Q 12.00 amber day 60",
+      "tilt P-Q 2.00 0.33 green day 30 > tilt P-Q 8.00 1.33 amber day 60",
+    ]
+    expect site.level() == "amber" and site.alerts().body == before
+
+    site.decide(accept(round))
+    expect site.alerts().int_at("revision") == 4 and site.level() == "red"
+    expect site.measures() == sinking_unevenly
+    expect site.alerts().text_at("measures.0.round") == round
+  })
+}
+
+test "a point that later rounds miss keeps its levels, and so does its site" {
+  with_server(() => {
+    site = Watch()
+    site.accept(0, 500)
+    site.accept(30, 490, 600)
+    site.accept(60, 489, 586)
+    round = site.upload(90, 488)
+    expect site.changes(accept(round)) == []
+    site.decide(accept(round))
+    expect site.level() == "red"
+    expect site.measures() == [
+      "rate Q 14.00 red day 60 stale",
+      "tilt P-Q 13.00 2.17 red day 60 stale",
+      "settlement P 12.00 amber day 90",
+      "settlement Q 14.00 amber day 60 stale",
+      "rate P 1.00 green day 90",
+    ]
+  })
+}
+
+test "a reference that moved makes its round's measures doubtful, until it's retired" {
+  with_server(() => {
+    site = Watch()
+    site.accept(0, 500, 600)
+    site.decide(accept(site.upload(30, 497, 597, b: 1191), "B is being watched"))
+    expect site.measures()
+      == ["settlement P", "settlement Q", "rate P", "rate Q", "tilt P-Q 0.00"].map(
+        measure => "{measure} 0.00 green day 30 doubtful"
+      )
+    expect site.changes(retire("B")) == [
+      "rate P 0.00 green day 30 doubtful > rate P 3.00 amber day 30",
+      "rate Q 0.00 green day 30 doubtful > rate Q 3.00 amber day 30",
+    ]
+
+    site.decide(retire("B"))
+    expect site.level() == "amber" and not site.measures().any(it => it.contains("doubtful"))
+  })
+}
+
+test "new triggers replace all the old ones, which come back when they're withdrawn" {
+  with_server(() => {
+    site = Watch()
+    site.accept(0, 500, 600)
+    site.accept(30, 498, 596)
+    on_day_30 = site.measures()
+    site.accept(60, 496, 588)
+    usual = site.alerts().json_at("triggers")
+
+    looser = `{"action":"set_triggers","settlement_mm":{"amber":15,"red":25}}`
+    shown = preview(site.eve, site.path, looser)
+    expect shown.json_at("changes") == `{}` and shown.json_at("alert_changes.3.after") == "null"
+    expect site.changes(looser) == [
+      "settlement Q 12.00 amber day 60 > settlement Q 12.00 green day 60",
+      "rate P 2.00 green day 60 > rate P 2.00 null day 60",
+      "rate Q 8.00 red day 60 > rate Q 8.00 null day 60",
+      "tilt P-Q 8.00 1.33 amber day 60 > none",
+    ]
+
+    site.decide(looser)
+    expect site.level() == "green" and site.measures().size == 4
+    site.decide(withdraw(5))
+    for _ in 0..2 {
+      expect site.alerts().json_at("triggers") == usual and site.measures() == sinking_unevenly
+      kill()
+      start([])
+    }
+
+    site.decide(withdraw(4))
+    expect site.level() == "amber" and site.measures() == on_day_30
+    site.decide(withdraw(1))
+    expect site.alerts().json_at("triggers") == "null" and site.level() == "null"
+    expect site.measures().all(it => it.contains(" null "))
+
+    site.decide(`{"action":"set_triggers"}`)
+    expect site.alerts().json_at("triggers") == `{"spans":[]}`
+    expect site.changes(usual_triggers).has("none > tilt P-Q 2.00 0.33 green day 30")
+  })
+}
+
+test "a span that's set the other way round is the same measure" {
+  with_server(() => {
+    site = Watch()
+    site.accept(0, 500, 600)
+    site.accept(60, 496, 588)
+    turned = usual_triggers.replace(`"from":"P","to":"Q"`, `"from":"Q","to":"P"`)
+    expect site.changes(turned) == []
+    expect site.changes(turned.replace(`"distance_m":6`, `"distance_m":4`))
+      == ["tilt P-Q 8.00 1.33 amber day 60 > tilt Q-P -8.00 -2.00 red day 60"]
+  })
+}
+
+test "a preview that races new triggers can be approved only if it was judged by them" {
+  with_server(() => {
+    site = Watch()
+    site.accept(0, 500)
+    round = site.upload(1, 488)
+    stricter = preview(site.eve, site.path, usual_triggers.replace(`"red":20`, `"red":12`))
+    replies = simulate(only: [], () => tasks.map_index(2, i => {
+      if i == 0 {
+        preview(site.eve, site.path, accept(round))
+      } else {
+        approve(site.eve, site.path, stricter)
+      }
+    }))
+
+    is_current = replies[0].text_at("alert_changes.0.after.level") == "red"
+    expect approve(site.eve, site.path, replies[0]).status() == if is_current { 201 } else { 409 }
+    expect site.level() == if is_current { "red" } else { "green" }
+  })
+}
+
 test "previews and the history agree with a plain model" (steps: List<Step>) {
   set_time_limit(120s)
   with_server(() => {

@@ -8,14 +8,14 @@ import ./units { Mm }
 // Day 0 is 2026-01-01 at 09:00.
 pub fn day(number: Int) -> Text { "{Moment.from_seconds(1_767_258_000) + 24h * number}" }
 
-pub data Watch { eve: TestClient, site: Text }
+pub data Watch { eve: TestClient, path: Text }
 
 // A new site, with the usual triggers as its revision 1.
 pub fn Watch.new() -> Watch {
   eve = hire("eve", "engineer")
   site = set_up_site(eve)
   decide(eve, site, usual_triggers)
-  Watch { eve, site }
+  Watch { eve, path: site }
 }
 
 // One loop through A, the points that have heights, B and C. Returns the round's id.
@@ -24,16 +24,16 @@ pub fn Watch.upload(self, on_day: Int, p: Mm?, q: Mm? = none, b: Mm = 1200) -> T
   if p is some(height) { stops.push(("P", height)) }
   if q is some(height) { stops.push(("Q", height)) }
   stops.extend([("B", b), ("C", Mm(900))])
-  @eve.post("{@site}/rounds", book(day(on_day), [around(stops)])).text_at("id")
+  @eve.post("{@path}/rounds", book(day(on_day), [around(stops)])).text_at("id")
 }
 
-pub fn Watch.decide(self, decision: Str) { decide(@eve, @site, decision) }
+pub fn Watch.decide(self, decision: Str) { decide(@eve, @path, decision) }
 
 pub fn Watch.accept(self, on_day: Int, p: Mm?, q: Mm? = none) {
   @decide(accept(@upload(on_day, p, q)))
 }
 
-pub fn Watch.alerts(self) -> Reply { @eve.get("{@site}/alerts") }
+pub fn Watch.alerts(self) -> Reply { @eve.get("{@path}/alerts") }
 
 pub fn Watch.level(self) -> Text { @alerts().json_at("level").replace(`"`, "") }
 
@@ -67,4 +67,14 @@ fn Measure.in_words(self) -> Text {
 
 pub fn Watch.measures(self) -> List<Text> {
   json.decode<List<Measure>>(@alerts().json_at("measures")).map(it => it.in_words())
+}
+
+pub data AlertChange is Json { before: Measure?, after: Measure? }
+
+// The alert changes that a preview of this lists, as in "none > tilt P-Q 8.00 1.33 amber day 60".
+pub fn Watch.changes(self, decision: Str) -> List<Text> {
+  listed = preview(@eve, @path, decision).json_at("alert_changes")
+  json.decode<List<AlertChange>>(listed).map(change => {
+    [change.before, change.after].map(side => side?.in_words() else "none").join(" > ")
+  })
 }
