@@ -60,6 +60,12 @@ pub fn SiteModel.report(self, book: FieldBook) -> Report {
   Report(book.loops, known)
 }
 
+pub fn SiteModel.is_routine(self, book: FieldBook) -> Bool {
+  report = @report(book)
+  report.loop_conflicts.is_empty()
+    and report.references.all((_, verdict) => verdict == "stable" or verdict == "unchecked")
+}
+
 // The code of the error that a preview of this should get.
 pub fn SiteModel.refusal(self, decision: Decision) -> Text? {
   match decision {
@@ -67,11 +73,8 @@ pub fn SiteModel.refusal(self, decision: Decision) -> Text? {
       upload = @uploads.first_where(it => it.id == round) else return "not_found"
       if @status(upload.id) != "pending" { return "already_decided" }
       :accept_round(Acceptance { reason, .. }) = decision else return none
-      report = @report(upload.book)
-      if report.heights_mm.is_empty() { return "no_heights" }
-      is_routine = report.loop_conflicts.is_empty()
-        and report.references.all((_, verdict) => verdict == "stable" or verdict == "unchecked")
-      if not is_routine and (reason else "").trim() == "" { return "needs_reason" }
+      if @report(upload.book).heights_mm.is_empty() { return "no_heights" }
+      if not @is_routine(upload.book) and (reason else "").trim() == "" { return "needs_reason" }
     }
     :retire_reference(Retirement { point, from }) => {
       if not @references.has(point) { return "not_found" }
@@ -160,7 +163,8 @@ pub fn SiteModel.preview(self, decision: Decision) -> Preview {
 // With so few times, rounds often tie with one another, and with a retirement or a replacement.
 const day_count = 5
 
-fn day(number: Int) -> Moment { Moment.epoch() + 24h * (20_000 + number) }
+// Some are less than a week apart, some exactly a week, and some more.
+fn day(number: Int) -> Moment { Moment.epoch() + 24h * (20_000 + number * number) }
 
 pub fn SiteModel.random_book(self, edit rng: Rng) -> FieldBook {
   var points = copy @references

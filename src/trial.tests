@@ -1,15 +1,18 @@
 // Makes random requests of the real server, and expects each reply to be what site_model.tests
-// says.
+// and alert_model.tests say.
 import json
 import random { Rng }
 import server/scenarios { Reply, TestClient, kill, start }
+import ./alert_model { Alerts }
+import ./decision { Decision }
 import ./firm { approve, hire, preview, set_up_site }
 import ./round_model { Report }
 import ./site_model { Preview, Settlement, SiteModel, Upload }
 import ./units { Mm }
+import ./watch { AlertChange }
 
 // `met` has each refusal's code, each round's status, and the action of each approval that changed
-// a figure.
+// a figure or a level. It also has each kind of measure with its levels, and any caveat on one.
 type Trial { eve: TestClient, rng: Rng, met: Set<Text> = Set() }
 
 fn checks_in(reply: Reply) -> Report { json.decode<Report>(reply.json_at("checks")) }
@@ -31,7 +34,12 @@ fn Trial.add_points(self, edit site: SiteModel) {
 }
 
 fn Trial.decide(edit self, edit site: SiteModel) {
-  decision = site.random_decision(edit @rng)
+  decision = if @rng.below(8) == 0 {
+    Decision.set_triggers(alert_model.random_triggers(edit @rng, site))
+  } else {
+    site.random_decision(edit @rng)
+  }
+
   shown = preview(@eve, site.path, json.encode(decision))
   if site.refusal(decision) is some(code) {
     expect shown.text_at("error") == code
@@ -41,15 +49,31 @@ fn Trial.decide(edit self, edit site: SiteModel) {
 
   expected = site.preview(decision)
   expect json.decode<Preview>(shown.body) == expected
+  before = alert_model.alerts(site)
 
-  // Neither the preview nor what's added before its approval changes any figure.
+  // Neither the preview nor what's added before its approval changes any figure or level.
   if @rng.below(8) == 0 { @add_points(edit site) }
   if @rng.below(4) == 0 { @upload(edit site) }
   @check_history(site)
+  @check_alerts(site)
 
   expect approve(@eve, site.path, shown).status() == 201
   site.approve(decision)
+  alert_changes = alert_model.changes(before, alert_model.alerts(site))
+  expect json.decode<List<AlertChange>>(shown.json_at("alert_changes")) == alert_changes
+  @check_alerts(site)
   if not expected.changes.is_empty() { @met.add(shown.text_at("decision.action")) }
+  if not alert_changes.is_empty() { @met.add("alert_by_{shown.text_at("decision.action")}") }
+}
+
+fn Trial.check_alerts(edit self, site: SiteModel) {
+  shown = json.decode<Alerts>(@eve.get("{site.path}/alerts").body)
+  expect shown == alert_model.alerts(site)
+  for measure in shown.measures {
+    if measure.level is some(level) { @met.add("{measure.kind}_{level}") }
+    if measure.stale { @met.add("stale") }
+    if measure.doubtful { @met.add("doubtful") }
+  }
 }
 
 fn Trial.check_history(self, site: SiteModel) {
@@ -79,6 +103,7 @@ pub fn run(seed: u64, step_count: Int) -> Set<Text> {
   start([])
   for site in sites {
     trial.check_history(site)
+    trial.check_alerts(site)
     trial.check_rounds(site)
   }
 
