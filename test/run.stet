@@ -1,5 +1,5 @@
 // Checks the built server, for what a simulation can't show: real sockets and files, and a site
-// with as many points, rounds and setups as it may have.
+// with as many points, rounds, setups and spans as it may have.
 import exec { EnvVar }
 import json { Json }
 import settings
@@ -43,7 +43,7 @@ data Loop is Json { start: Text, setups: List<Setup> }
 fn point(number: Int) -> Text { (number % 500).zero_pad(32) }
 
 // Fifty overlapping loops of forty setups. All is level, except that reference 0 has sunk.
-fn largest_book(sunk: Int) -> Text {
+fn largest_book(surveyed_at: Str, sunk: Int) -> Text {
   loops = List.filled_by(50, index => {
     first = index * 10
     setups = List.filled_by(40, at => {
@@ -59,11 +59,16 @@ fn largest_book(sunk: Int) -> Text {
     Loop { start: point(first), setups }
   })
 
-  json.object().put("surveyed_at", "2020-01-01T00:00:00Z").put("loops", loops).finish()
+  json.object().put("surveyed_at", surveyed_at).put("loops", loops).finish()
 }
 
 data Change {}
-data Preview is Json { id: Text, changes: Map<Text, List<Change>> }
+data Preview is Json { id: Text, changes: Map<Text, List<Change>>, alert_changes: List<Change> }
+
+data Measure { stale: Bool, doubtful: Bool }
+data Alerts is Json { level: Text, measures: List<Measure> }
+data Trigger { amber: Int, red: Int }
+data Span { from: Text, to: Text, distance_m: Int }
 
 data Decision is Json {
   action: Text,
@@ -71,6 +76,10 @@ data Decision is Json {
   reason: Text? = none,
   point: Text? = none,
   revision: Int? = none,
+  settlement_mm: Trigger? = none,
+  rate_mm_per_30_days: Trigger? = none,
+  tilt_mm_per_m: Trigger? = none,
+  spans: List<Span>? = none,
 }
 
 fn decide(engineer: web.Client, site: Str, decision: Decision) -> Preview {
@@ -95,6 +104,21 @@ fn largest_site(engineer: web.Client) -> Text {
   site
 }
 
+fn largest_triggers() -> Decision {
+  trigger = Trigger { amber: 1, red: 2 }
+  Decision {
+    action: "set_triggers",
+    settlement_mm: trigger,
+    rate_mm_per_30_days: trigger,
+    tilt_mm_per_m: trigger,
+    spans: List.filled_by(500, n => Span {
+      from: point(50 + n % 250),
+      to: point(300 + n / 250),
+      distance_m: 1_000,
+    }),
+  }
+}
+
 // Each acceptance recalculates the history, so only the first rounds are accepted.
 const rounds_to_accept = 40
 
@@ -106,7 +130,8 @@ fn main() {
   )
   eve = log_in("eve")
   site = largest_site(eve)
-  (baseline, later) = (largest_book(0), largest_book(50))
+  (baseline, later) =
+    (largest_book("2020-01-01T00:00:00Z", 0), largest_book("2020-01-31T00:00:00Z", 50))
   var round = ""
   for count in 0..1_000 {
     round =
@@ -121,8 +146,18 @@ fn main() {
   _ = decide(eve, site, Decision { action: "reject_round", round })
   _ = eve.post_json<Made>("/sites/{site}/rounds", later)
 
-  changes = decide(eve, site, Decision { action: "retire_reference", point: point(0) }).changes
-  if changes.values().sum(of_point => of_point.size) != 450 * (rounds_to_accept - 1) {
+  if decide(eve, site, largest_triggers()).alert_changes.size != 2 * 450 + 500 {
+    panic("every measure should gain a level")
+  }
+
+  alerts = json.decode<Alerts>(eve.get("/sites/{site}/alerts").body)
+  if alerts.level != "amber" or alerts.measures.count(it => it.doubtful and not it.stale) != 1_400 {
+    panic("the reference that sank should make every measure doubtful, and the site amber")
+  }
+
+  retired = decide(eve, site, Decision { action: "retire_reference", point: point(0) })
+  if retired.alert_changes.size != 2 * 450 { panic("every settlement and rate should turn green") }
+  if retired.changes.values().sum(of_point => of_point.size) != 450 * (rounds_to_accept - 1) {
     panic("the preview should list every figure after the baseline")
   }
 
@@ -133,8 +168,10 @@ fn main() {
 
   // It's all really on the disk.
   history = eve.get("/sites/{site}/settlement").body
+  levels = eve.get("/sites/{site}/alerts").body
   _ = exec.stop(server, :kill, 0s)
   server = start()
   if eve.get("/sites/{site}/settlement").body != history { panic("the history has changed") }
+  if eve.get("/sites/{site}/alerts").body != levels { panic("the alerts have changed") }
   if exec.stop(server, :term, 30s) is not :exited(0) { panic("the server didn't stop cleanly") }
 }
