@@ -3,7 +3,7 @@ import json { Json }
 import server/http { Request, SignedIn }
 import server/verbs { Verbs }
 import ./history { History }
-import ./levels { Finding, Level }
+import ./levels { Finding, Level, Subject, level_due }
 import ./measures
 import ./standing { Standing }
 import ./state { database, State }
@@ -20,7 +20,11 @@ data Caveats { last_surveyed: Moment?, doubtful_rounds: Set<Text> }
 // Checking a round is slow, so only those that these findings come from are checked, once each.
 fn Caveats.new(state: State, standing: Standing, history: History, found: [Finding]) -> Caveats {
   var rounds = Set.of(found.filter_map(finding => Text((try finding.latest).round)))
-  rounds.retain(round => standing.check(state.round(standing.id, round).book).has_flags())
+  rounds.retain(id => {
+    round = state.rounds.get((standing.id, id)) else panic("a figure comes from a stored round")
+    standing.check(round.book).has_flags()
+  })
+
   Caveats { last_surveyed: history.last_surveyed(), doubtful_rounds: rounds }
 }
 
@@ -41,7 +45,35 @@ pub data Measure {
 
 pub Measure is Json { writes_null = true }
 
+spec fn Measure.is_of(self, subject: Subject) -> Bool {
+  match subject {
+    :settlement(point) => @kind == "settlement" and @point == some(some(point))
+    :rate(point) => @kind == "rate" and @point == some(some(point))
+    :tilt(from, to) => @kind == "tilt" and @from == some(some(from)) and @to == some(some(to))
+  }
+}
+
+// Whether it has this finding's subject, value, round and level, or both are none.
+spec fn shows(shown: Measure?, found: Finding?) -> Bool {
+  finding = found else return shown is none
+  shown is some(measure)
+    and measure.is_of(finding.subject)
+    and measure.value == finding.latest?.value
+    and measure.round == finding.latest?.round
+    and measure.surveyed_at == finding.latest?.surveyed_at
+    and measure.level == finding.level
+}
+
+// Whether it's the measure with that key, at the value and the level that it should have.
+spec fn is_right(shown: Measure?, key: Subject, history: History, standing: Standing) -> Bool {
+  any found: Finding? {
+    shows(shown, found) and levels.is_right(found, key, history, standing.triggers)
+  }
+}
+
 fn Measure.new(finding: Finding, caveats: Caveats) -> Measure {
+  claim shows(result, finding)
+
   shown = Measure {
     kind: finding.subject.kind(),
     value: finding.latest?.value,
@@ -63,6 +95,31 @@ fn Measure.new(finding: Finding, caveats: Caveats) -> Measure {
 pub data AlertChange { before: Measure?, after: Measure? }
 pub AlertChange is Json { writes_null = true }
 
+// Whether `listed` has each measure whose level differs, as it is on both sides, and no other.
+pub spec fn shows_changes(
+  listed: [AlertChange],
+  history_now: History,
+  now: Standing,
+  history_next: History,
+  next: Standing,
+) -> Bool {
+  is_complete = every key: Subject {
+    if level_due(history_now, now.triggers, key) != level_due(history_next, next.triggers, key) {
+      any change in listed {
+        is_right(change.before, key, history_now, now)
+          and is_right(change.after, key, history_next, next)
+      }
+    }
+  }
+
+  is_complete and every change in listed {
+    change.before?.level != change.after?.level and any key: Subject {
+      is_right(change.before, key, history_now, now)
+        and is_right(change.after, key, history_next, next)
+    }
+  }
+}
+
 // What a preview shows of the levels, given where the site stands now and would stand next.
 pub fn changes(
   state: State,
@@ -71,6 +128,8 @@ pub fn changes(
   next: Standing,
   history_next: History,
 ) -> List<AlertChange> {
+  claim shows_changes(result, history_now, now, history_next, next)
+
   changed = levels.changes(
     levels.findings(history_now, now.triggers),
     levels.findings(history_next, next.triggers),
@@ -88,6 +147,28 @@ data AlertsView { revision: Int, level: Level?, triggers: Triggers?, measures: L
 AlertsView is Json { writes_null = true }
 
 fn AlertsView.new(state: State, site: Str) -> AlertsView {
+  claim succeeds == (state.sites.row(site) is not none)
+
+  // Each measure that has a value is shown at its level, and the site's level is no lower.
+  claim if succeeds {
+    now = Standing(state, site)
+    past = History(state, now)
+    every key: Subject {
+      levels.covers(result.level, level_due(past, now.triggers, key))
+        and (levels.value_due(past, now.triggers, key) is none
+          or any measure in result.measures { is_right(measure, key, past, now) })
+    }
+  }
+
+  // Nor is any false alarm raised.
+  claim if succeeds {
+    now = Standing(state, site)
+    (result.level is none or any measure in result.measures { measure.level == result.level })
+      and every measure in result.measures {
+        any key: Subject { is_right(measure, key, History(state, now), now) }
+      }
+  }
+
   standing = Standing(state, site)
   history = History(state, standing)
   found = levels.worst_first(levels.findings(history, standing.triggers))

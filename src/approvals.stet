@@ -10,6 +10,7 @@ import ./checks { Checks, NeedsReason }
 import ./decision { Decision, adds_to_remaining, remaining }
 import ./field_book { Note }
 import ./history { DatedChange, History }
+import ./levels { Subject, level_due }
 import ./paging { Page, Wanted }
 import ./standing { Standing }
 import ./state { Approval, database, Preview, Signature, State }
@@ -40,6 +41,12 @@ fn PreviewView.new(id: Str, state: State, site: Str, decision: Decision) -> Prev
     now = Standing(state, site)
     result.decision == decision
       and History(state, now).differs_by(History(state, now.after(decision, state)), result.changes)
+  }
+
+  claim if succeeds {
+    now = Standing(state, site)
+    next = now.after(decision, state)
+    alerts.shows_changes(result.alert_changes, History(state, now), now, History(state, next), next)
   }
 
   // No engineer is shown doubtful checks to approve without having given a reason.

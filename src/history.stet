@@ -235,7 +235,18 @@ pub fn DatedFigure.marker(self) -> Int { @figure.value.marker }
 
 pub fn DatedFigure.settlement(self) -> Mm { @figure.value.settlement }
 
+// The point's figures in the history's order, with their dates.
+pub spec fn History.series(self, point: Str) -> [DatedFigure] {
+  figures = @figures.get(point) else return []
+  figures.entry_list().map(entry => DatedFigure {
+    surveyed_at: @surveyed_at.get(entry.key) else Moment.epoch(),
+    round: entry.key,
+    figure: format.Flat(entry.value),
+  })
+}
+
 pub fn History.by_point(self) -> Map<Text, List<DatedFigure>> {
+  claim every point: Text { (result.get(point) else []) == @series(point) }
   claim every point: Text { result.has(point) == @figures.has(point) }
   claim every point, listed in result {
     @figures.get(point) is some(figures)

@@ -46,6 +46,17 @@ pub fn Triggers.check_spans(self, monitoring: [Text]) {
 
   var given = Set<(Text, Text)>()
   for at, Span { from, to, .. } in @spans {
+    invariant every done in @spans[..at] { given.has(ends(done.from, done.to)) }
+    invariant every pair in given {
+      any done in @spans[..at] { ends(done.from, done.to) == pair }
+    }
+
+    invariant every j, later in @spans[..at] {
+      every i in 0..j {
+        ends(@spans[i].from, @spans[i].to) != ends(later.from, later.to)
+      }
+    }
+
     path = "spans[{at}]"
     if not monitoring.has(from) { fail invalid("{path}.from", "isn't a monitoring point here") }
     if not monitoring.has(to) { fail invalid("{path}.to", "isn't a monitoring point here") }

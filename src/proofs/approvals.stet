@@ -1,4 +1,4 @@
-// Proves that no settlement figure changes, except as an approved preview showed. `then` and `now`
+// Proves that no figure or level changes, except as an approved preview showed. `then` and `now`
 // are the store at two times, with any uploads, new points and other sites' decisions in between.
 // `State.rules` shows that each change leaves it valid, and extends what it had.
 part of approvals
@@ -19,6 +19,9 @@ pub proof fn no_figure_changes_without_an_approval(then: State, now: State, site
     History(now, Standing(now, site)).figure(point, round)
       == History(then, Standing(then, site)).figure(point, round)
   }
+
+  claim History(now, Standing(now, site)).series(point)
+    == History(then, Standing(then, site)).series(point)
 
   state.decisions_follow_revisions(then, now, site)
   history.same_figures(
@@ -53,6 +56,9 @@ pub proof fn an_approval_gives_the_previewed_figures(
       == History(then, previewed).figure(point, round)
   }
 
+  claim History(now, Standing(now, site)).series(point) == History(then, previewed).series(point)
+  claim Standing(now, site).triggers == previewed.triggers
+
   state.decisions_follow_revisions(then, now, site)
   accepted_rounds_are_stored(then, site)
   if decision is not :withdraw(_) {
@@ -67,4 +73,60 @@ pub proof fn an_approval_gives_the_previewed_figures(
   }
 
   history.same_figures(then, previewed, now, Standing(now, site), decisions, point)
+}
+
+pub proof fn no_level_changes_without_an_approval(
+  then: State,
+  now: State,
+  site: Str,
+  key: Subject,
+) {
+  require then.is_valid(), now.is_valid(), now.extends(then)
+  require now.revision(site) == then.revision(site)
+  require Standing(then, site) returns a and History(then, a) returns _
+  require Standing(now, site) returns b and History(now, b) returns _
+
+  spec earlier = Standing(then, site)
+  spec later = Standing(now, site)
+  claim level_due(History(now, later), later.triggers, key)
+    == level_due(History(then, earlier), earlier.triggers, key)
+
+  state.decisions_follow_revisions(then, now, site)
+  prove every point: Text {
+    History(now, later).series(point) == History(then, earlier).series(point)
+  } by {
+    no_figure_changes_without_an_approval(then, now, site, point)
+  }
+
+  levels.same_level(History(now, later), History(then, earlier), later.triggers, key)
+}
+
+pub proof fn an_approval_gives_the_previewed_levels(
+  then: State,
+  now: State,
+  site: Str,
+  decision: Decision,
+  key: Subject,
+) {
+  require then.is_valid(), now.is_valid(), now.extends(then)
+  require now.revision(site) == then.revision(site) + 1
+  require now.approvals.row((site, now.revision(site)))?.decision == decision
+  require Standing(then, site) returns a
+    and a.after(decision, then) returns next
+    and History(then, next) returns _
+  require Standing(now, site) returns b and History(now, b) returns _
+
+  spec previewed = Standing(then, site).after(decision, then)
+  spec later = Standing(now, site)
+  claim level_due(History(now, later), later.triggers, key)
+    == level_due(History(then, previewed), previewed.triggers, key)
+
+  an_approval_gives_the_previewed_figures(then, now, site, decision, "")
+  prove every point: Text {
+    History(now, later).series(point) == History(then, previewed).series(point)
+  } by {
+    an_approval_gives_the_previewed_figures(then, now, site, decision, point)
+  }
+
+  levels.same_level(History(now, later), History(then, previewed), later.triggers, key)
 }

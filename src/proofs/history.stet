@@ -6,6 +6,7 @@ proof fn accumulates_one_way(a: Figures, b: Figures, markers: Markers, times: Ma
   require accumulates(a, markers, times), accumulates(b, markers, times)
   require every id: Text { a.get(id)?.height == b.get(id)?.height }
   claim every id: Text { a.get(id) == b.get(id) }
+  claim a.entry_list() == b.entry_list()
 
   (xs, ys) = (a.entry_list(), b.entry_list())
   is_in_order(a, markers, times)
@@ -60,6 +61,7 @@ pub proof fn same_figures(
   spec earlier = History(then, a)
   spec later = History(now, b)
   claim every round: Text { earlier.figure(point, round) == later.figure(point, round) }
+  claim earlier.series(point) == later.series(point)
 
   prove every id: Text {
     identical(accepted_book(then, a, id), accepted_book(now, b, id))
@@ -82,5 +84,64 @@ pub proof fn same_figures(
     prove b.monitoring.get(point) == markers
     prove accumulates(ys, markers, earlier.surveyed_at)
     accumulates_one_way(xs, ys, markers, earlier.surveyed_at)
+  }
+}
+
+// Whether settlement grows by just the drop in height, between any two figures of one marker.
+pub spec fn follows_heights(series: [DatedFigure]) -> Bool {
+  every a in series {
+    every b in series {
+      (x, y) = (a.figure.value, b.figure.value)
+      x.marker != y.marker
+        or y.settlement.units - x.settlement.units == x.height.units - y.height.units
+    }
+  }
+}
+
+pub proof fn each_marker_follows_its_heights(state: State, standing: Standing, point: Str) {
+  require History(state, standing) returns _
+
+  spec past = History(state, standing)
+  claim follows_heights(past.series(point))
+
+  if standing.monitoring.get(point) is some(markers) and past.figures.get(point) is some(figures) {
+    series = past.series(point)
+    prove accumulates(figures, markers, past.surveyed_at)
+    prove every at in 1..series.size {
+      follows_on(series[at - 1].figure.value, series[at].figure.value)
+    } by {
+      settlement.markers_differ_just_across_a_replacement(
+        markers,
+        series[at - 1].surveyed_at,
+        series[at].surveyed_at,
+      )
+    }
+
+    follows_throughout(series)
+  }
+}
+
+// Markers never go back, and one that stays adds what it has sunk.
+spec fn follows_on(x: Figure, y: Figure) -> Bool {
+  x.marker < y.marker
+    or (x.marker == y.marker
+      and y.settlement.units - x.settlement.units == x.height.units - y.height.units)
+}
+
+proof fn follows_throughout(series: [DatedFigure]) {
+  require every at in 1..series.size {
+    follows_on(series[at - 1].figure.value, series[at].figure.value)
+  }
+
+  claim every j, later in series {
+    every i in 0..j { follows_on(series[i].figure.value, later.figure.value) }
+  }
+
+  if series.size < 2 { return }
+  last = series.size - 1
+  follows_throughout(series[..last])
+  prove follows_on(series[last - 1].figure.value, series[last].figure.value)
+  prove every i in 0..last {
+    follows_on(series[..last][i].figure.value, series[last].figure.value)
   }
 }
