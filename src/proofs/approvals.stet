@@ -97,8 +97,6 @@ pub proof fn no_level_changes_without_an_approval(
   } by {
     no_figure_changes_without_an_approval(then, now, site, point)
   }
-
-  levels.same_level(History(now, later), History(then, earlier), later.triggers, key)
 }
 
 pub proof fn an_approval_gives_the_previewed_levels(
@@ -127,6 +125,4 @@ pub proof fn an_approval_gives_the_previewed_levels(
   } by {
     an_approval_gives_the_previewed_figures(then, now, site, decision, point)
   }
-
-  levels.same_level(History(now, later), History(then, previewed), later.triggers, key)
 }

@@ -106,7 +106,6 @@ pub proof fn each_marker_follows_its_heights(state: State, standing: Standing, p
 
   if standing.monitoring.get(point) is some(markers) and past.figures.get(point) is some(figures) {
     series = past.series(point)
-    prove accumulates(figures, markers, past.surveyed_at)
     prove every at in 1..series.size {
       follows_on(series[at - 1].figure.value, series[at].figure.value)
     } by {
@@ -140,8 +139,4 @@ proof fn follows_throughout(series: [DatedFigure]) {
   if series.size < 2 { return }
   last = series.size - 1
   follows_throughout(series[..last])
-  prove follows_on(series[last - 1].figure.value, series[last].figure.value)
-  prove every i in 0..last {
-    follows_on(series[..last][i].figure.value, series[last].figure.value)
-  }
 }

@@ -20,10 +20,7 @@ pub proof fn no_differential(from: [DatedFigure], to: [DatedFigure]) {
   claim differential_due(from, to) is not some(due) or due.hundredths == 0
 
   pairs = shared_rounds(from, to)
-  prove every pair in pairs { from.has(pair.from) and to.has(pair.to) }
   prove every at in 1..pairs.size {
     differential_over(pairs[..at + 1]) == differential_over(pairs[..at])
   }
-
-  prove every done in 0..=pairs.size { differential_over(pairs[..done]) == 0 }
 }
