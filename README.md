@@ -3,7 +3,8 @@
 An HTTP service that checks leveling field books, flags reference points that appear to have moved,
 and keeps each building site's settlement history. A surveyor uploads readings. An engineer previews
 a decision, sees every figure that it would change, and approves it. The history is always
-recalculated from the raw readings and the approved decisions.
+recalculated from the raw readings and the approved decisions. So are the alerts, which judge
+settlement, rate and tilt against the site's agreed triggers.
 
 ## Running it
 
@@ -56,6 +57,13 @@ decide "$(echo "$report" | jq '{action: "accept_round", round: .id}')"
 api $site/settlement | jq -c .points.P  # P is at 500 mm, and has settled by 0 so far.
 ```
 
+Set a trigger, and see how the site stands:
+
+```sh
+decide '{"action":"set_triggers","settlement_mm":{"amber":10,"red":20}}'
+api $site/alerts | jq .level  # "green"
+```
+
 ## The API
 
 | Route | Who | What |
@@ -67,10 +75,11 @@ api $site/settlement | jq -c .points.P  # P is at 500 mm, and has settled by 0 s
 | `GET /sites`, `/sites/:site`, `/sites/:site/points` | members | Read those |
 | `POST /sites/:site/rounds` | members | Upload a field book, with an optional `note`, and get its checks |
 | `GET /sites/:site/rounds`, `…/:round`, `…/:round/field-book` | members | The rounds, one round's checks, or its raw readings |
-| `POST /sites/:site/previews` | engineers | Takes a decision, and lists the `changes` by point |
+| `POST /sites/:site/previews` | engineers | Takes a decision, and lists the `changes` by point and the `alert_changes` |
 | `POST /sites/:site/approvals` | engineers | Takes a `preview`'s id and an optional `note` |
 | `GET /sites/:site/approvals` | members | Who decided what, and when |
 | `GET /sites/:site/settlement` | members | Each monitoring point's figures, oldest first |
+| `GET /sites/:site/alerts` | members | The `revision`, the `triggers`, the `measures`, and the site's `level` |
 
 | A decision's `action` | Its fields | Effect |
 |-|-|-|
@@ -79,24 +88,42 @@ api $site/settlement | jq -c .points.P  # P is at 500 mm, and has settled by 0 s
 | `retire_reference` | `point`, and optionally `from` | Leaves it out of every round, or those surveyed from that time on |
 | `replace_marker` | `point`, `at` | Rounds surveyed from that time on read a new marker |
 | `correct_height` | `point`, `height_mm` | Mends a reference's mistyped height, in every round |
+| `set_triggers` | Any of `settlement_mm`, `rate_mm_per_30_days`, `tilt_mm_per_m` and `spans` | Replaces all earlier triggers and spans |
 | `withdraw` | `revision` | The site stands as if that approval had never been made |
 
 Accepting a round takes a `reason` that isn't blank if its checks have a `moved` or `suspect`
 reference, or any loop conflict. Without one the preview gets 409 `needs_reason`, whose message says
 what's in doubt. A reason is shown wherever its decision is, and like a note has at most 2,000 bytes.
 
-An acceptance, a retirement or a replacement can be withdrawn, and then decided again. A withdrawn
-acceptance leaves its round pending. Every other decision stays in force, and the old approval stays
-in the list. An unknown revision gets 404, a withdrawn one 409 `already_withdrawn`, and any other
-kind of decision 409 `cannot_withdraw`.
+An acceptance, a retirement, a replacement or a set of triggers can be withdrawn, and then decided
+again. A withdrawn acceptance leaves its round pending, and the latest triggers that remain count.
+Every other decision stays in force, and the old approval stays in the list. An unknown revision gets
+404, a withdrawn one 409 `already_withdrawn`, and any other kind of decision 409 `cannot_withdraw`.
+
+A trigger is like `{"amber":10,"red":20}`, with 0 < amber < red ≤ 10,000. A span is like
+`{"from":"P","to":"Q","distance_m":6}`. It joins two different monitoring points, is 0.01 to 1,000 m
+long, and can't be given twice, even the other way round. Anything else gets 400.
+
+The alerts have a `settlement` and a `rate` for each monitoring point, and a `tilt` for each span.
+They're listed red first, then amber, green and null, and within a level by kind and then by names.
+The site's `level` is the worst of theirs. A measure has:
+- `kind`, and either `point`, or `from`, `to` and `differential_mm`.
+- `value`, `level`, `round` and `surveyed_at`, which like the differential are null without a value.
+- `stale`, if the site has an accepted round that was surveyed at least 7 days after the measure's.
+- `doubtful`, if its round's checks now have a `moved` or `suspect` reference, or a loop conflict.
+
+A preview's `alert_changes` has each measure whose level would change, worst new level first, as it
+is `before` and `after`. A span that's missing on one side is null there.
 
 Lists of sites, rounds and approvals have `items` and `next`, and take `?from=NEXT&limit=N`. A damaged
 page cursor gives the first page. An error has an `error` code, a `message`, and the `field` that's
 at fault if there is one.
 
-A site may have 500 points, 50 of them references, and 1,000 rounds that aren't rejected. A field
-book may have 50 loops and 2,000 setups. Readings are within ±10 m, and a setup is at most 1 km.
-A site at all of those limits takes about a second to recalculate, and the server about 450 MB.
+A site may have 500 points, 50 of them references, 500 spans, and 1,000 rounds that aren't rejected.
+A field book may have 50 loops and 2,000 setups. Readings are within ±10 m, and a setup is at most
+1 km. A site at all of those limits takes about a second to recalculate, and the server about 500 MB.
+If its measures come from nearly 1,000 different rounds, each full of conflicts, its alerts take
+about 5 seconds and a preview up to 8.
 
 ## How it calculates
 
@@ -117,6 +144,16 @@ A site at all of those limits takes about a second to recalculate, and the serve
   called `moved`. Nor does it help with a misreading that no other loop contradicts.
 - **Heights** are set so that the references in use have their known heights on average.
 - **Settlement** is the drop since the point's first accepted height, so sinking is positive.
+- **A rate** is the settlement gained since the latest figure of the same marker that's at least
+  7 days older, scaled to 30 days. Without such a figure, that round gives no rate.
+- **A tilt** is a span's differential divided by its distance. The differential is 0 in the first
+  round that gives both points a figure, and each later one adds how much more `to` sank than `from`.
+  A step across either point's replacement adds nothing. If a round ties the two points to different
+  references, by loops that aren't joined, a movement between those references shows as tilt.
+- **A level** is `red` if the value, whatever its sign, is at least the red trigger, else `amber` if
+  it's at least the amber one, else `green`. The value comes from the latest round that gives one,
+  and is first rounded to the hundredth, with a half away from zero. With no trigger or no value,
+  the level is null.
 
 ## What's proved, and what's tested
 
@@ -183,13 +220,36 @@ if it has a flagged reference or a loop conflict, and the reason is missing or b
 the reason that it was given, and an approval has its saved preview's. Only tested: the refusal's code
 and message, and which refusal comes first.
 
-**8. Withdrawals.** Proved: a site's rounds, references and markers, and so its figures, are what its
-approvals give with the withdrawn ones left out. No other decision is lost. A withdrawal can be
-previewed just if it names an acceptance, a retirement or a replacement that's still in force. All
-that's under 5 and 6 holds for withdrawals too. Only tested: the refusals' codes, and that what was
-withdrawn can be decided again.
+**8. Withdrawals.** Proved: a site's rounds, references, markers and triggers, and so its figures, are
+what its approvals give with the withdrawn ones left out. No other decision is lost. A withdrawal can
+be previewed just if it names an acceptance, a retirement, a replacement or a set of triggers that
+hasn't been withdrawn. All that's under 5, 6 and 10 holds for withdrawals too. Only tested: the
+refusals' codes, and that what was withdrawn can be decided again.
+
+**9. Measures and levels.** Proved:
+- Each measure that has a value is listed, with the value, round and level that the rules above give
+  it. That's from the latest round that gives it a value, whatever later rounds miss.
+- The site's level is the worst of its measures' levels.
+- Triggers can be previewed just if each span joins two different monitoring points of the site, and
+  is given once. The bounds on their numbers are checked as they're read.
+
+Only tested: the order of the list, that measures with no value are in it, `stale`, `doubtful`, and
+the `differential_mm` that's shown beside a tilt.
+
+**10. Changes of level.** Proved:
+- A preview lists every measure whose level its decision changes, with the real values and levels
+  before and after, and no others.
+- No level changes while the revision stays the same, and after the next approval the levels are
+  those that its decision's preview worked out. Both hold whatever was uploaded or added meanwhile.
+
+What's checked on every write or only tested under 6 is so here too. The order of `alert_changes` is
+only tested.
+
+**11. Tilt.** Proved: if two points' heights drop alike between every two rounds that read both on the
+same markers, their span has no value or a tilt of zero. That holds whichever rounds miss either
+point, and whenever its markers were replaced.
 
 **The rest is only tested,** such as that each route sends what was calculated, the other
-permissions, the limits, and freedom from overflow. The tests compare the service with three plain
+permissions, the limits, and freedom from overflow. The tests compare the service with four plain
 models: one point's true heights, a round's checks on random books with errors and failed, joined and
-conflicting loops, and whole sites through the server, with every kind of decision.
+conflicting loops, whole sites through the server, with every kind of decision, and their alerts.
