@@ -23,11 +23,19 @@ None.
     recalculated too, so no release may change approved ones.
 11. Two points that sink together show no tilt, even if one is missed, added late or given a new
     marker.
+12. A pending round's checks always use the tolerances that its site shows.
+13. A change of tolerances that's refused alters neither of them.
 
 ## Other rules
 - The service is for one firm, so every member sees every site.
 - A site has at most 1,000 rounds. Pending ones count, and rejected ones don't.
-- A site's tolerances can't be changed.
+- A round that's accepted or rejected keeps the tolerances that its site had at that approval, since
+  a change of tolerances isn't previewed (rules 6 and 10). To put an accepted round under the present
+  ones, withdraw its acceptance and accept it again.
+- A preview of an acceptance gets 409 `stale_preview` while the site's tolerances differ from those
+  that it used. Other previews outlast a change of tolerances.
+- A change of tolerances isn't an approval. It keeps the site's revision, and isn't listed.
+- A tolerance that's sent as null gets 400.
 - A field book is refused unless each loop returns to its start, visits another marked point, visits
   none twice, and names only the site's points. A loop that merely fails to close is kept.
 - A point's name is 1 to 32 ASCII letters, digits, hyphens, underscores or dots, and case matters.
