@@ -6,8 +6,7 @@ import ./datum { Heights }
 import ./field_book { Loop }
 import ./network { Discrepancy }
 import ./stability { Stability }
-import ./state { Site }
-import ./units { Meters, Mm, Tolerance }
+import ./units { Meters, Mm, Tolerance, Tolerances }
 
 pub data LoopCheck is Json {
   closes: Bool,
@@ -47,26 +46,26 @@ pub data Checks is Json {
   without_height: List<Text>,  // Points in the book that no closed loops tie to a reference.
 }
 
-pub fn Checks.new(loops: [Loop], site: Site, references: Heights) -> Checks {
+pub fn Checks.new(loops: [Loop], tolerances: Tolerances, references: Heights) -> Checks {
   // The references are judged by the loops that close, and by no others.
-  spec closed = loops.filter(circuit => closure.is_within(circuit, site.loop_tolerance))
+  spec closed = loops.filter(circuit => closure.is_within(circuit, tolerances.loop_mm))
   claim result.loop_conflicts == conflicts.find(
     closed.map(network.levels_of),
     network.join(closed).discrepancies,
-    site.reference_tolerance,
+    tolerances.reference_mm,
   )
 
   spec compared = datum.compare_references(
     network.join(closed).networks,
     references,
-    site.reference_tolerance,
+    tolerances.reference_mm,
     result.loop_conflicts,
   )
   claim identical(result.references, compared.verdicts) and result.reference_pairs == compared.pairs
 
-  claim identical(result.heights_mm, datum.heights(loops, site.loop_tolerance, references))
+  claim identical(result.heights_mm, datum.heights(loops, tolerances.loop_mm, references))
   claim result.loops.size == loops.size
-  claim every at, circuit in loops { result.loops[at] == LoopCheck(circuit, site.loop_tolerance) }
+  claim every at, circuit in loops { result.loops[at] == LoopCheck(circuit, tolerances.loop_mm) }
 
   // Unless loops disagree and are averaged, the heights follow the very corrections that are shown.
   claim every at, circuit in loops {
@@ -79,11 +78,11 @@ pub fn Checks.new(loops: [Loop], site: Site, references: Heights) -> Checks {
   claim every j, later in closed {
     every i in 0..j {
       (one, other) = (network.levels_of(closed[i]), network.levels_of(later))
-      conflicts.warns_of(result.loop_conflicts, one, other, site.reference_tolerance)
+      conflicts.warns_of(result.loop_conflicts, one, other, tolerances.reference_mm)
     }
   }
 
-  claim every found in result.loop_conflicts { found.difference > site.reference_tolerance }
+  claim every found in result.loop_conflicts { found.difference > tolerances.reference_mm }
 
   // No reference is called stable in a group of loops that has a conflict.
   claim every levels in network.join(closed).networks {
@@ -92,17 +91,17 @@ pub fn Checks.new(loops: [Loop], site: Site, references: Heights) -> Checks {
     }
   }
 
-  closing = loops.filter(circuit => closure.closes(circuit, site.loop_tolerance))
+  closing = loops.filter(circuit => closure.closes(circuit, tolerances.loop_mm))
   prove closing == closed
   (joined, levels) = (network.join(closing), closing.map(network.levels_of))
-  loop_conflicts = conflicts.find(levels, joined.discrepancies, site.reference_tolerance)
+  loop_conflicts = conflicts.find(levels, joined.discrepancies, tolerances.reference_mm)
   comparison =
-    datum.compare_references(joined.networks, references, site.reference_tolerance, loop_conflicts)
-  heights = datum.heights(loops, site.loop_tolerance, references)
+    datum.compare_references(joined.networks, references, tolerances.reference_mm, loop_conflicts)
+  heights = datum.heights(loops, tolerances.loop_mm, references)
   visited =
     Set.of(loops.flat_map(circuit => circuit.setups.filter_map(setup => Text(try setup.to))))
   Checks {
-    loops: loops.map(circuit => LoopCheck(circuit, site.loop_tolerance)),
+    loops: loops.map(circuit => LoopCheck(circuit, tolerances.loop_mm)),
     loop_conflicts,
     references: comparison.verdicts,
     reference_pairs: comparison.pairs,

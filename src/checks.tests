@@ -2,10 +2,10 @@ import random
 import ./books { around, misread }
 import ./round_model { Report }
 
-const site = Site { name: "Depot", loop_tolerance: 2, reference_tolerance: 1 }
+const usual = Tolerances { loop_mm: 2, reference_mm: 1 }
 
 fn check(loops: [Loop]) -> Checks {
-  Checks(loops, site, Map.of_pairs([("A", Mm(1000)), ("B", Mm(1200)), ("C", Mm(900))]))
+  Checks(loops, usual, Map.of_pairs([("A", Mm(1000)), ("B", Mm(1200)), ("C", Mm(900))]))
 }
 
 test "a failed loop has no corrections or heights, and casts no doubt on a reference" {
@@ -107,7 +107,7 @@ test "a misreading that brings a conflict has no reference near it called stable
   wrong = rng.below(routes.size)
   routes[wrong][0].1 += Mm.units(rng.below(10_001) - 5_000)
   loops = routes.map(route => around(route.map(((name, height)) => (name[..], height))))
-  checks = Checks(loops, site, known)
+  checks = Checks(loops, usual, known)
   if checks.loop_conflicts.is_empty() { return }
 
   expect not checks.references.values().has(:moved)
@@ -119,7 +119,7 @@ fn check_random_book(seed: u64) -> Checks {
   var rng = random.new(seed), points = copy known
   for name in ["P", "Q", "R", "S"] { points[name] = Mm(rng.below(2_000) - 1_000) }
   loops = round_model.random_loops(edit rng, points)
-  checks = Checks(loops, site, known)
+  checks = Checks(loops, usual, known)
   expect json.decode<Report>(json.encode(checks)) == Report(loops, known)
   checks
 }

@@ -192,7 +192,7 @@ fn Standing.references_at(self, surveyed_at: Moment) -> Heights {
 }
 
 pub fn Standing.check(self, book: FieldBook) -> Checks {
-  claim identical(result, Checks(book.loops, @site, @references_at(book.surveyed_at)))
+  claim identical(result, Checks(book.loops, @site.tolerances(), @references_at(book.surveyed_at)))
 
   // The heights in a round's report are the ones that go into the history.
   claim identical(result.heights_mm, @heights(book))
@@ -205,7 +205,7 @@ pub fn Standing.check(self, book: FieldBook) -> Checks {
       })
   }
 
-  Checks(book.loops, @site, @references_at(book.surveyed_at))
+  Checks(book.loops, @site.tolerances(), @references_at(book.surveyed_at))
 }
 
 pub fn Standing.heights(self, book: FieldBook) -> Heights {

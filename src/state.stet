@@ -6,16 +6,16 @@ import server/store
 import ./access { Role }
 import ./decision { Decision }
 import ./field_book { FieldBook }
-import ./units { KnownHeight, Tolerance }
+import ./units { KnownHeight, Tolerance, Tolerances }
 
 part proofs/state
 
 pub type SiteName = Text where 1 <= it.size <= 200
 
-pub data Site {
-  name: SiteName,
-  loop_tolerance: Tolerance,       // The error allowed in a loop of 1 km.
-  reference_tolerance: Tolerance,  // How far two references may shift against each other.
+pub data Site { name: SiteName, loop_tolerance: Tolerance, reference_tolerance: Tolerance }
+
+pub fn Site.tolerances(self) -> Tolerances {
+  Tolerances { loop_mm: @loop_tolerance, reference_mm: @reference_tolerance }
 }
 
 // A reference is supposed to be stable, and a monitoring point is on the building.

@@ -8,6 +8,11 @@ pub type Meters = Decimal(2)
 
 pub type Tolerance = Mm where 0 < it <= 100
 
+pub data Tolerances {
+  loop_mm: Tolerance,       // The error allowed in a loop of 1 km.
+  reference_mm: Tolerance,  // How far two references may shift against each other.
+}
+
 // Within 10 km of the datum, so it can be measured from sea level anywhere.
 pub type KnownHeight = Mm where -10_000_000 <= it <= 10_000_000
 
