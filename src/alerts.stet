@@ -22,7 +22,7 @@ fn Caveats.new(state: State, standing: Standing, history: History, found: [Findi
   var rounds = Set.of(found.filter_map(finding => Text((try finding.latest).round)))
   rounds.retain(id => {
     round = state.rounds.get((standing.id, id)) else panic("a figure comes from a stored round")
-    standing.check(round.book).has_flags()
+    standing.check(id, round.book).has_flags()
   })
 
   Caveats { last_surveyed: history.last_surveyed(), doubtful_rounds: rounds }

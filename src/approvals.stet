@@ -57,7 +57,7 @@ fn PreviewView.new(id: Str, state: State, site: Str, decision: Decision) -> Prev
   before = Standing(state, site)
   after = before.after(decision, state)
   checks = if decision is :accept_round(choice) {
-    some(before.check(state.round(site, choice.round).book))
+    some(before.check(choice.round, state.round(site, choice.round).book))
   } else {
     none
   }
@@ -69,19 +69,21 @@ fn PreviewView.new(id: Str, state: State, site: Str, decision: Decision) -> Prev
 }
 
 // The recalculation is done in a read, so that other writers don't wait for it. The preview keeps
-// the revision that was read, so a decision that slips in before it's saved makes it stale.
+// the revision and the tolerances that were read, so it can't miss a change that slips in before
+// it's saved.
 fn preview(engineer: Engineer, request: Request, site: Str, decision: Decision) -> Response {
   decision.check_is_past(Clock.now())
   id = "{uuid.v4(Random.bytes(16))}"
-  (revision, body) = database.read(request, state => {
-    (state.revision(site), json.encode(PreviewView(id, state, site, decision)))
+  (revision, amended, body) = database.read(request, state => {
+    view = PreviewView(id, state, site, decision)
+    (state.revision(site), state.site(site).amended, json.encode(view))
   }) catch NeedsReason(refusal) {
     reply = json.object().put("error", "needs_reason").put("message", refusal.message)
     return http.json(409, reply.finish())
   }
 
   database.change(engineer.caller, (state, tx) => {
-    state.previews.insert((site, id), Preview { decision, revision, engineer: tx.user_id })
+    state.previews.insert((site, id), Preview { decision, revision, engineer: tx.user_id, amended })
   })
 
   http.json(201, body)
@@ -104,9 +106,9 @@ fn ApprovalView.new(revision: Int, approval: Approval) -> ApprovalView {
 
 fn approve(engineer: Engineer, request: Request, site: Str, new: NewApproval) -> Response {
   database.write(request, engineer.caller, (state, tx) => {
-    _ = state.site(site)
+    stored = state.site(site)
     seen = state.previews.get((site, new.preview)) else fail stale_preview()
-    if seen.revision != state.revision(site) { fail stale_preview() }
+    if seen.revision != state.revision(site) or not seen.suits(stored) { fail stale_preview() }
     if seen.engineer != tx.user_id {
       fail error.forbidden("That preview was shown to another engineer.", code: "not_your_preview")
     }
@@ -116,6 +118,7 @@ fn approve(engineer: Engineer, request: Request, site: Str, new: NewApproval) ->
       preview: new.preview,
       note: new.note,
       signed: Signature(tx),
+      amended: stored.amended,
     }
 
     state.approvals.insert((site, seen.revision + 1), approval)

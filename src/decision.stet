@@ -3,7 +3,7 @@ import json { Json }
 import ./field_book { Note }
 import ./times
 import ./triggers { Triggers }
-import ./units { KnownHeight }
+import ./units { KnownHeight, Tolerances }
 
 part proofs/decision
 
@@ -52,65 +52,70 @@ pub fn Decision.can_be_withdrawn(self) -> Bool {
   }
 }
 
+// A decision, with its site's `amended` tolerances at the time of its approval.
+pub data Ruling { decision: Decision, amended: Tolerances? }
+
 // `approved` is all of a site's decisions, and its first is revision 1.
-pub spec fn is_withdrawn(approved: [Decision], revision: Int) -> Bool {
-  any at, decision in approved {
-    at >= revision and decision is :withdraw(withdrawal) and withdrawal.revision == revision
+pub spec fn is_withdrawn(approved: [Ruling], revision: Int) -> Bool {
+  any at, ruling in approved {
+    at >= revision and ruling.decision is :withdraw(withdrawal) and withdrawal.revision == revision
   }
 }
 
 // The decisions up to this revision, without the withdrawals and what they withdrew.
-spec fn remaining_through(approved: [Decision], revision: Int) -> [Decision] {
+spec fn remaining_through(approved: [Ruling], revision: Int) -> [Ruling] {
   decreases revision
 
   // Nothing counts unless it was approved and not withdrawn, and no other decision is lost.
   claim every kept in result {
-    any at, decision in approved { decision == kept and not is_withdrawn(approved, at + 1) }
+    any at, ruling in approved { ruling == kept and not is_withdrawn(approved, at + 1) }
   }
 
-  claim every at, decision in approved {
+  claim every at, ruling in approved {
     if at < revision <= approved.size
-        and decision is not :withdraw(_)
+        and ruling.decision is not :withdraw(_)
         and not is_withdrawn(approved, at + 1) {
-      result.has(decision)
+      result.has(ruling)
     }
   }
 
   last = approved.get(revision - 1) else return []
   earlier = remaining_through(approved, revision - 1)
-  if last is :withdraw(_) or is_withdrawn(approved, revision) { earlier } else { earlier + [last] }
+  if last.decision is :withdraw(_) or is_withdrawn(approved, revision) {
+    earlier
+  } else {
+    earlier + [last]
+  }
 }
 
-pub spec fn remaining(approved: [Decision]) -> [Decision] {
-  remaining_through(approved, approved.size)
-}
+pub spec fn remaining(approved: [Ruling]) -> [Ruling] { remaining_through(approved, approved.size) }
 
 // The decisions that count, in the order of their approval.
-pub fn in_force(approved: [Decision]) -> List<Decision> {
+pub fn in_force(approved: [Ruling]) -> List<Ruling> {
   claim result == remaining(approved)
 
-  var by_revision = List<Decision?>()
-  for done, decision in approved {
+  var by_revision = List<Ruling?>()
+  for done, ruling in approved {
     invariant by_revision.size == done
     invariant every at, kept in by_revision {
-      if approved[at] is :withdraw(_) or is_withdrawn(approved[..done], at + 1) {
+      if approved[at].decision is :withdraw(_) or is_withdrawn(approved[..done], at + 1) {
         kept is none
       } else {
         kept == approved[at]
       }
     }
 
-    if decision is :withdraw(withdrawal) {
+    if ruling.decision is :withdraw(withdrawal) {
       by_revision[withdrawal.revision - 1] = none
       by_revision.push(none)
     } else {
-      by_revision.push(decision)
+      by_revision.push(ruling)
     }
   }
 
   prove every done in 0..=approved.size {
-    by_revision[..done].filter_map(decision => decision) == remaining_through(approved, done)
+    by_revision[..done].filter_map(ruling => ruling) == remaining_through(approved, done)
   }
 
-  by_revision.filter_map(decision => decision)
+  by_revision.filter_map(ruling => ruling)
 }

@@ -4,7 +4,7 @@ import format
 import json { Json }
 import server/http
 import ./datum { Heights }
-import ./decision { Decision }
+import ./decision { Ruling }
 import ./field_book { FieldBook }
 import ./settlement { Change, Figure, Figures, Markers, Observation }
 import ./standing { Standing }
@@ -40,8 +40,8 @@ fn accepted_rounds(state: State, standing: Standing) -> List<AcceptedRound> {
   claim succeeds and every round in result {
     accepted_book(state, standing, round.id) is some(book)
       and round.surveyed_at == book.surveyed_at
-      and standing.heights(book) returns _
-      and identical(round.heights, standing.heights(book))
+      and standing.heights(round.id, book) returns _
+      and identical(round.heights, standing.heights(round.id, book))
   }
 
   claim succeeds and every id: Text {
@@ -80,7 +80,7 @@ fn accepted_rounds(state: State, standing: Standing) -> List<AcceptedRound> {
     rounds.push(AcceptedRound {
       id,
       surveyed_at: book.surveyed_at,
-      heights: standing.heights(book),
+      heights: standing.heights(id, book),
     })
   }
 
@@ -184,7 +184,7 @@ pub fn History.new(state: State, standing: Standing) -> History {
     and every point: Text { result.figures.has(point) == standing.monitoring.has(point) }
 
   claim every id: Text {
-    if accepted_book(state, standing, id) is some(book) { standing.heights(book) returns _ }
+    if accepted_book(state, standing, id) is some(book) { standing.heights(id, book) returns _ }
   }
 
   // A point has a figure for each accepted round that gives it a height, and for no other.
@@ -192,7 +192,7 @@ pub fn History.new(state: State, standing: Standing) -> History {
     every id: Text {
       figures.get(id)?.height
         == if accepted_book(state, standing, id) is some(book) {
-          standing.heights(book).get(point)
+          standing.heights(id, book).get(point)
         } else {
           none
         }

@@ -42,7 +42,7 @@ fn RoundView.new(id: Str, round: Round, standing: Standing) -> RoundView {
 data Report is Json { round: Flat<RoundView>, checks: Checks }
 
 fn Report.new(id: Str, round: Round, standing: Standing) -> Report {
-  Report { round: Flat(RoundView(id, round, standing)), checks: standing.check(round.book) }
+  Report { round: Flat(RoundView(id, round, standing)), checks: standing.check(id, round.book) }
 }
 
 // This bounds the work of recalculating a site, so rejected rounds don't count.

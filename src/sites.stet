@@ -31,16 +31,16 @@ fn SiteView.new(id: Str, site: Site) -> SiteView {
   SiteView {
     id,
     name: site.name,
-    loop_tolerance_mm: site.loop_tolerance,
-    reference_tolerance_mm: site.reference_tolerance,
+    loop_tolerance_mm: site.tolerances().loop_mm,
+    reference_tolerance_mm: site.tolerances().reference_mm,
   }
 }
 
 fn create(engineer: Engineer, request: Request, new: NewSite) -> Response {
   site = Site {
     name: new.name,
-    loop_tolerance: new.loop_tolerance_mm,
-    reference_tolerance: new.reference_tolerance_mm,
+    first_loop_tolerance: new.loop_tolerance_mm,
+    first_reference_tolerance: new.reference_tolerance_mm,
   }
 
   database.write(request, engineer.caller, (state, tx) => {

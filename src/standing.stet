@@ -7,14 +7,14 @@ import ./checks { Checks }
 import ./closure
 import ./datum { Heights }
 import ./decision {
-  Acceptance, Decision, HeightCorrection, Replacement, Retirement, Withdrawal, in_force,
+  Acceptance, Decision, HeightCorrection, Replacement, Retirement, Ruling, Withdrawal, in_force,
   is_withdrawn, remaining,
 }
 import ./field_book { FieldBook }
 import ./settlement { Markers }
 import ./state { Site, State }
 import ./triggers { Triggers }
-import ./units { Mm }
+import ./units { Mm, Tolerances }
 
 part proofs/standing
 
@@ -33,80 +33,99 @@ fn Reference.counts_at(self, surveyed_at: Moment) -> Bool {
   }
 }
 
+// What became of a round, and the tolerances that it was decided under.
+data Outcome { status: Status, tolerances: Tolerances }
+
 pub type Standing {
   pub readonly id: Text,
   site: Site,
   pub readonly references: Map<Text, Reference> = Map(),
   pub readonly monitoring: Map<Text, Markers> = Map(),
   pub readonly triggers: Triggers? = none,
-  decided: Map<Text, Status> = Map(),  // by round
+  decided: Map<Text, Outcome> = Map(),  // by round
 }
 
 // Each of these follows one thing through the decisions in force, of which the latest counts.
-pub spec fn status_after(decisions: [Decision], round: Str) -> Status {
+pub spec fn status_after(rulings: [Ruling], round: Str) -> Status {
   claim if result is :accepted {
-    any decision in decisions { decision is :accept_round(choice) and choice.round == round }
+    any ruling in rulings {
+      ruling.decision is :accept_round(choice) and choice.round == round
+    }
   }
 
-  match decisions.last() {
+  match rulings.last()?.decision {
     none => :pending
     some(:accept_round(choice)) if choice.round == round => :accepted
     some(:reject_round(choice)) if choice.round == round => :rejected
-    else => status_after(decisions[..decisions.size - 1], round)
+    else => status_after(rulings[..rulings.size - 1], round)
   }
 }
 
-spec fn service_after(decisions: [Decision], name: Str) -> Service {
-  match decisions.last() {
+spec fn tolerances_after(rulings: [Ruling], round: Str, site: Site) -> Tolerances {
+  claim if status_after(rulings, round) is :pending { result == site.tolerances() }
+
+  last = rulings.last() else return site.tolerances()
+  match last.decision {
+    :accept_round(choice) if choice.round == round => site.tolerances_when(last.amended)
+    :reject_round(choice) if choice.round == round => site.tolerances_when(last.amended)
+    else => tolerances_after(rulings[..rulings.size - 1], round, site)
+  }
+}
+
+spec fn service_after(rulings: [Ruling], name: Str) -> Service {
+  match rulings.last()?.decision {
     none => :in_use
     some(:retire_reference(retirement)) if retirement.point == name => {
       if retirement.from is some(from) { :retired_from(from) } else { :retired_throughout }
     }
-    else => service_after(decisions[..decisions.size - 1], name)
+    else => service_after(rulings[..rulings.size - 1], name)
   }
 }
 
-spec fn height_after(decisions: [Decision], name: Str, entered: Mm) -> Mm {
-  match decisions.last() {
+spec fn height_after(rulings: [Ruling], name: Str, entered: Mm) -> Mm {
+  match rulings.last()?.decision {
     none => entered
     some(:correct_height(correction)) if correction.point == name => correction.height_mm
-    else => height_after(decisions[..decisions.size - 1], name, entered)
+    else => height_after(rulings[..rulings.size - 1], name, entered)
   }
 }
 
-spec fn replacements(decisions: [Decision], name: Str) -> [Moment] {
-  last = decisions.last() else return []
-  earlier = replacements(decisions[..decisions.size - 1], name)
-  if last is :replace_marker(Replacement { point, at }) and point == name {
+spec fn replacements(rulings: [Ruling], name: Str) -> [Moment] {
+  last = rulings.last() else return []
+  earlier = replacements(rulings[..rulings.size - 1], name)
+  if last.decision is :replace_marker(Replacement { point, at }) and point == name {
     earlier + [at]
   } else {
     earlier
   }
 }
 
-spec fn triggers_after(decisions: [Decision]) -> Triggers? {
-  match decisions.last() {
+spec fn triggers_after(rulings: [Ruling]) -> Triggers? {
+  match rulings.last()?.decision {
     none => none
     some(:set_triggers(agreed)) => agreed
-    else => triggers_after(decisions[..decisions.size - 1])
+    else => triggers_after(rulings[..rulings.size - 1])
   }
 }
 
-// Whether this is just what these decisions make of the stored site and its points.
-pub spec fn Standing.is_after(self, state: State, decisions: [Decision]) -> Bool {
+// Whether this is just what these rulings make of the stored site and its points.
+pub spec fn Standing.is_after(self, state: State, rulings: [Ruling]) -> Bool {
   state.sites.row(@id) == @site
-    and @triggers == triggers_after(decisions)
-    and (every round: Text { @status(round) == status_after(decisions, round) })
+    and @triggers == triggers_after(rulings)
+    and (every round: Text { @status(round) == status_after(rulings, round) })
+    and (every round: Text {
+      @tolerances(round) == tolerances_after(rulings, round, @site)
+    })
     and every name: Text {
       match state.points.row((@id, name)) {
         none => not @references.has(name) and not @monitoring.has(name)
         some(:reference(entered)) => not @monitoring.has(name)
           and @references.get(name) is some(reference)
-          and reference.height == height_after(decisions, name, entered)
-          and reference.service == service_after(decisions, name)
+          and reference.height == height_after(rulings, name, entered)
+          and reference.service == service_after(rulings, name)
         some(:monitoring) => not @references.has(name)
           and @monitoring.get(name) is some(markers)
-          and markers.replaced_at == replacements(decisions, name)
+          and markers.replaced_at == replacements(rulings, name)
       }
     }
 }
@@ -147,14 +166,14 @@ fn Standing.undecided(state: State, id: Str) -> Standing {
   standing
 }
 
-fn Standing.replay(state: State, id: Str, approved: [Decision]) -> Standing {
+fn Standing.replay(state: State, id: Str, approved: [Ruling]) -> Standing {
   claim succeeds == (state.sites.row(id) is not none)
   claim if succeeds {
     result.id == id and result.is_after(state, remaining(approved))
   }
 
   var standing = Standing.undecided(state, id)
-  for decision in in_force(approved) { standing.apply(decision) }
+  for ruling in in_force(approved) { standing.apply(ruling) }
   standing
 }
 
@@ -164,12 +183,20 @@ pub fn Standing.new(state: State, id: Str) -> Standing {
     result.id == id and result.is_after(state, remaining(state.approved(id)))
   }
 
-  Standing.replay(state, id, state.decisions(id))
+  Standing.replay(state, id, state.rulings(id))
 }
 
-pub fn Standing.status(self, round: Str) -> Status { @decided.get(round) else :pending }
+pub fn Standing.status(self, round: Str) -> Status { @decided.get(round)?.status else :pending }
 
-pub fn Standing.rejected_count(self) -> Int { @decided.count((_, status) => status is :rejected) }
+// A pending round follows its site's tolerances. A decided one keeps its own, so that changing the
+// site's alters no figure or level.
+pub fn Standing.tolerances(self, round: Str) -> Tolerances {
+  @decided.get(round)?.tolerances else @site.tolerances()
+}
+
+pub fn Standing.rejected_count(self) -> Int {
+  @decided.count((_, outcome) => outcome.status is :rejected)
+}
 
 // The height that a round of that time takes as known. It's none if the reference was retired by
 // then.
@@ -191,48 +218,48 @@ fn Standing.references_at(self, surveyed_at: Moment) -> Heights {
   heights
 }
 
-pub fn Standing.check(self, book: FieldBook) -> Checks {
-  claim identical(result, Checks(book.loops, @site.tolerances(), @references_at(book.surveyed_at)))
+pub fn Standing.check(self, round: Str, book: FieldBook) -> Checks {
+  claim identical(result, Checks(book.loops, @tolerances(round), @references_at(book.surveyed_at)))
 
   // The heights in a round's report are the ones that go into the history.
-  claim identical(result.heights_mm, @heights(book))
+  claim identical(result.heights_mm, @heights(round, book))
 
   // A reference gets a verdict just if it wasn't retired by then, and a loop that closes visits it.
   claim every name: Text {
     result.references.has(name)
       == (@known_height(name, book.surveyed_at) is not none and any circuit in book.loops {
-        closure.is_within(circuit, @site.loop_tolerance) and circuit.visits(name)
+        closure.is_within(circuit, @tolerances(round).loop_mm) and circuit.visits(name)
       })
   }
 
-  Checks(book.loops, @site.tolerances(), @references_at(book.surveyed_at))
+  Checks(book.loops, @tolerances(round), @references_at(book.surveyed_at))
 }
 
-pub fn Standing.heights(self, book: FieldBook) -> Heights {
+pub fn Standing.heights(self, round: Str, book: FieldBook) -> Heights {
   // They rest on the references that hadn't been retired by the round's own time.
   spec in_use = @references_at(book.surveyed_at)
-  claim identical(result, datum.heights(book.loops, @site.loop_tolerance, in_use))
+  claim identical(result, datum.heights(book.loops, @tolerances(round).loop_mm, in_use))
 
   claim every point, _ in result {
     any circuit in book.loops {
-      closure.is_within(circuit, @site.loop_tolerance) and circuit.visits(point)
+      closure.is_within(circuit, @tolerances(round).loop_mm) and circuit.visits(point)
     }
   }
 
-  datum.heights(book.loops, @site.loop_tolerance, @references_at(book.surveyed_at))
+  datum.heights(book.loops, @tolerances(round).loop_mm, @references_at(book.surveyed_at))
 }
 
-// Whether this differs from `before` by the decision, and in nothing else.
-pub spec fn Standing.follows(self, before: Standing, decision: Decision) -> Bool {
+// Whether this differs from `before` by the ruling, and in nothing else.
+pub spec fn Standing.follows(self, before: Standing, ruling: Ruling) -> Bool {
   @id == before.id and every state: State {
-    every earlier: Decisions {
-      if before.is_after(state, earlier.list) { @is_after(state, earlier.list + [decision]) }
+    every earlier: Rulings {
+      if before.is_after(state, earlier.list) { @is_after(state, earlier.list + [ruling]) }
     }
   }
 }
 
 // A list of any length, where a plain List would have a limit.
-spec data Decisions { list: List<Decision> }
+spec data Rulings { list: List<Ruling> }
 
 spec fn Standing.may_retire(self, retirement: Retirement) -> Bool {
   match @references.get(retirement.point)?.service {
@@ -242,18 +269,24 @@ spec fn Standing.may_retire(self, retirement: Retirement) -> Bool {
   }
 }
 
+// The decision as it would be if it were approved now.
+pub fn Standing.ruling(self, decision: Decision) -> Ruling {
+  Ruling { decision, amended: @site.amended }
+}
+
 // Where the site would stand after this decision. Fails if it can't be made.
 pub fn Standing.after(self, decision: Decision, state: State) -> Standing {
-  claim if succeeds and decision is not :withdraw(_) { result.follows(self, decision) }
+  claim if succeeds and decision is not :withdraw(_) { result.follows(self, @ruling(decision)) }
   claim if succeeds and decision is :withdraw(_) {
-    result.id == @id and result.is_after(state, remaining(state.approved(@id) + [decision]))
+    result.id == @id
+      and result.is_after(state, remaining(state.approved(@id) + [@ruling(decision)]))
   }
 
   claim succeeds == match decision {
     :accept_round(choice) => @status(choice.round) is :pending
       and state.rounds.row((@id, choice.round)) is some(round)
-      and not @heights(round.book).is_empty()
-      and (not @check(round.book).is_doubtful()
+      and not @heights(choice.round, round.book).is_empty()
+      and (not @check(choice.round, round.book).is_doubtful()
         or (choice.reason is some(reason) and not reason.is_blank()))
     :reject_round(choice) =>
       @status(choice.round) is :pending and state.rounds.row((@id, choice.round)) is not none
@@ -263,7 +296,7 @@ pub fn Standing.after(self, decision: Decision, state: State) -> Standing {
       and not markers.replaced_at.has(replacement.at)
     :correct_height(correction) => @references.has(correction.point)
     :withdraw(Withdrawal { revision }) => state.sites.row(@id) is not none
-      and state.approved(@id).get(revision - 1)
+      and state.approved(@id).get(revision - 1)?.decision
         is some(:accept_round(_) | :retire_reference(_) | :replace_marker(_) | :set_triggers(_))
       and not is_withdrawn(state.approved(@id), revision)
     :set_triggers(agreed) => agreed.fit(@monitoring.keys())
@@ -292,14 +325,14 @@ pub fn Standing.after(self, decision: Decision, state: State) -> Standing {
     :correct_height(correction) => _ = @reference(correction.point)
     :set_triggers(agreed) => agreed.check_spans(@monitoring.keys())
     :withdraw(withdrawal) => {
-      approved = state.decisions(@id)
+      approved = state.rulings(@id)
       check_withdrawal(withdrawal, approved)
-      return Standing.replay(state, @id, approved + [decision])
+      return Standing.replay(state, @id, approved + [@ruling(decision)])
     }
   }
 
   var next = copy self
-  next.apply(decision)
+  next.apply(@ruling(decision))
   next
 }
 
@@ -312,7 +345,7 @@ fn Standing.pending_book(self, round: Str, state: State) -> FieldBook {
 }
 
 fn Standing.check_acceptance(self, acceptance: Acceptance, state: State) {
-  checks = @check(@pending_book(acceptance.round, state))
+  checks = @check(acceptance.round, @pending_book(acceptance.round, state))
   if checks.heights_mm.is_empty() {
     fail error.conflict("No loop that closes is tied to a reference.", code: "no_heights")
   }
@@ -348,30 +381,31 @@ fn Standing.check_replacement(self, replacement: Replacement) {
   }
 }
 
-fn check_withdrawal(withdrawal: Withdrawal, approved: [Decision]) {
+fn check_withdrawal(withdrawal: Withdrawal, approved: [Ruling]) {
   revision = withdrawal.revision
   if not (1 <= revision <= approved.size) {
     fail error.not_found("The site has no approval with that revision.")
   }
 
-  if not approved[revision - 1].can_be_withdrawn() {
+  if not approved[revision - 1].decision.can_be_withdrawn() {
     fail error.conflict(
       "Only an acceptance, a retirement, a replacement or a set of triggers can be withdrawn.",
       code: "cannot_withdraw",
     )
   }
 
-  if approved[revision..].has(:withdraw(withdrawal)) {
+  if approved[revision..].any(later => later.decision == :withdraw(withdrawal)) {
     fail error.conflict("That decision is withdrawn already.", code: "already_withdrawn")
   }
 }
 
-fn Standing.apply(edit self, decision: Decision) {
-  claim @follows(old self, decision)
+fn Standing.apply(edit self, ruling: Ruling) {
+  claim @follows(old self, ruling)
 
-  match decision {
-    :accept_round(choice) => @decided[choice.round] = :accepted
-    :reject_round(choice) => @decided[choice.round] = :rejected
+  tolerances = @site.tolerances_when(ruling.amended)
+  match ruling.decision {
+    :accept_round(choice) => @decided[choice.round] = Outcome { status: :accepted, tolerances }
+    :reject_round(choice) => @decided[choice.round] = Outcome { status: :rejected, tolerances }
     :retire_reference(Retirement { point, from }) => {
       edit reference = @references.get(point) else panic("the preview found this reference")
       reference.service = if from is some(at) { :retired_from(at) } else { :retired_throughout }

@@ -4,7 +4,7 @@ import error
 import server/saved_state { Tx }
 import server/store
 import ./access { Role }
-import ./decision { Decision }
+import ./decision { Decision, Ruling }
 import ./field_book { FieldBook }
 import ./units { KnownHeight, Tolerance, Tolerances }
 
@@ -12,11 +12,26 @@ part proofs/state
 
 pub type SiteName = Text where 1 <= it.size <= 200
 
-pub data Site { name: SiteName, loop_tolerance: Tolerance, reference_tolerance: Tolerance }
-
-pub fn Site.tolerances(self) -> Tolerances {
-  Tolerances { loop_mm: @loop_tolerance, reference_mm: @reference_tolerance }
+// `amended` is the site's present tolerances, or none while it has its first ones. Each preview and
+// approval keeps the value that it had at the time.
+pub data Site {
+  name: SiteName,
+  first_loop_tolerance: Tolerance,
+  first_reference_tolerance: Tolerance,
+  amended: Tolerances? = none,
 }
+
+pub Site is store.Row {
+  first_loop_tolerance as "loop_tolerance"
+  first_reference_tolerance as "reference_tolerance"
+}
+
+pub fn Site.tolerances_when(self, amended: Tolerances?) -> Tolerances {
+  amended
+    else Tolerances { loop_mm: @first_loop_tolerance, reference_mm: @first_reference_tolerance }
+}
+
+pub fn Site.tolerances(self) -> Tolerances { @tolerances_when(@amended) }
 
 // A reference is supposed to be stable, and a monitoring point is on the building.
 pub type Point = reference(KnownHeight) | monitoring
@@ -32,9 +47,23 @@ pub fn Signature.new(tx: Tx) -> Signature {
 pub data Round { book: FieldBook, uploaded: Signature }
 
 // A decision whose effects were shown to an engineer, when the site was at `revision`.
-pub data Preview { decision: Decision, revision: Int, engineer: Text }
+pub data Preview { decision: Decision, revision: Int, engineer: Text, amended: Tolerances? = none }
 
-pub data Approval { decision: Decision, preview: Text, note: Text, signed: Signature }
+// Whether what it showed still holds under the site's tolerances. Only an acceptance's effects
+// depend on those, since every other round in the history keeps its own.
+pub fn Preview.suits(self, site: Site) -> Bool {
+  @decision is not :accept_round(_) or site.tolerances_when(@amended) == site.tolerances()
+}
+
+pub data Approval {
+  decision: Decision,
+  preview: Text,
+  note: Text,
+  signed: Signature,
+  amended: Tolerances? = none,
+}
+
+pub fn Approval.ruling(self) -> Ruling { Ruling { decision: @decision, amended: @amended } }
 
 pub type State {
   pub sites: store.Table<Text, Site> = store.Table(),
@@ -69,16 +98,16 @@ spec fn State.approvals_of(self, site: Str) -> [((Text, Int), Approval)] {
 }
 
 // What has been approved for a site, in the order of its revisions.
-pub spec fn State.approved(self, site: Str) -> [Decision] {
-  @approvals_of(site).map(row => row.1.decision)
+pub spec fn State.approved(self, site: Str) -> [Ruling] {
+  @approvals_of(site).map(row => row.1.ruling())
 }
 
-pub fn State.decisions(self, site: Str) -> List<Decision> {
+pub fn State.rulings(self, site: Str) -> List<Ruling> {
   claim result == @approved(site)
 
   rows = @approvals.all().under(site).to_list()
   proof same_members_sorted(rows, @approvals_of(site), (a, b) => a.0 < b.0)
-  rows.map(row => row.1.decision)
+  rows.map(row => row.1.ruling())
 }
 
 // Whether each site's approvals are numbered from 1 up to its revision.
@@ -185,6 +214,21 @@ pub State is saved_state.Stored {
       is_previewed,
     )
     proved require kept_is_previewed
+
+    // Otherwise a change of tolerances could alter figures, with no preview of that.
+    has_tolerances = approvals.all_changes(before.approvals, ((id, _), _, added) => {
+      added is some(approval)
+        and before.sites.get(id) is some(site)
+        and before.previews.get((id, approval.preview)) is some(seen)
+        and approval.amended == site.amended
+        and seen.suits(site)
+    })
+
+    kept_has_tolerances = tx.keeps_rule(
+      "an approval has its site's tolerances, and an acceptance was previewed under them",
+      has_tolerances,
+    )
+    proved require kept_has_tolerances
 
     // Otherwise an upload could arrive already accepted. The preview finds the round, but in an
     // earlier request, so this rule is only checked.

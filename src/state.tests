@@ -6,7 +6,9 @@ import ./decision { Acceptance, RoundChoice }
 import ./field_book { Loop }
 import ./units { Mm }
 
-const depot = Site { name: "Depot", loop_tolerance: 2, reference_tolerance: 1 }
+const depot = Site { name: "Depot", first_loop_tolerance: 2, first_reference_tolerance: 1 }
+
+const finer = Tolerances { loop_mm: 1, reference_mm: 1 }
 
 const by_eve = Signature { member: "eve", name: "eve", at: Moment.epoch() }
 
@@ -19,14 +21,21 @@ const accept = Decision.accept_round(Acceptance { round: "first", reason: "B san
 const accept_missing = Decision.accept_round(Acceptance { round: "missing" })
 const reject = Decision.reject_round(RoundChoice { round: "earlier" })
 
-fn approve(edit state: State, decision: Decision, preview: Str, revision: Int) {
-  state.approvals.put(("depot", revision), Approval { decision, preview, note: "", signed: by_eve })
+fn approve(
+  edit state: State,
+  decision: Decision,
+  preview: Str,
+  revision: Int,
+  amended: Tolerances? = none,
+) {
+  approval = Approval { decision, preview, note: "", signed: by_eve, amended }
+  state.approvals.put(("depot", revision), approval)
 }
 
 // Returns whether the rules let Eve make this edit, to a State that has one site at revision 1.
-fn is_allowed(make_edit: fn(edit State), role: Role = :engineer) -> Bool {
+fn is_allowed(make_edit: fn(edit State), role: Role = :engineer, site: Site = depot) -> Bool {
   var before = State {}
-  before.sites.insert("depot", depot)
+  before.sites.insert("depot", site)
   before.points.insert(("depot", "A"), :reference(1000))
   before.points.insert(("depot", "P"), :monitoring)
   before.rounds.insert(("depot", "first"), round_with(500))
@@ -46,7 +55,11 @@ fn is_allowed(make_edit: fn(edit State), role: Role = :engineer) -> Bool {
 
 test "a site is never altered" {
   expect is_allowed(state => state.sites.insert("other", depot))
-  expect not is_allowed(state => state.sites.put("depot", Site { ..depot, loop_tolerance: 9 }))
+  expect not is_allowed(state => state.sites.put("depot", Site {
+    ..depot,
+    first_loop_tolerance: 9,
+  }))
+
   expect not is_allowed(state => state.sites.remove("depot"))
 }
 
@@ -86,6 +99,17 @@ test "a decision is previewed by its approver, on the current revision" {
 test "an approval keeps its preview's reason" {
   unexplained = Decision.accept_round(Acceptance { round: "first" })
   expect not is_allowed(state => approve(edit state, unexplained, "fresh", 2))
+}
+
+test "an approval has its site's tolerances, and an acceptance was previewed under them" {
+  site = Site { ..depot, amended: finer }
+  expect not is_allowed(state => approve(edit state, accept, "fresh", 2, finer))
+  expect not is_allowed(state => approve(edit state, accept, "fresh", 2), site: site)
+  expect not is_allowed(state => approve(edit state, accept, "fresh", 2, finer), site: site)
+
+  first = depot.tolerances()
+  restored = Site { ..depot, amended: first }
+  expect is_allowed(state => approve(edit state, accept, "fresh", 2, first), site: restored)
 }
 
 test "only an uploaded round is accepted" {

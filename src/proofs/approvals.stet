@@ -5,8 +5,9 @@ part of approvals
 
 proof fn accepted_rounds_are_stored(state: State, site: Str) {
   require state.is_valid()
-  claim every decision in state.approved(site) {
-    decision is not :accept_round(choice) or state.rounds.row((site, choice.round)) is not none
+  claim every ruling in state.approved(site) {
+    ruling.decision is not :accept_round(choice)
+      or state.rounds.row((site, choice.round)) is not none
   }
 }
 
@@ -63,13 +64,19 @@ pub proof fn an_approval_gives_the_previewed_figures(
   accepted_rounds_are_stored(then, site)
   if decision is not :withdraw(_) {
     earlier = remaining(then.approved(site))
-    standing.adds_one_decision(Standing(then, site), previewed, then, earlier, decision)
-    adds_to_remaining(then.approved(site), decision)
+    standing.adds_one_decision(
+      Standing(then, site),
+      previewed,
+      then,
+      earlier,
+      Standing(then, site).ruling(decision),
+    )
+    adds_to_remaining(then.approved(site), Standing(then, site).ruling(decision))
   }
 
   decisions = remaining(now.approved(site))
   prove every kept in decisions {
-    kept is not :accept_round(choice) or then.rounds.row((site, choice.round)) is not none
+    kept.decision is not :accept_round(choice) or then.rounds.row((site, choice.round)) is not none
   }
 
   history.same_figures(then, previewed, now, Standing(now, site), decisions, point)

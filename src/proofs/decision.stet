@@ -1,7 +1,7 @@
 // How one more approval changes the decisions that remain.
 part of decision
 
-pub proof fn adds_to_remaining(approved: [Decision], added: Decision) {
-  require added is not :withdraw(_)
+pub proof fn adds_to_remaining(approved: [Ruling], added: Ruling) {
+  require added.decision is not :withdraw(_)
   claim remaining(approved + [added]) == remaining(approved) + [added]
 }

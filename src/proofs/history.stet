@@ -48,7 +48,7 @@ pub proof fn same_figures(
   a: Standing,
   now: State,
   b: Standing,
-  decisions: [Decision],
+  decisions: [Ruling],
   point: Str,
 ) {
   require standing.are_alike(then, a, now, b, decisions)
@@ -70,7 +70,7 @@ pub proof fn same_figures(
   prove every id: Text { earlier.surveyed_at.get(id) == later.surveyed_at.get(id) }
   prove every id: Text {
     if accepted_book(then, a, id) is some(book) {
-      a.heights(book).get(point) == b.heights(book).get(point)
+      a.heights(id, book).get(point) == b.heights(id, book).get(point)
     }
   } by {
     if accepted_book(then, a, id) is some(book) {

@@ -5,11 +5,11 @@ pub proof fn adds_one_decision(
   before: Standing,
   after: Standing,
   state: State,
-  earlier: [Decision],
-  decision: Decision,
+  earlier: [Ruling],
+  ruling: Ruling,
 ) {
-  require before.is_after(state, earlier), after.follows(before, decision)
-  claim after.is_after(state, earlier + [decision])
+  require before.is_after(state, earlier), after.follows(before, ruling)
+  claim after.is_after(state, earlier + [ruling])
 }
 
 // Whether these are one site's standings after the same decisions, in a store and in a later one.
@@ -18,7 +18,7 @@ pub spec fn are_alike(
   a: Standing,
   now: State,
   b: Standing,
-  decisions: [Decision],
+  decisions: [Ruling],
 ) -> Bool {
   then.has_all_that_it_names()
     and now.extends(then)
@@ -32,20 +32,20 @@ pub proof fn same_height(
   a: Standing,
   now: State,
   b: Standing,
-  decisions: [Decision],
+  decisions: [Ruling],
   id: Str,
   book: FieldBook,
   point: Str,
 ) {
   require are_alike(then, a, now, b, decisions)
   require then.rounds.row((a.id, id)) is some(round) and identical(round.book, book)
-  require a.heights(book) returns _, b.heights(book) returns _
-  claim a.heights(book).get(point) == b.heights(book).get(point)
+  require a.heights(id, book) returns _, b.heights(id, book) returns _
+  claim a.heights(id, book).get(point) == b.heights(id, book).get(point)
 
   at = book.surveyed_at
   datum.same_height(
     book.loops,
-    a.site.loop_tolerance,
+    a.tolerances(id).loop_mm,
     a.references_at(at),
     b.references_at(at),
     point,

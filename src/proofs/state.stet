@@ -9,7 +9,7 @@ pub proof fn decisions_follow_revisions(then: State, now: State, site: Str) {
   claim if revision == then.revision(site) { now.approved(site) == then.approved(site) }
   claim if revision == then.revision(site) + 1 {
     now.approvals.row((site, revision)) is some(approval)
-      and now.approved(site) == then.approved(site) + [approval.decision]
+      and now.approved(site) == then.approved(site) + [approval.ruling()]
   }
 
   (earlier, later) = (then.approvals_of(site), now.approvals_of(site))
