@@ -17,3 +17,13 @@ pub fn misread(take circuit: Loop, error: Mm) -> Loop {
   circuit.setups[0].backsight += error
   circuit
 }
+
+// A loop of 1 km from A through P, B and C, whose four setups have these rises.
+pub fn kilometer(rises: [Mm; 4]) -> Loop {
+  stops = ["P", "B", "C", "A"]
+  setups = List.filled_by(4, at => {
+    Setup { backsight: 1500 + rises[at], foresight: 1500, distance: 250, to: stops[at] }
+  })
+
+  Loop { start: "A", setups }
+}

@@ -41,6 +41,17 @@ pub fn set_up_site(engineer: TestClient) -> Text {
   site
 }
 
+// `kind` is "loop" or "reference".
+pub fn set_tolerance(by: TestClient, site: Str, kind: Str, value: Mm) {
+  expect by.patch(site, json.object().put("{kind}_tolerance_mm", value).finish()).status() == 200
+}
+
+// The loop tolerance and the reference tolerance, as in "2.00 1.00".
+pub fn tolerances_of(by: TestClient, site: Str) -> Text {
+  reply = by.get(site)
+  "{reply.json_at("loop_tolerance_mm")} {reply.json_at("reference_tolerance_mm")}"
+}
+
 // One loop around that site, when P and the reference B are at these heights.
 pub fn survey(p: Mm, b: Mm = 1200) -> Loop {
   around([("A", 1000), ("P", p), ("Q", 600), ("B", b), ("C", 900)])

@@ -4,11 +4,11 @@ import tasks
 import server/access_test { Customer }
 import server/request_search
 import server/scenarios { Reply, TestClient, anonymous, kill, start }
-import ./books { around, misread }
+import ./books { around, kilometer, misread }
 import ./firm {
   accept, add_member, approve, decide, preview, reject, retire, book, depot, first_admin, hire,
   log_in, month, new_marker, restart_with_admin, set_up_site, settlement_of, survey, upload,
-  usual_triggers, withdraw,
+  set_tolerance, tolerances_of, usual_triggers, withdraw,
 }
 import ./model { Model, Step }
 import ./trial
@@ -884,6 +884,128 @@ test "a preview that races new triggers can be approved only if it was judged by
   })
 }
 
+const three_mm_out = kilometer([-499.25, 700.75, -299.25, 100.75])
+const b_is_low = kilometer([-500, 697, -297, 100])
+const exact = kilometer([-498, 698, -300, 100])
+
+test "either tolerance can be changed, for good and for that site alone" {
+  with_server(() => {
+    eve = hire("eve", "engineer")
+    (site, other) = (set_up_site(eve), set_up_site(eve))
+    before = eve.get(site).body
+    changed = eve.patch(site, `{"loop_tolerance_mm":3}`)
+    expect changed.status() == 200 and changed.body == before.replace("2.00", "3.00")
+    for _ in 0..2 {
+      again = eve.patch(site, `{"reference_tolerance_mm":0.5}`)
+      expect again.status() == 200 and again.body == changed.body.replace("1.00", "0.50")
+      expect eve.get(site).body == again.body
+    }
+
+    for _ in 0..2 {
+      expect tolerances_of(eve, site) == "3.00 0.50" and tolerances_of(eve, other) == "2.00 1.00"
+      expect eve.get("/sites").json_at("items") == "[{eve.get(site).body},{eve.get(other).body}]"
+      kill()
+      start([])
+    }
+  })
+}
+
+test "a change of tolerances that's refused alters neither" {
+  with_server(() => {
+    (ada, eve, sam) = (log_in("ada"), hire("eve", "engineer"), hire("sam", "surveyor"))
+    site = set_up_site(eve)
+    for (body, field) in [
+      (`{"loop_tolerance_mm":0}`, "loop_tolerance_mm"),
+      (`{"loop_tolerance_mm":100.01}`, "loop_tolerance_mm"),
+      (`{"loop_tolerance_mm":1.001}`, "loop_tolerance_mm"),
+      (`{"name":"Depot","loop_tolerance_mm":3}`, "name"),
+      (`{"loop_tolerance_mm":3,"reference_tolerance_mm":0}`, "reference_tolerance_mm"),
+      (`{"loop_tolerance_mm":3,"reference_tolerance_mm":null}`, "reference_tolerance_mm"),
+    ] {
+      refused = eve.patch(site, body)
+      expect refused.status() == 400 and refused.text_at("field") == field
+    }
+
+    good = `{"loop_tolerance_mm":100,"reference_tolerance_mm":0.01}`
+    expect eve.patch(site, `{}`).status() == 400
+    expect [sam, ada, anonymous()].map(by => by.patch(site, good).status()) == [403, 403, 401]
+    expect eve.patch("/sites/nowhere", good).status() == 404
+    expect tolerances_of(eve, site) == "2.00 1.00"
+    expect eve.patch(site, good).status() == 200 and tolerances_of(eve, site) == "100.00 0.01"
+  })
+}
+
+test "a pending round closes once the loop tolerance allows its error" {
+  with_server(() => {
+    eve = hire("eve", "engineer")
+    site = set_up_site(eve)
+    round = upload(eve, site, 1, [three_mm_out])
+    path = "{site}/rounds/{round}"
+    expect eve.get(path).json_at("checks.loops.0")
+      == `{"closes":false,"length_m":1000.00,"misclosure_mm":3.00,"allowed_mm":2.00}`
+    refused = preview(eve, site, accept(round))
+    expect refused.status() == 409 and refused.text_at("error") == "no_heights"
+
+    set_tolerance(eve, site, "loop", 2.99)
+    expect eve.get(path).json_at("checks.loops.0.closes") == "false"
+    set_tolerance(eve, site, "loop", 3)
+    expect eve.get(path).json_at("checks.loops.0")
+      == `{"closes":true,"length_m":1000.00,"misclosure_mm":3.00,`
+        + `"allowed_mm":3.00,"corrections_mm":[-0.75,-0.75,-0.75,-0.75]}`
+    expect eve.get(path).json_at("checks.heights_mm.P") == "500.00"
+    decide(eve, site, accept(round))
+  })
+}
+
+test "a pending round stops closing once the loop tolerance is finer" {
+  with_server(() => {
+    eve = hire("eve", "engineer")
+    site = set_up_site(eve)
+    set_tolerance(eve, site, "loop", 4)
+    uploaded = eve.post("{site}/rounds", book(month(1), [three_mm_out]))
+    expect uploaded.json_at("checks.loops.0.closes") == "true"
+    expect uploaded.json_at("checks.loops.0.allowed_mm") == "4.00"
+
+    set_tolerance(eve, site, "loop", 2)
+    report = eve.get("{site}/rounds/{uploaded.text_at("id")}")
+    expect report.text_at("status") == "pending"
+    expect report.json_at("checks.loops.0.closes") == "false"
+    expect report.json_at("checks.heights_mm") == `{}`
+  })
+}
+
+test "a pending round needs no reason once its references agree within the tolerance" {
+  with_server(() => {
+    eve = hire("eve", "engineer")
+    site = set_up_site(eve)
+    round = upload(eve, site, 1, [b_is_low])
+    path = "{site}/rounds/{round}"
+    expect eve.get(path).text_at("checks.references.B") == "moved"
+    refused = preview(eve, site, accept(round))
+    expect refused.status() == 409 and refused.text_at("error") == "needs_reason"
+
+    set_tolerance(eve, site, "reference", 2.99)
+    expect eve.get(path).text_at("checks.references.B") == "moved"
+    set_tolerance(eve, site, "reference", 3)
+    expect eve.get(path).json_at("checks.references") == `{"A":"stable","B":"stable","C":"stable"}`
+    decide(eve, site, accept(round))
+    expect eve.get("{site}/settlement").json_at("points.P.0.height_mm") == "501.00"
+  })
+}
+
+test "a history goes on across a change of tolerances" {
+  with_server(() => {
+    eve = hire("eve", "engineer")
+    site = set_up_site(eve)
+    decide(eve, site, accept(upload(eve, site, 1, [exact])))
+    set_tolerance(eve, site, "loop", 3)
+    round = eve.post("{site}/rounds", book(day(30), [three_mm_out])).text_at("id")
+    decide(eve, site, accept(round))
+    expect eve.get("{site}/settlement").json_at("points.P.1.height_mm") == "500.00"
+    expect settlement_of(eve, site, "P") == "0.00 2.00"
+  })
+}
+
 test "previews and the history agree with a plain model" (steps: List<Step>) {
   set_time_limit(120s)
   with_server(() => {
@@ -1030,14 +1152,15 @@ fn set_up_team(name: Str) -> Customer {
   decide(engineer, site, reject(upload(surveyor, site, 2, [survey(400)])))
   decide(engineer, site, `{"action":"correct_height","point":"C","height_mm":900.01}`)
   decide(engineer, site, usual_triggers)
+  set_tolerance(engineer, site, "loop", 3)
   expect preview(engineer, site, withdraw(2)).status() == 201
   Customer {
     people: [engineer, surveyor],
     staff: [ada],
     staff_only: ["/members/*"],
     refused: [
-      (surveyor, "POST /sites/* except /sites/:site/rounds"),
-      (ada, "POST /sites/* except /sites/:site/rounds"),
+      (surveyor, "POST PATCH /sites/* except /sites/:site/rounds"),
+      (ada, "POST PATCH /sites/* except /sites/:site/rounds"),
     ],
   }
 }

@@ -1,4 +1,5 @@
 // The routes for building sites.
+import error
 import json { Json }
 import server/http { Created, Reply, Request, Response, SignedIn }
 import server/verbs { Verbs }
@@ -6,13 +7,14 @@ import ./access { Engineer }
 import ./history { DatedFigure, History }
 import ./paging { Page, Wanted }
 import ./standing { Standing }
-import ./state { database, Site, SiteName }
-import ./units { Mm, Tolerance }
+import ./state { database, Site, SiteName, State }
+import ./units { Mm, Tolerance, Tolerances }
 
 pub fn add_routes(edit router: http.Router<Text>) {
   router.write("POST /sites", create)
   router.read("GET /sites", list)
   router.read("GET /sites/:site", show)
+  router.write("PATCH /sites/:site", change_tolerances)
   router.with(
     history.route_limits,
     group => group.read("GET /sites/:site/settlement", show_settlement),
@@ -58,6 +60,41 @@ fn list(_: SignedIn<Text>, request: Request, wanted: Wanted) -> Page<SiteView> {
 }
 
 fn show(_: SignedIn<Text>, site: Str) -> SiteView { SiteView(site, database.state().site(site)) }
+
+data Amendment { loop_tolerance_mm: Tolerance? = none, reference_tolerance_mm: Tolerance? = none }
+Amendment is Json { null_is_none = false }
+
+// Returns the site as it then is.
+fn amend(edit state: State, id: Str, wanted: Amendment) -> Site {
+  if wanted.loop_tolerance_mm is none and wanted.reference_tolerance_mm is none {
+    fail error.bad_request("Give loop_tolerance_mm, reference_tolerance_mm or both.")
+  }
+
+  var site = state.site(id)
+  current = site.tolerances()
+  next = Tolerances {
+    loop_mm: wanted.loop_tolerance_mm else current.loop_mm,
+    reference_mm: wanted.reference_tolerance_mm else current.reference_mm,
+  }
+
+  if next != current {
+    site.amended = next
+    state.sites.put(id, site)
+  }
+
+  site
+}
+
+fn change_tolerances(
+  engineer: Engineer,
+  request: Request,
+  site: Str,
+  wanted: Amendment,
+) -> Response {
+  database.write(request, engineer.caller, (state, _) => {
+    http.json_of(200, SiteView(site, amend(edit state, site, wanted)))
+  })
+}
 
 data SettlementView is Json { revision: Int, points: Map<Text, List<DatedFigure>> }
 

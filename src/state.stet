@@ -33,6 +33,8 @@ pub fn Site.tolerances_when(self, amended: Tolerances?) -> Tolerances {
 
 pub fn Site.tolerances(self) -> Tolerances { @tolerances_when(@amended) }
 
+fn Site.is_set_up_like(self, other: Site) -> Bool { self == Site { ..other, amended: @amended } }
+
 // A reference is supposed to be stable, and a monitoring point is on the building.
 pub type Point = reference(KnownHeight) | monitoring
 
@@ -144,10 +146,12 @@ pub spec fn State.is_valid(self) -> Bool { @has_numbered_approvals() and @has_al
 
 pub proof fn new_state_is_valid() { claim State {}.is_valid() }
 
-// Whether this has every row that `earlier` had, apart from the previews.
+// Whether this has every row that `earlier` had, apart from the previews and the sites' present
+// tolerances.
 pub spec fn State.extends(self, earlier: State) -> Bool {
   (every id: Text {
-    earlier.sites.row(id) is none or identical(@sites.row(id), earlier.sites.row(id))
+    earlier.sites.row(id) is not some(was)
+      or (@sites.row(id) is some(site) and site.is_set_up_like(was))
   })
     and (every key: (Text, Text) {
       earlier.points.row(key) is none or identical(@points.row(key), earlier.points.row(key))
@@ -171,8 +175,11 @@ pub State is saved_state.Stored {
     // A new table won't compile until it's listed here.
     State { sites, points, rounds, previews, approvals } = after
 
-    kept_sites =
-      tx.keeps_rule("a site is never altered", sites.all_old_rows(before.sites, _ => false))
+    is_only_amended = sites.all_changes(before.sites, (_, old_site, new_site) => {
+      old_site is not some(was) or (new_site is some(site) and site.is_set_up_like(was))
+    })
+
+    kept_sites = tx.keeps_rule("only a site's present tolerances are altered", is_only_amended)
     proved require kept_sites
 
     kept_points =
@@ -243,6 +250,10 @@ pub State is saved_state.Stored {
       and approvals.all_changes(before.approvals, (_, _, _) => is_engineer)
 
     tx.guard_rule("only an engineer previews or approves", only_engineers)
+    tx.guard_rule(
+      "only an engineer alters a site",
+      sites.all_old_rows(before.sites, _ => is_engineer),
+    )
 
     if not tx.skips_proof {
       proved require after.extends(before)

@@ -53,7 +53,9 @@ fn is_allowed(make_edit: fn(edit State), role: Role = :engineer, site: Site = de
   tx.broken_rule is none
 }
 
-test "a site is never altered" {
+test "only a site's present tolerances are altered" {
+  expect is_allowed(state => state.sites.put("depot", Site { ..depot, amended: finer }))
+  expect not is_allowed(state => state.sites.put("depot", Site { ..depot, name: "Yard" }))
   expect is_allowed(state => state.sites.insert("other", depot))
   expect not is_allowed(state => state.sites.put("depot", Site {
     ..depot,
@@ -120,4 +122,9 @@ test "only an engineer previews or approves" {
   role = each(Role.surveyor, Role.admin)
   expect not is_allowed(state => approve(edit state, accept, "fresh", 2), role)
   expect not is_allowed(state => state.previews.remove(("depot", "fresh")), role)
+}
+
+test "only an engineer alters a site" {
+  role = each(Role.surveyor, Role.admin)
+  expect not is_allowed(state => state.sites.put("depot", Site { ..depot, amended: finer }), role)
 }
