@@ -1006,6 +1006,109 @@ test "a history goes on across a change of tolerances" {
   })
 }
 
+test "an accepted round keeps its checks, figures and levels, until it's withdrawn" {
+  with_server(() => {
+    site = Watch()
+    site.accept(-30, 520)
+    set_tolerance(site.eve, site.path, "loop", 3)
+    round =
+      upload(site.eve, site.path, 1, [three_mm_out, misread(around([("A", 1000), ("Q", 600)]), 5)])
+    site.decide(accept(round))
+    site.decide(accept(site.upload(30, none, 600, b: 1199)))
+    paths = ["settlement", "alerts", "approvals", "rounds/{round}"].map(it => "{site.path}/{it}")
+    before = paths.map(path => site.eve.get(path).body)
+    expect site.level() == "red"
+
+    for extreme in [Mm(100), 0.01] {
+      for kind in ["loop", "reference"] { set_tolerance(site.eve, site.path, kind, extreme) }
+      kill()
+      start([])
+      expect paths.map(path => site.eve.get(path).body) == before
+    }
+
+    site.decide(withdraw(3))
+    expect preview(site.eve, site.path, accept(round)).text_at("error") == "no_heights"
+    set_tolerance(site.eve, site.path, "loop", 100)
+    site.decide(accept(round))
+    expect settlement_of(site.eve, site.path, "Q") == "0.00 2.17"
+  })
+}
+
+test "new tolerances make a preview of an acceptance stale, and no other" {
+  with_server(() => {
+    eve = hire("eve", "engineer")
+    site = set_up_site(eve)
+    round = upload(eve, site, 1, [survey(500, b: 1199)])
+    acceptance = preview(eve, site, accept(round))
+    other = preview(eve, site, each(reject(round), retire("B")))
+    set_tolerance(eve, site, each("loop", "reference"), 0.50)
+    refused = approve(eve, site, acceptance)
+    expect refused.status() == 409 and refused.text_at("error") == "stale_preview"
+
+    checks = eve.get("{site}/rounds/{round}").json_at("checks.loops")
+    expect approve(eve, site, other).status() == 201
+    expect eve.get("{site}/rounds/{round}").json_at("checks.loops") == checks
+  })
+}
+
+test "an acceptance's preview outlasts the same tolerances, a refusal and another site's change" {
+  with_server(() => {
+    eve = hire("eve", "engineer")
+    site = set_up_site(eve)
+    shown = preview(eve, site, accept(upload(eve, site, 1, [exact])))
+    set_tolerance(eve, site, "loop", 2)
+    expect eve.patch(site, `{"loop_tolerance_mm":3,"reference_tolerance_mm":0}`).status() == 400
+    set_tolerance(eve, set_up_site(eve), "loop", 3)
+    expect approve(eve, site, shown).status() == 201
+  })
+}
+
+test "two engineers who each change a tolerance at once both have their way" {
+  with_server(() => {
+    engineers = [hire("eve", "engineer"), hire("ed", "engineer")]
+    site = set_up_site(engineers[0])
+    bodies = [`{"loop_tolerance_mm":3}`, `{"reference_tolerance_mm":4}`]
+    statuses = simulate(
+      only: [],
+      () => tasks.map_index(2, i => engineers[i].patch(site, bodies[i]).status()),
+    )
+    expect statuses == [200, 200] and tolerances_of(engineers[0], site) == "3.00 4.00"
+  })
+}
+
+test "an acceptance that races new tolerances gives the figures that it showed, or is refused" {
+  with_server(() => {
+    eve = hire("eve", "engineer")
+    site = set_up_site(eve)
+    round = upload(eve, site, 1, [three_mm_out, around([("A", 1000), ("Q", 600)])])
+    replies = simulate(only: [], () => tasks.map_index(2, i => {
+      if i == 0 {
+        preview(eve, site, accept(round))
+      } else {
+        eve.patch(site, `{"loop_tolerance_mm":3}`)
+      }
+    }))
+
+    is_current = replies[0].json_at("checks.loops.0.closes") == "true"
+    expect approve(eve, site, replies[0]).status() == if is_current { 201 } else { 409 }
+    expect settlement_of(eve, site, "P") == if is_current { "0.00" } else { "" }
+  })
+}
+
+test "whatever fails, both tolerances change or neither does" {
+  with_server(() => {
+    eve = hire("eve", "engineer")
+    site = set_up_site(eve)
+    reply = simulate(() => eve.patch(site, `{"loop_tolerance_mm":3,"reference_tolerance_mm":4}`))
+    shown = tolerances_of(eve, site)
+    match reply.end {
+      :status(200) => expect shown == "3.00 4.00"
+      :status(507) => expect shown == "2.00 1.00"
+      else => expect shown == "3.00 4.00" or shown == "2.00 1.00"  // The outcome is unknown.
+    }
+  })
+}
+
 test "previews and the history agree with a plain model" (steps: List<Step>) {
   set_time_limit(120s)
   with_server(() => {
