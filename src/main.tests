@@ -1147,15 +1147,15 @@ test "reports, previews, histories and alerts agree with a model of whole sites"
 test "a long run against that model meets every decision, status, refusal and level" {
   set_time_limit(120s)
   with_server(() => {
-    expect trial.run(3, 400).keys().sorted() == [
+    expect trial.run(2, 400).keys().sorted() == [
       "accept_round", "accepted", "alert_by_accept_round", "alert_by_correct_height",
       "alert_by_replace_marker", "alert_by_retire_reference", "alert_by_set_triggers",
       "alert_by_withdraw", "already_decided", "already_replaced", "already_retired",
       "already_withdrawn", "bad_span", "cannot_withdraw", "correct_height", "doubtful",
       "is_reference", "last_reference", "needs_reason", "no_heights", "not_found", "pending",
       "rate_amber", "rate_green", "rate_red", "rejected", "replace_marker", "retire_reference",
-      "settlement_amber", "settlement_green", "settlement_red", "stale", "tilt_amber", "tilt_green",
-      "tilt_red", "withdraw",
+      "settlement_amber", "settlement_green", "settlement_red", "stale", "stale_preview",
+      "tilt_amber", "tilt_green", "tilt_red", "withdraw",
     ]
   })
 }

@@ -5,9 +5,8 @@ import random { Rng }
 import ./field_book { Loop, Setup }
 import ./units { Meters, Mm }
 
-// The tolerances of the tests' site, in hundredths.
-const loop_tolerance = 200
-const reference_tolerance = 100
+// The loop tolerance and the reference tolerance, in hundredths. The tests' site starts with these.
+pub data Limits { closure: Int = 200, agreement: Int = 100 }
 
 // The parts of a report that the model predicts.
 pub data LoopReport { closes: Bool, length_m: Meters, misclosure_mm: Mm, corrections_mm: List<Mm>? }
@@ -39,10 +38,10 @@ fn level_of(point: Str, levels: [Level]) -> Int? {
 }
 
 // Reports the loop, and returns its levels if it closes.
-fn Report.add_loop(edit self, circuit: Loop) -> List<Level>? {
+fn Report.add_loop(edit self, circuit: Loop, limits: Limits) -> List<Level>? {
   error = circuit.setups.sum(it => it.backsight.units - it.foresight.units)
   length = circuit.setups.sum(it => it.distance.units)
-  closes = error * error * 100_000 <= loop_tolerance * loop_tolerance * length
+  closes = error * error * 100_000 <= limits.closure * limits.closure * length
 
   var levels = List<Level>(), corrections = List<Mm>(), risen = 0, walked = 0
   for setup in circuit.setups {
@@ -71,9 +70,9 @@ fn gaps_to(others: [Level], own: [Level]) -> List<Level> {
     .sorted_by(it => it.value)
 }
 
-fn Report.add_conflict(edit self, gaps: [Level]) {
+fn Report.add_conflict(edit self, gaps: [Level], limits: Limits) {
   [least, .., most] = gaps else return
-  if most.value - least.value <= reference_tolerance { return }
+  if most.value - least.value <= limits.agreement { return }
   difference_mm = Mm.units(most.value - least.value)
   @loop_conflicts.push(Pair { from: most.point, to: least.point, difference_mm })
 }
@@ -86,7 +85,7 @@ fn Report.rank_conflicts(edit self) {
 }
 
 // Takes the first loop that's waiting, and fits on each one that it leads to.
-fn Report.take_network(edit self, edit waiting: List<List<Level>>) -> List<Level> {
+fn Report.take_network(edit self, edit waiting: List<List<Level>>, limits: Limits) -> List<Level> {
   var network = waiting.remove(0), at = 0
   while at < waiting.size {
     gaps = gaps_to(network, waiting[at])
@@ -95,7 +94,7 @@ fn Report.take_network(edit self, edit waiting: List<List<Level>>) -> List<Level
       continue
     }
 
-    @add_conflict(gaps)
+    @add_conflict(gaps, limits)
     for it in waiting.remove(at) {
       network.push(Level { ..it, value: it.value + average(gaps.map(gap => gap.value)) })
     }
@@ -106,27 +105,28 @@ fn Report.take_network(edit self, edit waiting: List<List<Level>>) -> List<Level
   network
 }
 
-fn verdict(own: Int, offsets: [Int]) -> Text {
-  backed = offsets.filter(a => 2 * offsets.count(b => agree(a, b)) > offsets.size)
-  stable = backed.filter(a => backed.all(b => agree(a, b)))
+fn verdict(own: Int, offsets: [Int], limits: Limits) -> Text {
+  backed = offsets.filter(a => 2 * offsets.count(b => limits.agree(a, b)) > offsets.size)
+  stable = backed.filter(a => backed.all(b => limits.agree(a, b)))
   if offsets.size == 1 { return "unchecked" }
-  if stable.any(other => not agree(own, other)) { return "moved" }
+  if stable.any(other => not limits.agree(own, other)) { return "moved" }
   if stable.has(own) { "stable" } else { "suspect" }
 }
 
 // The verdict in a network whose loops conflict by at most this much.
-fn doubted_verdict(own: Int, offsets: [Int], conflict: Int) -> Text {
-  usual = verdict(own, offsets)
+fn doubted_verdict(own: Int, offsets: [Int], conflict: Int, limits: Limits) -> Text {
+  usual = verdict(own, offsets, limits)
   is_near_stable = offsets.any(other => {
-    verdict(other, offsets) == "stable" and (own - other).abs() <= reference_tolerance + conflict
+    verdict(other, offsets, limits) == "stable"
+      and (own - other).abs() <= limits.agreement + conflict
   })
 
   if usual == "stable" or (usual == "moved" and is_near_stable) { "suspect" } else { usual }
 }
 
-fn agree(a: Int, b: Int) -> Bool { max(a, b) - min(a, b) <= reference_tolerance }
+fn Limits.agree(self, a: Int, b: Int) -> Bool { max(a, b) - min(a, b) <= @agreement }
 
-fn Report.tie(edit self, network: [Level], known: Map<Text, Mm>) {
+fn Report.tie(edit self, network: [Level], known: Map<Text, Mm>, limits: Limits) {
   offsets = known.filter_map((point, height) => Level {
     point,
     value: (try level_of(point, network)) - height.units,
@@ -138,8 +138,8 @@ fn Report.tie(edit self, network: [Level], known: Map<Text, Mm>) {
   worst = @loop_conflicts.first_where(it => level_of(it.to, network) is not none)?.difference_mm
   for own in offsets {
     @references[own.point] = match worst {
-      some(conflict) => doubted_verdict(own.value, values, conflict.units)
-      none => verdict(own.value, values)
+      some(conflict) => doubted_verdict(own.value, values, conflict.units, limits)
+      none => verdict(own.value, values, limits)
     }
 
     for other in offsets.filter(it => own.point < it.point) {
@@ -156,22 +156,22 @@ fn Report.tie(edit self, network: [Level], known: Map<Text, Mm>) {
 }
 
 // `known` has the references that are in use.
-pub fn Report.new(loops: [Loop], known: Map<Text, Mm>) -> Report {
+pub fn Report.new(loops: [Loop], known: Map<Text, Mm>, limits: Limits = Limits {}) -> Report {
   var report = Report {}, waiting = List<List<Level>>()
   for circuit in loops {
-    if report.add_loop(circuit) is some(levels) { waiting.push(levels) }
+    if report.add_loop(circuit, limits) is some(levels) { waiting.push(levels) }
   }
 
   closed = copy waiting
   var networks = List<List<Level>>()
-  while not waiting.is_empty() { networks.push(report.take_network(edit waiting)) }
+  while not waiting.is_empty() { networks.push(report.take_network(edit waiting, limits)) }
 
   for at, own in closed {
-    for earlier in closed[..at] { report.add_conflict(gaps_to(earlier, own)) }
+    for earlier in closed[..at] { report.add_conflict(gaps_to(earlier, own), limits) }
   }
 
   report.rank_conflicts()
-  for network in networks { report.tie(network, known) }
+  for network in networks { report.tie(network, known, limits) }
   report
 }
 

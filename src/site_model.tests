@@ -7,11 +7,12 @@ import ./decision {
 }
 import ./field_book { FieldBook }
 import ./model { Figure }
-import ./round_model { Report }
+import ./round_model { Limits, Report }
 import ./triggers { Span }
 import ./units { Mm }
 
-pub data Upload { id: Text, book: FieldBook }
+// `decided_under` is what the site's limits were when the round was last accepted or rejected.
+pub data Upload { id: Text, book: FieldBook, decided_under: Limits? = none }
 
 // It starts as `set_up_site` leaves a site. A monitoring point's height is only for making up
 // books.
@@ -19,6 +20,7 @@ pub data SiteModel {
   path: Text,
   references: Map<Text, Mm> = Map.of_pairs([("A", Mm(1000)), ("B", Mm(1200)), ("C", Mm(900))]),
   monitoring: Map<Text, Mm> = Map.of_pairs([("P", Mm(500)), ("Q", Mm(600))]),
+  limits: Limits = Limits {},
   uploads: List<Upload> = [],
   approved: List<Decision> = [],
   in_force: Map<Int, Decision> = Map(),  // by revision
@@ -26,6 +28,12 @@ pub data SiteModel {
 
 pub fn SiteModel.approve(edit self, decision: Decision) {
   @approved.push(decision)
+  for edit upload in @uploads {
+    if accepts(decision, upload.id) or decision == :reject_round(RoundChoice { round: upload.id }) {
+      upload.decided_under = @limits
+    }
+  }
+
   if decision is :withdraw(withdrawal) {
     @in_force.retain((revision, _) => revision != withdrawal.revision)
   } else {
@@ -50,18 +58,19 @@ fn SiteModel.is_retired(self, name: Str, at: Moment?) -> Bool {
   })
 }
 
-pub fn SiteModel.report(self, book: FieldBook) -> Report {
+pub fn SiteModel.report(self, upload: Upload) -> Report {
   var known = copy @references
   for _, decision in @in_force {
     if decision is :correct_height(correction) { known[correction.point] = correction.height_mm }
   }
 
-  known.retain((name, _) => not @is_retired(name, book.surveyed_at))
-  Report(book.loops, known)
+  known.retain((name, _) => not @is_retired(name, upload.book.surveyed_at))
+  if @status(upload.id) == "pending" { return Report(upload.book.loops, known, @limits) }
+  Report(upload.book.loops, known, upload.decided_under else panic("the round was decided"))
 }
 
-pub fn SiteModel.is_routine(self, book: FieldBook) -> Bool {
-  report = @report(book)
+pub fn SiteModel.is_routine(self, upload: Upload) -> Bool {
+  report = @report(upload)
   report.loop_conflicts.is_empty()
     and report.references.all((_, verdict) => verdict == "stable" or verdict == "unchecked")
 }
@@ -73,8 +82,8 @@ pub fn SiteModel.refusal(self, decision: Decision) -> Text? {
       upload = @uploads.first_where(it => it.id == round) else return "not_found"
       if @status(upload.id) != "pending" { return "already_decided" }
       :accept_round(Acceptance { reason, .. }) = decision else return none
-      if @report(upload.book).heights_mm.is_empty() { return "no_heights" }
-      if not @is_routine(upload.book) and (reason else "").trim() == "" { return "needs_reason" }
+      if @report(upload).heights_mm.is_empty() { return "no_heights" }
+      if not @is_routine(upload) and (reason else "").trim() == "" { return "needs_reason" }
     }
     :retire_reference(Retirement { point, from }) => {
       if not @references.has(point) { return "not_found" }
@@ -115,9 +124,10 @@ fn SiteModel.rows(self, point: Str) -> List<Row> {
       unsunk = none
     }
 
-    for Upload { id, book } in @uploads {
+    for upload in @uploads {
+      Upload { id, book, .. } = upload
       if book.surveyed_at != surveyed_at or @status(id) != "accepted" { continue }
-      height_mm = @report(book).heights_mm.get(point) else continue
+      height_mm = @report(upload).heights_mm.get(point) else continue
       origin = unsunk else (height_mm + settlement_mm)
       unsunk = origin
       settlement_mm = origin - height_mm
@@ -147,8 +157,9 @@ pub fn SiteModel.preview(self, decision: Decision) -> Preview {
   decided.approve(decision)
   (now, next) = (@settlement(), decided.settlement())
   var shown = Preview { decision, checks: none, changes: Map() }
-  for Upload { id, book } in @uploads {
-    if accepts(decision, id) { shown.checks = @report(book) }
+  for upload in @uploads {
+    Upload { id, book, .. } = upload
+    if accepts(decision, id) { shown.checks = @report(upload) }
     for point, _ in @monitoring {
       (before, after) = (now.figure(point, id), next.figure(point, id))
       if before == after { continue }

@@ -5,7 +5,7 @@ import random { Rng }
 import server/scenarios { Reply, TestClient, kill, start }
 import ./alert_model { Alerts }
 import ./decision { Decision }
-import ./firm { approve, hire, preview, set_up_site }
+import ./firm { approve, hire, preview, set_tolerance, set_up_site }
 import ./round_model { Report }
 import ./site_model { Preview, Settlement, SiteModel, Upload }
 import ./units { Mm }
@@ -20,8 +20,18 @@ fn checks_in(reply: Reply) -> Report { json.decode<Report>(reply.json_at("checks
 fn Trial.upload(edit self, edit site: SiteModel) {
   book = site.random_book(edit @rng)
   reply = @eve.post("{site.path}/rounds", json.encode(book))
-  expect checks_in(reply) == site.report(book)
-  site.uploads.push(Upload { id: reply.text_at("id"), book })
+  upload = Upload { id: reply.text_at("id"), book }
+  expect checks_in(reply) == site.report(upload)
+  site.uploads.push(upload)
+}
+
+// With so few values, it often sends one that the site has, or had before.
+fn Trial.change_tolerance(edit self, edit site: SiteModel) {
+  hundredths = [30, 100, 200, 2_000][@rng.below(4)]
+  is_loop = @rng.below(2) == 0
+  set_tolerance(@eve, site.path, if is_loop { "loop" } else { "reference" }, Mm.units(hundredths))
+  if is_loop { site.limits.closure = hundredths } else { site.limits.agreement = hundredths }
+  @check_rounds(site)
 }
 
 // Their names sort among those that the site began with.
@@ -51,11 +61,19 @@ fn Trial.decide(edit self, edit site: SiteModel) {
   expect json.decode<Preview>(shown.body) == expected
   before = alert_model.alerts(site)
 
-  // Neither the preview nor what's added before its approval changes any figure or level.
+  // Neither the preview nor what's done before its approval changes any figure or level.
+  previewed_under = site.limits
+  if @rng.below(4) == 0 { @change_tolerance(edit site) }
   if @rng.below(8) == 0 { @add_points(edit site) }
   if @rng.below(4) == 0 { @upload(edit site) }
   @check_history(site)
   @check_alerts(site)
+
+  if decision is :accept_round(_) and site.limits != previewed_under {
+    expect approve(@eve, site.path, shown).text_at("error") == "stale_preview"
+    @met.add("stale_preview")
+    return
+  }
 
   expect approve(@eve, site.path, shown).status() == 201
   site.approve(decision)
@@ -81,9 +99,10 @@ fn Trial.check_history(self, site: SiteModel) {
 }
 
 fn Trial.check_rounds(edit self, site: SiteModel) {
-  for Upload { id, book } in site.uploads {
+  for upload in site.uploads {
+    Upload { id, book, .. } = upload
     reply = @eve.get("{site.path}/rounds/{id}")
-    expect reply.text_at("status") == site.status(id) and checks_in(reply) == site.report(book)
+    expect reply.text_at("status") == site.status(id) and checks_in(reply) == site.report(upload)
     expect @eve.get("{site.path}/rounds/{id}/field-book").body == json.encode(book)
     @met.add(site.status(id))
   }
