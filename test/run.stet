@@ -166,11 +166,18 @@ fn main() {
     panic("withdrawing the baseline should lose its figures, and change no others")
   }
 
-  // It's all really on the disk.
   history = eve.get("/sites/{site}/settlement").body
   levels = eve.get("/sites/{site}/alerts").body
+
+  // These would clear the sunken reference of doubt, if accepted rounds didn't keep their own.
+  coarsest = `{"loop_tolerance_mm":100,"reference_tolerance_mm":100}`
+  amended =
+    eve.request("/sites/{site}", web.Request { method: "PATCH", body: :json(coarsest) }).body
+
+  // It's all really on the disk.
   _ = exec.stop(server, :kill, 0s)
   server = start()
+  if eve.get("/sites/{site}").body != amended { panic("the new tolerances were lost") }
   if eve.get("/sites/{site}/settlement").body != history { panic("the history has changed") }
   if eve.get("/sites/{site}/alerts").body != levels { panic("the alerts have changed") }
   if exec.stop(server, :term, 30s) is not :exited(0) { panic("the server didn't stop cleanly") }
