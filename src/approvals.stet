@@ -7,7 +7,7 @@ import server/verbs { Verbs }
 import ./access { Engineer }
 import ./alerts { AlertChange }
 import ./checks { Checks, NeedsReason }
-import ./decision { Decision, adds_to_remaining, remaining }
+import ./decision { Decision, a_withdrawal_ignores_tolerances, adds_to_remaining, remaining }
 import ./field_book { Note }
 import ./history { DatedChange, History }
 import ./levels { Subject, level_due }
@@ -47,6 +47,21 @@ fn PreviewView.new(id: Str, state: State, site: Str, decision: Decision) -> Prev
     now = Standing(state, site)
     next = now.after(decision, state)
     alerts.shows_changes(result.alert_changes, History(state, now), now, History(state, next), next)
+  }
+
+  // The round to be accepted is still pending, so its checks use the site's present tolerances.
+  claim if succeeds and decision is :accept_round(choice) {
+    result.checks is some(shown)
+      and state.sites.row(site) is some(stored)
+      and state.rounds.row((site, choice.round)) is some(round)
+      and identical(
+        shown,
+        Checks(
+          round.book.loops,
+          stored.tolerances(),
+          Standing(state, site).references_at(round.book.surveyed_at),
+        ),
+      )
   }
 
   // No engineer is shown doubtful checks to approve without having given a reason.

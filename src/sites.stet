@@ -4,11 +4,15 @@ import json { Json }
 import server/http { Created, Reply, Request, Response, SignedIn }
 import server/verbs { Verbs }
 import ./access { Engineer }
+import ./checks { Checks }
+import ./field_book { FieldBook }
 import ./history { DatedFigure, History }
 import ./paging { Page, Wanted }
 import ./standing { Standing }
 import ./state { database, Site, SiteName, State }
 import ./units { Mm, Tolerance, Tolerances }
+
+part proofs/sites
 
 pub fn add_routes(edit router: http.Router<Text>) {
   router.write("POST /sites", create)
@@ -66,6 +70,22 @@ Amendment is Json { null_is_none = false }
 
 // Returns the site as it then is.
 fn amend(edit state: State, id: Str, wanted: Amendment) -> Site {
+  claim fails == ((old state).sites.row(id) is none or wanted == Amendment {})
+  claim if fails { identical(state, old state) }
+  claim every other: Text {
+    other == id or state.sites.row(other) == (old state).sites.row(other)
+  }
+
+  claim if succeeds and (old state).sites.row(id) is some(stored) {
+    was = SiteView(id, stored)
+    state.sites.row(id) == result
+      and SiteView(id, result) == SiteView {
+        ..was,
+        loop_tolerance_mm: wanted.loop_tolerance_mm else was.loop_tolerance_mm,
+        reference_tolerance_mm: wanted.reference_tolerance_mm else was.reference_tolerance_mm,
+      }
+  }
+
   if wanted.loop_tolerance_mm is none and wanted.reference_tolerance_mm is none {
     fail error.bad_request("Give loop_tolerance_mm, reference_tolerance_mm or both.")
   }

@@ -61,15 +61,18 @@ pub spec fn status_after(rulings: [Ruling], round: Str) -> Status {
   }
 }
 
-spec fn tolerances_after(rulings: [Ruling], round: Str, site: Site) -> Tolerances {
-  claim if status_after(rulings, round) is :pending { result == site.tolerances() }
-
-  last = rulings.last() else return site.tolerances()
+spec fn amended_when_decided(rulings: [Ruling], round: Str) -> Tolerances? {
+  last = try rulings.last()
   match last.decision {
-    :accept_round(choice) if choice.round == round => site.tolerances_when(last.amended)
-    :reject_round(choice) if choice.round == round => site.tolerances_when(last.amended)
-    else => tolerances_after(rulings[..rulings.size - 1], round, site)
+    :accept_round(choice) if choice.round == round => last.amended
+    :reject_round(choice) if choice.round == round => last.amended
+    else => amended_when_decided(rulings[..rulings.size - 1], round)
   }
+}
+
+spec fn tolerances_after(rulings: [Ruling], round: Str, site: Site) -> Tolerances {
+  if status_after(rulings, round) is :pending { return site.tolerances() }
+  site.tolerances_when(amended_when_decided(rulings, round))
 }
 
 spec fn service_after(rulings: [Ruling], name: Str) -> Service {
@@ -207,7 +210,7 @@ spec fn Standing.known_height(self, name: Str, surveyed_at: Moment) -> Mm? {
   reference.height
 }
 
-fn Standing.references_at(self, surveyed_at: Moment) -> Heights {
+pub fn Standing.references_at(self, surveyed_at: Moment) -> Heights {
   claim every name: Text { result.get(name) == @known_height(name, surveyed_at) }
 
   var heights = Heights()

@@ -1,6 +1,7 @@
 // Proves that no figure or level changes, except as an approved preview showed. `then` and `now`
-// are the store at two times, with any uploads, new points and other sites' decisions in between.
-// `State.rules` shows that each change leaves it valid, and extends what it had.
+// are the store at two times, with any uploads, new points, changes of tolerances and other sites'
+// decisions in between. `State.rules` shows that each change leaves it valid, and extends what it
+// had.
 part of approvals
 
 proof fn accepted_rounds_are_stored(state: State, site: Str) {
@@ -31,8 +32,18 @@ pub proof fn no_figure_changes_without_an_approval(then: State, now: State, site
     now,
     Standing(now, site),
     remaining(then.approved(site)),
+    remaining(now.approved(site)),
     point,
   )
+}
+
+// Whether the site's latest approval is one that `State.rules` allows of a preview made `then`.
+spec fn approves_preview(then: State, now: State, site: Str, decision: Decision) -> Bool {
+  now.approvals.row((site, now.revision(site))) is some(approval)
+    and approval.decision == decision
+    and then.sites.row(site) is some(stored)
+    and (decision is not :accept_round(_)
+      or stored.tolerances_when(approval.amended) == stored.tolerances())
 }
 
 // The preview was worked out `then`, and its decision is the site's one approval since.
@@ -45,7 +56,7 @@ pub proof fn an_approval_gives_the_previewed_figures(
 ) {
   require then.is_valid(), now.is_valid(), now.extends(then)
   require now.revision(site) == then.revision(site) + 1
-  require now.approvals.row((site, now.revision(site)))?.decision == decision
+  require approves_preview(then, now, site, decision)
   require Standing(then, site) returns a
     and a.after(decision, then) returns next
     and History(then, next) returns _
@@ -62,24 +73,25 @@ pub proof fn an_approval_gives_the_previewed_figures(
 
   state.decisions_follow_revisions(then, now, site)
   accepted_rounds_are_stored(then, site)
-  if decision is not :withdraw(_) {
+  stored = then.sites.row(site) else return
+  approval = now.approvals.row((site, now.revision(site))) else return
+  (proposed, made) = (Standing(then, site).ruling(decision), approval.ruling())
+  if decision is :withdraw(_) {
+    a_withdrawal_ignores_tolerances(then.approved(site), proposed, made)
+  } else {
     earlier = remaining(then.approved(site))
-    standing.adds_one_decision(
-      Standing(then, site),
-      previewed,
-      then,
-      earlier,
-      Standing(then, site).ruling(decision),
-    )
-    adds_to_remaining(then.approved(site), Standing(then, site).ruling(decision))
+    standing.adds_one_decision(Standing(then, site), previewed, then, earlier, proposed)
+    adds_to_remaining(then.approved(site), proposed)
+    adds_to_remaining(then.approved(site), made)
+    standing.only_acceptances_need_tolerances(earlier, proposed, made, stored)
   }
 
-  decisions = remaining(now.approved(site))
-  prove every kept in decisions {
+  (foreseen, actual) = (remaining(then.approved(site) + [proposed]), remaining(now.approved(site)))
+  prove every kept in foreseen {
     kept.decision is not :accept_round(choice) or then.rounds.row((site, choice.round)) is not none
   }
 
-  history.same_figures(then, previewed, now, Standing(now, site), decisions, point)
+  history.same_figures(then, previewed, now, Standing(now, site), foreseen, actual, point)
 }
 
 pub proof fn no_level_changes_without_an_approval(
@@ -115,7 +127,7 @@ pub proof fn an_approval_gives_the_previewed_levels(
 ) {
   require then.is_valid(), now.is_valid(), now.extends(then)
   require now.revision(site) == then.revision(site) + 1
-  require now.approvals.row((site, now.revision(site)))?.decision == decision
+  require approves_preview(then, now, site, decision)
   require Standing(then, site) returns a
     and a.after(decision, then) returns next
     and History(then, next) returns _

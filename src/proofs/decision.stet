@@ -5,3 +5,16 @@ pub proof fn adds_to_remaining(approved: [Ruling], added: Ruling) {
   require added.decision is not :withdraw(_)
   claim remaining(approved + [added]) == remaining(approved) + [added]
 }
+
+pub proof fn a_withdrawal_ignores_tolerances(approved: [Ruling], x: Ruling, y: Ruling) {
+  require x.decision is :withdraw(_), y.decision == x.decision
+  claim remaining(approved + [x]) == remaining(approved + [y])
+
+  prove every revision: Int {
+    is_withdrawn(approved + [x], revision) == is_withdrawn(approved + [y], revision)
+  }
+
+  prove every revision in 0..=approved.size + 1 {
+    remaining_through(approved + [x], revision) == remaining_through(approved + [y], revision)
+  }
+}

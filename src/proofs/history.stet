@@ -42,16 +42,17 @@ proof fn is_in_order(figures: Figures, markers: Markers, times: Map<Text, Moment
   prove every at in 1..ids.size { is_earlier(ids[at - 1], ids[at], times) }
 }
 
-// The same decisions give the same figures, whatever has been uploaded or added since.
+// The same decisions give the same figures, whatever has been uploaded, added or amended since.
 pub proof fn same_figures(
   then: State,
   a: Standing,
   now: State,
   b: Standing,
-  decisions: [Ruling],
+  rulings_then: [Ruling],
+  rulings_now: [Ruling],
   point: Str,
 ) {
-  require standing.are_alike(then, a, now, b, decisions)
+  require standing.are_alike(then, a, now, b, rulings_then, rulings_now)
   require every id: Text {
     a.status(id) is not :accepted or then.rounds.row((a.id, id)) is not none
   }
@@ -74,7 +75,7 @@ pub proof fn same_figures(
     }
   } by {
     if accepted_book(then, a, id) is some(book) {
-      standing.same_height(then, a, now, b, decisions, id, book, point)
+      standing.same_height(then, a, now, b, rulings_then, rulings_now, id, book, point)
     }
   }
 
