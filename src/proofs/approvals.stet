@@ -81,7 +81,6 @@ pub proof fn an_approval_gives_the_previewed_figures(
   } else {
     earlier = remaining(then.approved(site))
     standing.adds_one_decision(Standing(then, site), previewed, then, earlier, proposed)
-    adds_to_remaining(then.approved(site), proposed)
     adds_to_remaining(then.approved(site), made)
     standing.only_acceptances_need_tolerances(earlier, proposed, made, stored)
   }

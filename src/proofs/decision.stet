@@ -9,12 +9,4 @@ pub proof fn adds_to_remaining(approved: [Ruling], added: Ruling) {
 pub proof fn a_withdrawal_ignores_tolerances(approved: [Ruling], x: Ruling, y: Ruling) {
   require x.decision is :withdraw(_), y.decision == x.decision
   claim remaining(approved + [x]) == remaining(approved + [y])
-
-  prove every revision: Int {
-    is_withdrawn(approved + [x], revision) == is_withdrawn(approved + [y], revision)
-  }
-
-  prove every revision in 0..=approved.size + 1 {
-    remaining_through(approved + [x], revision) == remaining_through(approved + [y], revision)
-  }
 }

@@ -110,6 +110,7 @@ pub proof fn each_marker_follows_its_heights(state: State, standing: Standing, p
     prove every at in 1..series.size {
       follows_on(series[at - 1].figure.value, series[at].figure.value)
     } by {
+      // Settlement is only carried over where the marker changes.
       settlement.markers_differ_just_across_a_replacement(
         markers,
         series[at - 1].surveyed_at,
@@ -117,7 +118,7 @@ pub proof fn each_marker_follows_its_heights(state: State, standing: Standing, p
       )
     }
 
-    follows_throughout(series)
+    follows_throughout(series)  // What holds of neighbors holds of any two.
   }
 }
 

@@ -20,6 +20,8 @@ pub proof fn no_differential(from: [DatedFigure], to: [DatedFigure]) {
   claim differential_due(from, to) is not some(due) or due.hundredths == 0
 
   pairs = shared_rounds(from, to)
+
+  // No shared round adds to the differential.
   prove every at in 1..pairs.size {
     differential_over(pairs[..at + 1]) == differential_over(pairs[..at])
   }
