@@ -72,6 +72,7 @@ api $site/alerts | jq .level  # "green"
 | `POST /logout`, `PUT /me/password` | members | The latter takes `old_password` and `new_password` |
 | `POST /members`, `GET /members`, `DELETE /members/:member` | admins | Add a `surveyor`, `engineer` or `admin`, list them, or disable one |
 | `POST /sites`, `POST /sites/:site/points` | engineers | Add a site, or points to it |
+| `PATCH /sites/:site` | engineers | Takes `loop_tolerance_mm`, `reference_tolerance_mm` or both, and gives the site |
 | `GET /sites`, `/sites/:site`, `/sites/:site/points` | members | Read those |
 | `POST /sites/:site/rounds` | members | Upload a field book, with an optional `note`, and get its checks |
 | `GET /sites/:site/rounds`, `…/:round`, `…/:round/field-book` | members | The rounds, one round's checks, or its raw readings |
@@ -99,6 +100,11 @@ An acceptance, a retirement, a replacement or a set of triggers can be withdrawn
 again. A withdrawn acceptance leaves its round pending, and the latest triggers that remain count.
 Every other decision stays in force, and the old approval stays in the list. An unknown revision gets
 404, a withdrawn one 409 `already_withdrawn`, and any other kind of decision 409 `cannot_withdraw`.
+
+New tolerances apply at once to uploads and pending rounds. An accepted or rejected round keeps those
+that it was decided under, so no figure or level changes. An acceptance that was previewed under
+other tolerances gets 409 `stale_preview`. To put an accepted round under the new ones, as when a
+tolerance was mistyped, withdraw its acceptance and accept it again.
 
 A trigger is like `{"amber":10,"red":20}`, with 0 < amber < red ≤ 10,000. A span is like
 `{"from":"P","to":"Q","distance_m":6}`. It joins two different monitoring points, is 0.01 to 1,000 m
@@ -198,22 +204,25 @@ heights and replacements that are in force. Settlement starts at zero. It's carr
 across a replacement, and otherwise grows by exactly the drop in height. Rounds that tie are in the
 order of their ids, and that those follow the order of upload is only tested.
 
-**5. Raw readings.** Proved: no route alters or removes a field book, an approval, a site or a point,
-or saves a book that visits a point which its site lacks. Only tested: that the book that's saved is
-the one that was sent, and that it survives crashes and disk failures.
+**5. Raw readings.** Proved: no route alters or removes a field book, an approval or a point, or
+saves a book that visits a point which its site lacks. None removes a site, or alters more of it than
+its present tolerances. Only tested: that the book that's saved is the one that was sent, and that it
+survives crashes and disk failures.
 
 **6. Previews and approvals.** Proved:
 - A preview lists every figure that its decision changes, at every point, with the real values before
   and after, and no others.
 - Each approval is of a preview that was saved for the same member, the same decision and the site's
-  current revision, which is its count of approvals.
+  current revision, which is its count of approvals. It keeps the site's tolerances of that moment,
+  and an acceptance's preview was saved with the same ones.
 - No figure changes while the revision stays the same, and after the next approval the figures are
-  those that its decision's preview worked out. Both hold whatever was uploaded or added meanwhile.
-  They rest on the rule that only an uploaded round is accepted, which is checked on every write.
+  those that its decision's preview worked out. Both hold whatever was uploaded or added meanwhile,
+  and however the tolerances changed. They rest on the rule that only an uploaded round is accepted,
+  which is checked on every write.
 
 Also checked on every write: only an engineer previews or approves. Only tested: that a preview is
-saved with the decision and the revision that it was worked out from, including in a race. Only the
-tests' models stop a release from changing the calculation.
+saved with the decision, the revision and the tolerances that it was worked out from, including in a
+race. Only the tests' models stop a release from changing the calculation.
 
 **7. Reasons.** Proved: a pending round that gives heights is refused a preview of its acceptance just
 if it has a flagged reference or a loop conflict, and the reason is missing or blank. A preview shows
@@ -240,7 +249,8 @@ the `differential_mm` that's shown beside a tilt.
 - A preview lists every measure whose level its decision changes, with the real values and levels
   before and after, and no others.
 - No level changes while the revision stays the same, and after the next approval the levels are
-  those that its decision's preview worked out. Both hold whatever was uploaded or added meanwhile.
+  those that its decision's preview worked out. Both hold whatever was uploaded or added meanwhile,
+  and however the tolerances changed.
 
 What's checked on every write or only tested under 6 is so here too. The order of `alert_changes` is
 only tested.
@@ -249,7 +259,18 @@ only tested.
 same markers, their span has no value or a tilt of zero. That holds whichever rounds miss either
 point, and whenever its markers were replaced.
 
+**12. Tolerances.** Proved: a pending round is checked against the tolerances that its site shows,
+including in a preview of its acceptance. A decided round is checked against those of the approval
+that's in force for it.
+
+**13. Changing them.** Proved: the edit sets the tolerances that it's given, and keeps the other one,
+the name and every other site. It fails just if it's given neither or the site is unknown, and then
+alters nothing. The bounds are checked as a body is read, before that edit. Checked on every write:
+only an engineer alters a site. Only tested: the refusals' statuses and fields, and that a crash or a
+disk failure changes both tolerances or neither.
+
 **The rest is only tested,** such as that each route sends what was calculated, the other
 permissions, the limits, and freedom from overflow. The tests compare the service with four plain
 models: one point's true heights, a round's checks on random books with errors and failed, joined and
-conflicting loops, whole sites through the server, with every kind of decision, and their alerts.
+conflicting loops, whole sites through the server, with every kind of decision and changes of
+tolerances, and their alerts.
