@@ -163,8 +163,9 @@ about 5 seconds and a preview up to 8.
 
 ## What's proved, and what's tested
 
-The numbers are those of the rules in NOTES.md. A proof covers every calculation that finishes, and
-takes the store's word for what its tables do.
+The headings are numbered like the rules in NOTES.md. The proofs suppose that each calculation
+finishes, and that the store works as it should. Their heights are the calculated ones, which are
+only as good as the readings and the references.
 
 **1. Failed loops.** Proved: a loop is said to close exactly when it's within tolerance. A round's
 heights and verdicts are what they'd be if the failed loops weren't in the book, and a point has a
@@ -173,16 +174,17 @@ height only if a closed loop visits it.
 **2. Corrections and heights.** Proved:
 - A loop's corrections cancel its error exactly, in whole hundredths of a millimeter, and each is
   less than 0.01 mm from its share by distance.
-- A loop's levels are its raw rises plus the very corrections that the report shows. So are the rises
-  between its points' heights, if it's the only closed loop or no loops were found to differ at all.
+- Along a closed loop, heights differ by the raw rises plus the corrections that the report shows.
+  That's unless the book's loops were found to differ, by even 0.01 mm, and so were averaged.
 - A group of joined loops is placed so that its references have their known heights on average, to
   the nearest hundredth. A group with no reference gives no heights.
 - The heights in a round's report are the ones that go into the history.
 - If two closed loops differ about any rise by more than the reference tolerance, `loop_conflicts`
   has a rise that both measured, with a difference at least that large.
 
-Only tested: which loops make up a group, averaging those that differ, finding a ring of three or
-more that doesn't close, and that `loop_conflicts` lists nothing more than NOTES.md says.
+Only tested: the `allowed_mm` that's shown, which loops make up a group, averaging those that
+differ, and that `loop_conflicts` lists nothing more than NOTES.md says. So is finding a ring of
+three or more loops that doesn't close, and averaging other loops can hide such a ring.
 
 **3. References.** Proved:
 - A reference gets a verdict just if a closed loop visits it, and it wasn't retired by the round's
@@ -195,45 +197,47 @@ more that doesn't close, and that `loop_conflicts` lists nothing more than NOTES
 - If more than half of a group's references agree with one another, none of those is called `moved`.
   If each of the rest disagrees with all of them, and the group has no conflict, each of the rest is.
 
-Only tested: the `reference_pairs` that a report lists, and as above, the groups and the averaging
-that the verdicts rest on.
+Only tested: the `reference_pairs` that a report lists. The verdicts also rest on the groups, the
+averaging and the rings under 2.
 
 **4. The history.** Proved: a monitoring point has a figure for each accepted round of its site that
 gives it a height, and for no other. They're in order of time, and use the retirements, corrected
 heights and replacements that are in force. Settlement starts at zero. It's carried over unchanged
-across a replacement, and otherwise grows by exactly the drop in height. Rounds that tie are in the
-order of their ids, and that those follow the order of upload is only tested.
+across a replacement, and otherwise grows by exactly the drop in height. Only tested: that rounds
+with the same time are in the order of upload.
 
 **5. Raw readings.** Proved: no route alters or removes a field book, an approval or a point, or
-saves a book that visits a point which its site lacks. None removes a site, or alters more of it than
-its present tolerances. Only tested: that the book that's saved is the one that was sent, and that it
-survives crashes and disk failures.
+saves a book that visits a point which its site lacks. None removes a site, or alters it apart from
+changing its tolerances. Only tested: that the book that's saved is the one that was sent, and that
+it survives crashes and disk failures.
 
 **6. Previews and approvals.** Proved:
 - A preview lists every figure that its decision changes, at every point, with the real values before
   and after, and no others.
 - Each approval is of a preview that was saved for the same member, the same decision and the site's
-  current revision, which is its count of approvals. It keeps the site's tolerances of that moment,
-  and an acceptance's preview was saved with the same ones.
-- No figure changes while the revision stays the same, and after the next approval the figures are
-  those that its decision's preview worked out. Both hold whatever was uploaded or added meanwhile,
-  and however the tolerances changed. They rest on the rule that only an uploaded round is accepted,
-  which is checked on every write.
+  current revision, which is its count of approvals. It keeps the site's tolerances of that moment.
+- No figure changes between approvals, whatever is uploaded or added, and however the tolerances
+  change.
+- After an approval, the figures are those that its preview showed. For an acceptance, that supposes
+  that the site has the tolerances that the preview used.
 
-Also checked on every write: only an engineer previews or approves. Only tested: that a preview is
-saved with the decision, the revision and the tolerances that it was worked out from, including in a
-race. Only the tests' models stop a release from changing the calculation.
+Checked on every write: only an engineer previews or approves, and only an uploaded round is
+accepted.
 
-**7. Reasons.** Proved: a pending round that gives heights is refused a preview of its acceptance just
-if it has a flagged reference or a loop conflict, and the reason is missing or blank. A preview shows
-the reason that it was given, and an approval has its saved preview's. Only tested: the refusal's code
-and message, and which refusal comes first.
+Only tested: that an acceptance is refused if it was previewed under other tolerances, and that a
+preview is saved with the decision, the revision and the tolerances that it was worked out from, even
+in a race. Only tests stop a new release from changing the calculation, and so the approved figures.
 
-**8. Withdrawals.** Proved: a site's rounds, references, markers and triggers, and so its figures, are
-what its approvals give with the withdrawn ones left out. No other decision is lost. A withdrawal can
-be previewed just if it names an acceptance, a retirement, a replacement or a set of triggers that
-hasn't been withdrawn. All that's under 5, 6 and 10 holds for withdrawals too. Only tested: the
-refusals' codes, and that what was withdrawn can be decided again.
+**7. Reasons.** Proved: a pending round that gives heights is refused a preview of its acceptance
+just if it has a flagged reference or a loop conflict, and the reason is missing or blank. A preview
+shows the reason that it was given, and an approval has its saved preview's. Only tested: the
+refusal's code and message, and which refusal comes first.
+
+**8. Withdrawals.** Proved: a site's rounds, references, markers and triggers, and so its figures,
+are what its approvals give with the withdrawn ones left out. No other decision is lost. A
+withdrawal can be previewed just if it names an acceptance, a retirement, a replacement or a set of
+triggers that hasn't been withdrawn. All that's under 5, 6 and 10 holds for withdrawals too. Only
+tested: the refusals' codes, and that what was withdrawn can be decided again.
 
 **9. Measures and levels.** Proved:
 - Each measure that has a value is listed, with the value, round and level that the rules above give
@@ -242,35 +246,36 @@ refusals' codes, and that what was withdrawn can be decided again.
 - Triggers can be previewed just if each span joins two different monitoring points of the site, and
   is given once. The bounds on their numbers are checked as they're read.
 
-Only tested: the order of the list, that measures with no value are in it, `stale`, `doubtful`, and
-the `differential_mm` that's shown beside a tilt.
+Only tested: that a tilt's `from` and `to` are shown the right way round, so that its sign says
+which end sank more. So are its `differential_mm`, the order of the list, that measures with no
+value are in it, `stale` and `doubtful`.
 
 **10. Changes of level.** Proved:
 - A preview lists every measure whose level its decision changes, with the real values and levels
   before and after, and no others.
-- No level changes while the revision stays the same, and after the next approval the levels are
-  those that its decision's preview worked out. Both hold whatever was uploaded or added meanwhile,
-  and however the tolerances changed.
+- No level changes between approvals, and after one the levels are those that its preview showed.
 
-What's checked on every write or only tested under 6 is so here too. The order of `alert_changes` is
-only tested.
+The conditions and gaps under 6 and 9 apply here too. The order of `alert_changes` is only tested.
 
-**11. Tilt.** Proved: if two points' heights drop alike between every two rounds that read both on the
-same markers, their span has no value or a tilt of zero. That holds whichever rounds miss either
-point, and whenever its markers were replaced.
+**11. Tilt.** Proved: if two points' heights drop alike between every two rounds that read both on
+the same markers, their span has no value or a tilt of zero. That holds whichever rounds miss either
+point, and whenever its markers were replaced. But two points that really sink together can get
+heights that don't, if their loops aren't joined and a reference moves.
 
 **12. Tolerances.** Proved: a pending round is checked against the tolerances that its site shows,
-including in a preview of its acceptance. A decided round is checked against those of the approval
-that's in force for it.
+including in a preview of its acceptance. An accepted or rejected round is checked against those that
+the site had when that decision was approved.
 
-**13. Changing them.** Proved: the edit sets the tolerances that it's given, and keeps the other one,
-the name and every other site. It fails just if it's given neither or the site is unknown, and then
-alters nothing. The bounds are checked as a body is read, before that edit. Checked on every write:
-only an engineer alters a site. Only tested: the refusals' statuses and fields, and that a crash or a
-disk failure changes both tolerances or neither.
+**13. Changing them.** Proved: a change sets the tolerances that were sent, and leaves the rest of
+that site and every other as it was. One that has neither tolerance or names an unknown site is
+refused, and alters nothing. The bounds are checked as the body is read, before anything is altered.
+Checked on every write: only an engineer alters a site. Only tested: the refusals' statuses and
+fields, and that a crash or a disk failure changes both tolerances or neither.
 
 **The rest is only tested,** such as that each route sends what was calculated, the other
 permissions, the limits, and freedom from overflow. The tests compare the service with four plain
-models: one point's true heights, a round's checks on random books with errors and failed, joined and
-conflicting loops, whole sites through the server, with every kind of decision and changes of
-tolerances, and their alerts.
+models:
+- One point's true heights.
+- A round's checks, on random books with errors and with failed, joined and conflicting loops.
+- Whole sites, through the server, with every kind of decision and changes of tolerances.
+- Those sites' alerts.
