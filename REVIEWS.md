@@ -68,3 +68,50 @@ each only tested.
   The store's rule and the route share that function, and it has no claim.
 - `Finding.across` swapped a tilt's `from` and `to`, so that its sign named the wrong end.
 - `LoopCheck.new` showed the site's tolerance as `allowed_mm`, whatever the loop's length.
+
+## 2027-01-08, at f560dca
+
+**No bug found.** This looked where the review above didn't, on the built server:
+- Random sites made by four earlier releases, upgraded one release at a time and in one jump. No
+  figure, level, approval or book changed, and previews from before an upgrade gave the figures that
+  they had shown. The previous release refused data that had new tolerances, and left it intact.
+- 300 sites built from known heights, with joined and failed loops, a reference that sank, and
+  rounds accepted out of order. Every verdict, height, settlement, rate and tilt was right.
+- The most extreme readings and heights, across 30 new markers. Nothing overflowed.
+- Numbers with exponents or extra zeros, repeated and misspelled fields, broken Unicode, leap
+  seconds, and years before 1. Each was read rightly or got 400.
+- Uploads past a limit on file size or on memory, which got 507, and a data folder replaced while in
+  use, which got 503. No acknowledged upload was lost to those limits or to SIGTERM while busy, and
+  a copy made during uploads opened with all the earlier ones.
+- A site with 5,500 approvals, read in pages. The largest book sent again under its
+  `Idempotency-Key` after `kill -9`, which was saved once.
+- 1,000 accepted rounds of 450 points within one week, the worst case for finding a rate. A preview
+  of 94 MB took about 1 s, even with `STET_MEMORY=512M`. Eight at once held up no other caller.
+- Sessions after a logout or a new password, and an `ADMIN_NAME` that's already a surveyor's.
+
+### For the owner to decide
+These follow README.md and NOTES.md too. They go on from the list above, with the same site, triggers
+and day 0. The first two matter most.
+
+9. **A survey that's split between two books gives no tilt.** On day 0, upload (A 1000, P 500,
+   B 1200, C 900) and (A 1000, Q 600, B 1200, C 900) as two rounds with the same `surveyed_at`, as
+   two crews might. Do the same on day 180, with P 504 and Q 591. That's a red tilt of 2.17, but the
+   tilt is null, neither stale nor doubtful, and the site is green. Should rounds of the same time
+   count as one, or the site's level say that a span has never been measured?
+10. **A sudden drop after a long gap gives a green rate.** Day 180 is the same as day 0, and day 183
+    has P 491 and Q 591. That's 9 mm in three days, but it's spread over 183, so both rates are 1.48
+    and the site is green. Should a drop that alone exceeds the rate's trigger raise the level?
+11. **A change of route can raise a rate's level, or hide it.** Day 0 is (A 1000, P 500, Q 600,
+    B 1201), and day 7 is (A 1000, P 500, Q 600, C 899). Every reference is `stable` and neither
+    point moved against A, but both rates are -4.29, amber. With P 499 and Q 599 on day 7, an amber
+    rate shows as 0.00, green. Should a measure say that its rounds rest on different references?
+12. **The alerts don't show that they're out of date.** Accept day 0 and an unchanged day 30, and
+    upload day 60 with P 475 and Q 575, but leave it pending. Years later the site is still green,
+    and no measure is stale. Should the alerts count pending rounds, or go stale by the clock?
+13. **An admin who has been shut out can keep a way in.** The admin adds an engineer and keeps the
+    password. After a new admin disables them, that account can still clear a site's triggers.
+    `GET /members` doesn't say who added a member, or whether they changed their first password.
+    Should it?
+14. **Daily surveys fill a site in under three years.** With 1,000 rounds accepted, the next upload
+    gets 409 `site_full`. The only ways on are to withdraw and reject old rounds, or to set up a new
+    site, whose settlement starts again at zero. Is that enough for a job that runs for years?
