@@ -798,10 +798,7 @@ test "a reference that moved makes its round's measures doubtful, until it's ret
     site = Watch()
     site.accept(0, 500, 600)
     site.decide(accept(site.upload(30, 497, 597, b: 1191), "B is being watched"))
-    expect site.measures()
-      == ["settlement P", "settlement Q", "rate P", "rate Q", "tilt P-Q 0.00"].map(
-        measure => "{measure} 0.00 green day 30 doubtful"
-      )
+    expect site.measures() == all_zero("day 30 doubtful")
     expect site.changes(retire("B")) == [
       "rate P 0.00 green day 30 doubtful > rate P 3.00 amber day 30",
       "rate Q 0.00 green day 30 doubtful > rate Q 3.00 amber day 30",
@@ -809,6 +806,53 @@ test "a reference that moved makes its round's measures doubtful, until it's ret
 
     site.decide(retire("B"))
     expect site.level() == "amber" and not site.measures().any(it => it.contains("doubtful"))
+  })
+}
+
+// All five measures of a site on which nothing seems to have moved.
+fn all_zero(ending: Str) -> List<Text> {
+  ["settlement P", "settlement Q", "rate P", "rate Q", "tilt P-Q 0.00"].map(
+    measure => "{measure} 0.00 green {ending}"
+  )
+}
+
+test "a flagged reference that's then read alone needs no reason, but its measures are doubtful" {
+  with_server(() => {
+    site = Watch()
+    site.accept(0, 500, 600)
+    site.decide(accept(site.upload(30, 470, 570, b: 1170), "B sank"))
+    round = site.upload_loops(60, [around([("P", 470), ("Q", 570), ("B", 1170)])])
+    expect site.changes(accept(round)) == [
+      "settlement P 20.00 red day 30 doubtful > settlement P 0.00 green day 60 doubtful",
+      "settlement Q 20.00 red day 30 doubtful > settlement Q 0.00 green day 60 doubtful",
+    ]
+
+    site.decide(accept(round))
+    expect site.measures() == [
+      "rate P -20.00 red day 60 doubtful",
+      "rate Q -20.00 red day 60 doubtful",
+      "settlement P 0.00 green day 60 doubtful",
+      "settlement Q 0.00 green day 60 doubtful",
+      "tilt P-Q 0.00 0.00 green day 60 doubtful",
+    ]
+  })
+}
+
+test "a round on a single reference is in doubt, and so is one whose loops each have their own" {
+  with_server(() => {
+    site = Watch()
+    site.accept(0, 500, 600)
+    site.decide(accept(site.upload_loops(30, [around([("P", 475), ("Q", 575), ("B", 1175)])])))
+    expect site.measures() == all_zero("day 30 doubtful")
+
+    split = site.another()
+    for (on_day, b) in [(0, Mm(1200)), (30, 1188)] {
+      loops = [around([("A", 1000), ("P", 500)]), around([("B", b), ("Q", 600)])]
+      split.decide(accept(split.upload_loops(on_day, loops)))
+    }
+
+    expect split.measures().has("tilt P-Q -12.00 -2.00 red day 30 doubtful")
+    expect split.doubtful().size == 5
   })
 }
 

@@ -2,6 +2,7 @@
 import json { Json }
 import server/scenarios { Reply, TestClient }
 import ./books { around }
+import ./field_book { Loop }
 import ./firm { accept, book, decide, hire, preview, set_up_site, usual_triggers }
 import ./units { Mm }
 
@@ -11,11 +12,20 @@ pub fn day(number: Int) -> Text { "{Moment.from_seconds(1_767_258_000) + 24h * n
 pub data Watch { eve: TestClient, path: Text }
 
 // A new site, with the usual triggers as its revision 1.
-pub fn Watch.new() -> Watch {
-  eve = hire("eve", "engineer")
+pub fn Watch.new() -> Watch { Watch.set_up(hire("eve", "engineer")) }
+
+fn Watch.set_up(eve: TestClient) -> Watch {
   site = set_up_site(eve)
   decide(eve, site, usual_triggers)
   Watch { eve, path: site }
+}
+
+// Another such site, of the same engineer.
+pub fn Watch.another(self) -> Watch { Watch.set_up(@eve) }
+
+// Returns the round's id.
+pub fn Watch.upload_loops(self, on_day: Int, loops: List<Loop>) -> Text {
+  @eve.post("{@path}/rounds", book(day(on_day), loops)).text_at("id")
 }
 
 // One loop through A, the points that have heights, B and C. Returns the round's id.
@@ -24,7 +34,7 @@ pub fn Watch.upload(self, on_day: Int, p: Mm?, q: Mm? = none, b: Mm = 1200) -> T
   if p is some(height) { stops.push(("P", height)) }
   if q is some(height) { stops.push(("Q", height)) }
   stops.extend([("B", b), ("C", Mm(900))])
-  @eve.post("{@path}/rounds", book(day(on_day), [around(stops)])).text_at("id")
+  @upload_loops(on_day, [around(stops)])
 }
 
 pub fn Watch.decide(self, decision: Str) { decide(@eve, @path, decision) }
@@ -68,6 +78,8 @@ fn Measure.in_words(self) -> Text {
 pub fn Watch.measures(self) -> List<Text> {
   json.decode<List<Measure>>(@alerts().json_at("measures")).map(it => it.in_words())
 }
+
+pub fn Watch.doubtful(self) -> List<Text> { @measures().filter(it => it.ends_with("doubtful")) }
 
 pub data AlertChange is Json { before: Measure?, after: Measure? }
 
