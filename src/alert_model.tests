@@ -67,7 +67,7 @@ fn judged(take measure: Measure, trigger: Trigger?, site: SiteModel) -> Measure 
   for upload in site.uploads {
     if site.status(upload.id) != "accepted" { continue }
     if upload.book.surveyed_at.seconds() >= at.seconds() + 7 * day { measure.stale = true }
-    if measure.round == upload.id { measure.doubtful = not site.is_routine(upload) }
+    if measure.round == upload.id { measure.doubtful = site.is_in_doubt(upload) }
   }
 
   measure

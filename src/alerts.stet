@@ -14,11 +14,25 @@ pub fn add_routes(edit router: http.Router<Text>) {
   router.with(history.route_limits, group => group.read("GET /sites/:site/alerts", show))
 }
 
+spec fn is_in_doubt(round: Str, state: State, standing: Standing) -> Bool {
+  state.rounds.row((standing.id, round)) is some(stored)
+    and standing.check(round, stored.book).is_in_doubt()
+}
+
+spec fn rests_on_doubt(found: Finding?, state: State, standing: Standing) -> Bool {
+  found?.latest is some(latest) and is_in_doubt(latest.round, state, standing)
+}
+
 // What decides whether some findings are stale or doubtful.
 data Caveats { last_surveyed: Moment?, doubtful_rounds: Set<Text> }
 
 // Checking a round is slow, so only those that these findings come from are checked, once each.
 fn Caveats.new(state: State, standing: Standing, history: History, found: [Finding]) -> Caveats {
+  claim every finding in found {
+    finding.latest is not some(latest)
+      or result.doubtful_rounds.has(latest.round) == is_in_doubt(latest.round, state, standing)
+  }
+
   var rounds = Set.of(found.filter_map(finding => Text((try finding.latest).round)))
   rounds.retain(id => {
     round = state.rounds.get((standing.id, id)) else panic("a figure comes from a stored round")
@@ -64,10 +78,19 @@ spec fn shows(shown: Measure?, found: Finding?) -> Bool {
     and measure.level == finding.level
 }
 
-// Whether it's the measure with that key, at the value and the level that it should have.
-spec fn is_right(shown: Measure?, key: Subject, history: History, standing: Standing) -> Bool {
+// Whether it's the measure with that key, with the value, the level and the doubt that it should
+// have.
+spec fn is_right(
+  shown: Measure?,
+  key: Subject,
+  state: State,
+  history: History,
+  standing: Standing,
+) -> Bool {
   any found: Finding? {
-    shows(shown, found) and levels.is_right(found, key, history, standing.triggers)
+    shows(shown, found)
+      and levels.is_right(found, key, history, standing.triggers)
+      and (shown?.doubtful else false) == rests_on_doubt(found, state, standing)
   }
 }
 
@@ -98,6 +121,7 @@ pub AlertChange is Json { writes_null = true }
 // Whether `listed` has each measure whose level differs, as it is on both sides, and no other.
 pub spec fn shows_changes(
   listed: [AlertChange],
+  state: State,
   history_now: History,
   now: Standing,
   history_next: History,
@@ -106,16 +130,16 @@ pub spec fn shows_changes(
   is_complete = every key: Subject {
     if level_due(history_now, now.triggers, key) != level_due(history_next, next.triggers, key) {
       any change in listed {
-        is_right(change.before, key, history_now, now)
-          and is_right(change.after, key, history_next, next)
+        is_right(change.before, key, state, history_now, now)
+          and is_right(change.after, key, state, history_next, next)
       }
     }
   }
 
   is_complete and every change in listed {
     change.before?.level != change.after?.level and any key: Subject {
-      is_right(change.before, key, history_now, now)
-        and is_right(change.after, key, history_next, next)
+      is_right(change.before, key, state, history_now, now)
+        and is_right(change.after, key, state, history_next, next)
     }
   }
 }
@@ -128,7 +152,7 @@ pub fn changes(
   next: Standing,
   history_next: History,
 ) -> List<AlertChange> {
-  claim shows_changes(result, history_now, now, history_next, next)
+  claim shows_changes(result, state, history_now, now, history_next, next)
 
   changed = levels.changes(
     levels.findings(history_now, now.triggers),
@@ -156,7 +180,7 @@ fn AlertsView.new(state: State, site: Str) -> AlertsView {
     every key: Subject {
       levels.covers(result.level, level_due(past, now.triggers, key))
         and (levels.value_due(past, now.triggers, key) is none
-          or any measure in result.measures { is_right(measure, key, past, now) })
+          or any measure in result.measures { is_right(measure, key, state, past, now) })
     }
   }
 
@@ -165,7 +189,7 @@ fn AlertsView.new(state: State, site: Str) -> AlertsView {
     now = Standing(state, site)
     (result.level is none or any measure in result.measures { measure.level == result.level })
       and every measure in result.measures {
-        any key: Subject { is_right(measure, key, History(state, now), now) }
+        any key: Subject { is_right(measure, key, state, History(state, now), now) }
       }
   }
 

@@ -46,7 +46,14 @@ fn PreviewView.new(id: Str, state: State, site: Str, decision: Decision) -> Prev
   claim if succeeds {
     now = Standing(state, site)
     next = now.after(decision, state)
-    alerts.shows_changes(result.alert_changes, History(state, now), now, History(state, next), next)
+    alerts.shows_changes(
+      result.alert_changes,
+      state,
+      History(state, now),
+      now,
+      History(state, next),
+      next,
+    )
   }
 
   // The round to be accepted is still pending, so its checks use the site's present tolerances.
@@ -64,8 +71,8 @@ fn PreviewView.new(id: Str, state: State, site: Str, decision: Decision) -> Prev
       )
   }
 
-  // No engineer is shown doubtful checks to approve without having given a reason.
-  claim if succeeds and result.checks is some(shown) and shown.is_doubtful() {
+  // No engineer is shown flagged checks to approve without having given a reason.
+  claim if succeeds and result.checks is some(shown) and shown.needs_reason() {
     decision is :accept_round(choice) and choice.reason is some(reason) and not reason.is_blank()
   }
 

@@ -110,13 +110,19 @@ pub fn Checks.new(loops: [Loop], tolerances: Tolerances, references: Heights) ->
   }
 }
 
+// Whether the round's heights can't be vouched for. Only a comparison can clear a reference.
+pub spec fn Checks.is_in_doubt(self) -> Bool {
+  @loop_conflicts.size > 0
+    or any _, verdict in @references { verdict is :moved | :suspect | :unchecked }
+}
+
 // Whether an engineer has to give a reason for accepting the round.
-pub spec fn Checks.is_doubtful(self) -> Bool {
+pub spec fn Checks.needs_reason(self) -> Bool {
   @loop_conflicts.size > 0 or any _, verdict in @references { verdict is :moved | :suspect }
 }
 
 pub fn Checks.has_flags(self) -> Bool {
-  claim result == @is_doubtful()
+  claim result == @needs_reason()
 
   not @loop_conflicts.is_empty() or @references.any((_, verdict) => verdict is :moved | :suspect)
 }
@@ -124,8 +130,8 @@ pub fn Checks.has_flags(self) -> Bool {
 // It isn't an error.Error, whose message is logged and so can't have names that members chose.
 pub data NeedsReason { message: Text }
 
-pub fn Checks.refuse_if_doubtful(self) {
-  claim fails == @is_doubtful()
+pub fn Checks.demand_reason(self) {
+  claim fails == @needs_reason()
 
   flagged = @references.entry_list().filter(entry => entry.value is :moved | :suspect)
   if flagged.is_empty() and @loop_conflicts.is_empty() { return }

@@ -69,10 +69,14 @@ pub fn SiteModel.report(self, upload: Upload) -> Report {
   Report(upload.book.loops, known, upload.decided_under else panic("the round was decided"))
 }
 
-pub fn SiteModel.is_routine(self, upload: Upload) -> Bool {
+fn SiteModel.is_routine(self, upload: Upload) -> Bool {
   report = @report(upload)
   report.loop_conflicts.is_empty()
     and report.references.all((_, verdict) => verdict == "stable" or verdict == "unchecked")
+}
+
+pub fn SiteModel.is_in_doubt(self, upload: Upload) -> Bool {
+  not @is_routine(upload) or @report(upload).references.values().has("unchecked")
 }
 
 // The code of the error that a preview of this should get.

@@ -289,7 +289,7 @@ pub fn Standing.after(self, decision: Decision, state: State) -> Standing {
     :accept_round(choice) => @status(choice.round) is :pending
       and state.rounds.row((@id, choice.round)) is some(round)
       and not @heights(choice.round, round.book).is_empty()
-      and (not @check(choice.round, round.book).is_doubtful()
+      and (not @check(choice.round, round.book).needs_reason()
         or (choice.reason is some(reason) and not reason.is_blank()))
     :reject_round(choice) =>
       @status(choice.round) is :pending and state.rounds.row((@id, choice.round)) is not none
@@ -353,7 +353,7 @@ fn Standing.check_acceptance(self, acceptance: Acceptance, state: State) {
     fail error.conflict("No loop that closes is tied to a reference.", code: "no_heights")
   }
 
-  if acceptance.reason is not some(reason) or reason.is_blank() { checks.refuse_if_doubtful() }
+  if acceptance.reason is not some(reason) or reason.is_blank() { checks.demand_reason() }
 }
 
 fn Standing.reference(self, name: Str) -> Reference {
