@@ -94,7 +94,7 @@ api $site/alerts | jq .level  # "green"
 
 Accepting a round takes a `reason` that isn't blank if its checks have a `moved` or `suspect`
 reference, or any loop conflict. Without one the preview gets 409 `needs_reason`, whose message says
-what's in doubt. A reason is shown wherever its decision is, and like a note has at most 2,000 bytes.
+what's flagged. A reason is shown wherever its decision is, and like a note has at most 2,000 bytes.
 
 An acceptance, a retirement, a replacement or a set of triggers can be withdrawn, and then decided
 again. A withdrawn acceptance leaves its round pending, and the latest triggers that remain count.
@@ -116,7 +116,10 @@ The site's `level` is the worst of theirs. A measure has:
 - `kind`, and either `point`, or `from`, `to` and `differential_mm`.
 - `value`, `level`, `round` and `surveyed_at`, which like the differential are null without a value.
 - `stale`, if the site has an accepted round that was surveyed at least 7 days after the measure's.
-- `doubtful`, if its round's checks now have a `moved` or `suspect` reference, or a loop conflict.
+- `doubtful`, if its round is in doubt.
+
+A round is *in doubt* if its checks now have a `moved`, `suspect` or `unchecked` reference, or a loop
+conflict. So every round on a single reference is in doubt, though it needs no reason.
 
 A preview's `alert_changes` has each measure whose level would change, worst new level first, as it
 is `before` and `after`. A span that's missing on one side is null there.

@@ -29,17 +29,20 @@ data Caveats { last_surveyed: Moment?, doubtful_rounds: Set<Text> }
 // Checking a round is slow, so only those that these findings come from are checked, once each.
 fn Caveats.new(state: State, standing: Standing, history: History, found: [Finding]) -> Caveats {
   claim every finding in found {
-    finding.latest is not some(latest)
-      or result.doubtful_rounds.has(latest.round) == is_in_doubt(latest.round, state, standing)
+    result.doubts(finding) == rests_on_doubt(finding, state, standing)
   }
 
   var rounds = Set.of(found.filter_map(finding => Text((try finding.latest).round)))
   rounds.retain(id => {
     round = state.rounds.get((standing.id, id)) else panic("a figure comes from a stored round")
-    standing.check(id, round.book).has_flags()
+    not standing.check(id, round.book).is_sound()
   })
 
   Caveats { last_surveyed: history.last_surveyed(), doubtful_rounds: rounds }
+}
+
+fn Caveats.doubts(self, finding: Finding) -> Bool {
+  finding.latest is some(latest) and @doubtful_rounds.has(latest.round)
 }
 
 // It has either `point`, or the three fields after that. The others are left out, and aren't null.
@@ -95,7 +98,7 @@ spec fn is_right(
 }
 
 fn Measure.new(finding: Finding, caveats: Caveats) -> Measure {
-  claim shows(result, finding)
+  claim shows(result, finding) and result.doubtful == caveats.doubts(finding)
 
   shown = Measure {
     kind: finding.subject.kind(),
@@ -106,7 +109,7 @@ fn Measure.new(finding: Finding, caveats: Caveats) -> Measure {
     stale: finding.latest is some(latest)
       and caveats.last_surveyed is some(last)
       and last - latest.surveyed_at >= measures.week,
-    doubtful: finding.latest is some(latest) and caveats.doubtful_rounds.has(latest.round),
+    doubtful: caveats.doubts(finding),
   }
 
   match finding.subject {
@@ -161,6 +164,16 @@ pub fn changes(
 
   caveats_now = Caveats(state, now, history_now, changed.filter_map(change => change.before))
   caveats_next = Caveats(state, next, history_next, changed.filter_map(change => change.after))
+  prove every change in changed {
+    change.before is not some(finding)
+      or caveats_now.doubts(finding) == rests_on_doubt(finding, state, now)
+  }
+
+  prove every change in changed {
+    change.after is not some(finding)
+      or caveats_next.doubts(finding) == rests_on_doubt(finding, state, next)
+  }
+
   changed.map(change => AlertChange {
     before: change.before.map(finding => Measure(finding, caveats_now)),
     after: change.after.map(finding => Measure(finding, caveats_next)),

@@ -116,15 +116,15 @@ pub spec fn Checks.is_in_doubt(self) -> Bool {
     or any _, verdict in @references { verdict is :moved | :suspect | :unchecked }
 }
 
+pub fn Checks.is_sound(self) -> Bool {
+  claim result == not @is_in_doubt()
+
+  @loop_conflicts.is_empty() and @references.all((_, verdict) => verdict is :stable)
+}
+
 // Whether an engineer has to give a reason for accepting the round.
 pub spec fn Checks.needs_reason(self) -> Bool {
   @loop_conflicts.size > 0 or any _, verdict in @references { verdict is :moved | :suspect }
-}
-
-pub fn Checks.has_flags(self) -> Bool {
-  claim result == @needs_reason()
-
-  not @loop_conflicts.is_empty() or @references.any((_, verdict) => verdict is :moved | :suspect)
 }
 
 // It isn't an error.Error, whose message is logged and so can't have names that members chose.
