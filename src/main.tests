@@ -856,6 +856,78 @@ test "a round on a single reference is in doubt, and so is one whose loops each 
   })
 }
 
+test "a baseline that's in doubt makes the measures from it doubtful, until that's cleared" {
+  with_server(() => {
+    site = Watch()
+    site.decide(accept(site.upload(0, 500, 600, b: 1209), "B is being watched"))
+    site.accept(30, 497, 597)
+    expect site.measures() == all_zero("day 30 doubtful")
+    expect site.changes(retire("B")) == [
+      "rate P 0.00 green day 30 doubtful > rate P 3.00 amber day 30",
+      "rate Q 0.00 green day 30 doubtful > rate Q 3.00 amber day 30",
+    ]
+
+    site.accept(60, 497, 597)
+    expect site.doubtful() == [
+      "settlement P 0.00 green day 60 doubtful",
+      "settlement Q 0.00 green day 60 doubtful",
+      "tilt P-Q 0.00 0.00 green day 60 doubtful",
+    ]
+
+    site.decide(retire("B"))
+    expect site.measures()[..2]
+      == ["settlement P 3.00 green day 60", "settlement Q 3.00 green day 60"]
+    expect site.doubtful() == []
+  })
+}
+
+test "a round in doubt cancels out, unless a rate is measured from it or it borders a replacement" {
+  with_server(() => {
+    site = Watch()
+    site.accept(0, 500, 600)
+    site.decide(accept(site.upload(30, 500, 600, b: 1191), "B is being watched"))
+    site.accept(60, 500, 600)
+    expect site.measures() == [
+      "rate P 3.00 amber day 60 doubtful",
+      "rate Q 3.00 amber day 60 doubtful",
+      "settlement P 0.00 green day 60",
+      "settlement Q 0.00 green day 60",
+      "tilt P-Q 0.00 0.00 green day 60",
+    ]
+
+    site.accept(90, 500, 600)
+    expect site.measures() == all_zero("day 90")
+    for (on_day, settlement) in [(45, "-3.00"), (15, "3.00")] {
+      site.decide(new_marker("P", day(on_day)))
+      expect site.doubtful() == [
+        "settlement P {settlement} green day 90 doubtful",
+        "tilt P-Q 0.00 0.00 green day 90 doubtful",
+      ]
+
+      site.decide(withdraw(site.alerts().int_at("revision")))
+    }
+
+    site.decide(new_marker("P", day(75)))
+    expect site.doubtful() == ["rate P 3.00 amber day 60 stale doubtful"]
+  })
+}
+
+test "a tilt rests only on rounds that read both ends, and on a replacement of either" {
+  with_server(() => {
+    site = Watch()
+    site.decide(accept(site.upload(0, 500, b: 1191), "B is being watched"))
+    site.accept(30, 500, 600)
+    site.decide(accept(site.upload(60, 500, 600, b: 1191), "B is being watched"))
+    site.accept(90, none, 600)
+    site.accept(120, 500, 600)
+    expect site.measures().has("tilt P-Q 0.00 0.00 green day 120")
+
+    site.decide(new_marker("Q", day(105)))
+    expect site.measures().has("tilt P-Q 0.00 0.00 green day 120 doubtful")
+    expect site.measures().has("settlement Q 0.00 green day 120")
+  })
+}
+
 test "new triggers replace all the old ones, which come back when they're withdrawn" {
   with_server(() => {
     site = Watch()
