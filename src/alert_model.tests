@@ -16,13 +16,29 @@ fn Measure.valued(self, hundredths: Int, row: Row) -> Measure {
   Measure { ..self, value: Mm.units(hundredths), round: row.round, surveyed_at: row.surveyed_at }
 }
 
-fn settlement(point: Str, rows: [Row]) -> Measure {
-  var measure = Measure { kind: "settlement", point }
-  for row in rows { measure = measure.valued(row.settlement_mm.units, row) }
-  measure
+fn has_doubt(row: Row?, site: SiteModel) -> Bool {
+  site.uploads.any(upload => row?.round == upload.id and site.is_in_doubt(upload))
 }
 
-fn rate(point: Str, rows: [Row]) -> Measure {
+// Whether there's doubt in the first or last of these, or next to a replacement of such a point.
+fn has_doubt_at_an_edge(rows: [Row], points: [Text], site: SiteModel) -> Bool {
+  has_doubt(rows.first(), site)
+    or has_doubt(rows.last(), site)
+    or site.in_force.any((_, decision) => {
+      :replace_marker(replacement) = decision else return false
+      points.has(replacement.point)
+        and (has_doubt(rows.last_where(row => row.surveyed_at < replacement.at), site)
+          or has_doubt(rows.first_where(row => row.surveyed_at >= replacement.at), site))
+    })
+}
+
+fn settlement(point: Str, rows: [Row], site: SiteModel) -> Measure {
+  var measure = Measure { kind: "settlement", point }
+  for row in rows { measure = measure.valued(row.settlement_mm.units, row) }
+  Measure { ..measure, doubtful: has_doubt_at_an_edge(rows, [point], site) }
+}
+
+fn rate(point: Str, rows: [Row], site: SiteModel) -> Measure {
   var measure = Measure { kind: "rate", point }
   for row in rows {
     for older in rows {
@@ -30,6 +46,7 @@ fn rate(point: Str, rows: [Row]) -> Measure {
       if older.marker != row.marker or seconds < 7 * day { continue }
       sunk = older.height_mm.units - row.height_mm.units
       measure = measure.valued(nearest(sunk * 30 * day, seconds), row)
+      measure.doubtful = has_doubt(older, site) or has_doubt(row, site)
     }
   }
 
@@ -37,7 +54,7 @@ fn rate(point: Str, rows: [Row]) -> Measure {
 }
 
 // While both markers stand, the differential follows how far `from` is above `to`.
-fn tilt(span: Span, from: [Row], to: [Row]) -> Measure {
+fn tilt(span: Span, from: [Row], to: [Row], site: SiteModel) -> Measure {
   var measure = Measure { kind: "tilt", from: span.from, to: span.to }
   var markers = (0, 0), origin = Mm(0), differential_mm = Mm(0)
   for row in from {
@@ -53,7 +70,8 @@ fn tilt(span: Span, from: [Row], to: [Row]) -> Measure {
     measure = Measure { ..measure.valued(value, row), differential_mm }
   }
 
-  measure
+  shared = from.filter(row => to.any(it => it.round == row.round))
+  Measure { ..measure, doubtful: has_doubt_at_an_edge(shared, [span.from, span.to], site) }
 }
 
 fn judged(take measure: Measure, trigger: Trigger?, site: SiteModel) -> Measure {
@@ -67,7 +85,6 @@ fn judged(take measure: Measure, trigger: Trigger?, site: SiteModel) -> Measure 
   for upload in site.uploads {
     if site.status(upload.id) != "accepted" { continue }
     if upload.book.surveyed_at.seconds() >= at.seconds() + 7 * day { measure.stale = true }
-    if measure.round == upload.id { measure.doubtful = site.is_in_doubt(upload) }
   }
 
   measure
@@ -97,12 +114,12 @@ pub fn alerts(site: SiteModel) -> Alerts {
   (agreed, points) = (triggers else Triggers {}, site.settlement().points)
   var measures = List<Measure>()
   for point, rows in points {
-    measures.push(judged(settlement(point, rows), agreed.settlement_mm, site))
-    measures.push(judged(rate(point, rows), agreed.rate_mm_per_30_days, site))
+    measures.push(judged(settlement(point, rows, site), agreed.settlement_mm, site))
+    measures.push(judged(rate(point, rows, site), agreed.rate_mm_per_30_days, site))
   }
 
   for span in agreed.spans.value {
-    measure = tilt(span, points.get(span.from) else [], points.get(span.to) else [])
+    measure = tilt(span, points.get(span.from) else [], points.get(span.to) else [], site)
     measures.push(judged(measure, agreed.tilt_mm_per_m, site))
   }
 

@@ -928,6 +928,48 @@ test "a tilt rests only on rounds that read both ends, and on a replacement of e
   })
 }
 
+type Fault = no_fault | b_has_sunk | b_has_sunk_and_is_read_alone
+type Reach = p | q | both
+data Visit { fault: Fault, reach: Reach, p_sinks: u8, is_soon: Bool, new_marker: Reach? }
+
+test "a measure that isn't doubtful is what it would be if no reference had ever moved" (
+  visits: [Visit; 5],
+) {
+  set_time_limit(120s)
+  with_server(() => {
+    site = Watch()
+    twin = site.another()
+    var today = 0, p = Mm(500)
+    for visit in visits {
+      today += if visit.is_soon { 3 } else { 30 }
+      p -= Mm.units(visit.p_sinks)
+      for (point, reach) in [("P", Reach.p), ("Q", Reach.q)] {
+        if visit.new_marker != reach and visit.new_marker != :both { continue }
+        for either in [site, twin] { either.decide(new_marker(point, day(today))) }
+      }
+
+      on_building: List<(Str, Mm)> = match visit.reach {
+        :p => [("P", p)]
+        :q => [("Q", Mm(600))]
+        :both => [("P", p), ("Q", Mm(600))]
+      }
+
+      sound = around(on_building + [("A", Mm(1000)), ("B", Mm(1200)), ("C", Mm(900))])
+      circuit = match visit.fault {
+        :no_fault => sound
+        :b_has_sunk => around(on_building + [("A", Mm(1000)), ("B", Mm(1191)), ("C", Mm(900))])
+        :b_has_sunk_and_is_read_alone => around(on_building + [("B", Mm(1180))])
+      }
+
+      site.decide(accept(site.upload_loops(today, [circuit]), "B may have sunk"))
+      twin.decide(accept(twin.upload_loops(today, [sound])))
+      truth = twin.measures()
+      expect not truth.any(measure => measure.ends_with("doubtful"))
+      for measure in site.measures() { expect measure.ends_with("doubtful") or truth.has(measure) }
+    }
+  })
+}
+
 test "new triggers replace all the old ones, which come back when they're withdrawn" {
   with_server(() => {
     site = Watch()
