@@ -25,6 +25,7 @@ None.
     marker.
 12. A pending round's checks always use the tolerances that its site shows.
 13. A change of tolerances that's refused alters neither of them.
+14. A measure is never shown as free of doubt while a round that it rests on is in doubt.
 
 ## Other rules
 - The service is for one firm, so every member sees every site.

@@ -116,10 +116,14 @@ The site's `level` is the worst of theirs. A measure has:
 - `kind`, and either `point`, or `from`, `to` and `differential_mm`.
 - `value`, `level`, `round` and `surveyed_at`, which like the differential are null without a value.
 - `stale`, if the site has an accepted round that was surveyed at least 7 days after the measure's.
-- `doubtful`, if its round is in doubt.
+- `doubtful`, just if a round that it rests on is in doubt.
 
 A round is *in doubt* if its checks now have a `moved`, `suspect` or `unchecked` reference, or a loop
 conflict. So every round on a single reference is in doubt, though it needs no reason.
+- A rate rests on its own round, and the one that it's measured from.
+- A settlement rests on the first and the last of the rounds that give its point a figure, and on the
+  one before and the one after each replacement. Other rounds cancel out, so they don't count.
+- A tilt does likewise, among the rounds that give both points a figure, for a replacement of either.
 
 A preview's `alert_changes` has each measure whose level would change, worst new level first, as it
 is `before` and `after`. A span that's missing on one side is null there.

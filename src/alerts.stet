@@ -20,19 +20,29 @@ spec fn is_in_doubt(round: Str, state: State, standing: Standing) -> Bool {
 }
 
 spec fn rests_on_doubt(found: Finding?, state: State, standing: Standing) -> Bool {
-  found?.latest is some(latest) and is_in_doubt(latest.round, state, standing)
+  opaque
+  found?.latest is some(latest)
+    and any round in latest.rests_on { is_in_doubt(round, state, standing) }
 }
 
 // What decides whether some findings are stale or doubtful.
 data Caveats { last_surveyed: Moment?, doubtful_rounds: Set<Text> }
 
-// Checking a round is slow, so only those that these findings come from are checked, once each.
+// Checking a round is slow, so only those that these findings rest on are checked, once each.
 fn Caveats.new(state: State, standing: Standing, history: History, found: [Finding]) -> Caveats {
   claim every finding in found {
     result.doubts(finding) == rests_on_doubt(finding, state, standing)
   }
 
-  var rounds = Set.of(found.filter_map(finding => Text((try finding.latest).round)))
+  var rounds = Set<Text>()
+  for at, finding in found {
+    invariant every done in found[..at] {
+      done.latest is not some(latest) or every round in latest.rests_on { rounds.has(round) }
+    }
+
+    if finding.latest is some(latest) { rounds.add_all(latest.rests_on) }
+  }
+
   rounds.retain(id => {
     round = state.rounds.get((standing.id, id)) else panic("a figure comes from a stored round")
     not standing.check(id, round.book).is_sound()
@@ -42,7 +52,7 @@ fn Caveats.new(state: State, standing: Standing, history: History, found: [Findi
 }
 
 fn Caveats.doubts(self, finding: Finding) -> Bool {
-  finding.latest is some(latest) and @doubtful_rounds.has(latest.round)
+  finding.latest is some(latest) and @doubtful_rounds.has_any(latest.rests_on)
 }
 
 // It has either `point`, or the three fields after that. The others are left out, and aren't null.

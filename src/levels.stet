@@ -206,14 +206,14 @@ pub fn changes(before: Findings, after: Findings) -> List<Change> {
   claim every key: Subject {
     if before.get(key)?.level != after.get(key)?.level {
       any change in result {
-        change.before == before.get(key) and change.after == after.get(key)
+        identical(change.before, before.get(key)) and identical(change.after, after.get(key))
       }
     }
   }
 
   claim every change in result {
     change.before?.level != change.after?.level and any key: Subject {
-      change.before == before.get(key) and change.after == after.get(key)
+      identical(change.before, before.get(key)) and identical(change.after, after.get(key))
     }
   }
 

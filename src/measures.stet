@@ -7,11 +7,12 @@ part proofs/measures
 
 pub const week = 24h * 7
 
-// A measure's value, from the latest round that gives it one.
-pub data Latest { value: Mm, round: Text, surveyed_at: Moment }
+// A measure's value, from the latest round that gives it one. `rests_on` has that round, and the
+// others whose heights don't cancel out of the value.
+pub data Latest { value: Mm, round: Text, surveyed_at: Moment, rests_on: Set<Text> }
 
-fn Latest.new(value: Mm, dated: DatedFigure) -> Latest {
-  Latest { value, round: dated.round, surveyed_at: dated.surveyed_at }
+fn Latest.new(value: Mm, dated: DatedFigure, take rests_on: Set<Text>) -> Latest {
+  Latest { value, round: dated.round, surveyed_at: dated.surveyed_at, rests_on }
 }
 
 // The whole number that's nearest to top / bottom. A half goes away from zero.
@@ -21,8 +22,9 @@ pub spec fn nearest(top: Int, bottom: Int) -> Int {
   if top < 0 { -size } else { size }
 }
 
-// What a measure should be, in hundredths, and the figure whose round it comes from.
-pub spec data Due { hundredths: Int, dated: DatedFigure }
+// What a measure should be, in hundredths, the figure whose round it comes from, and the rounds
+// that it rests on.
+pub spec data Due { hundredths: Int, dated: DatedFigure, rests_on: [Text] }
 
 pub spec fn meets(latest: Latest?, due: Due?) -> Bool {
   expected = due else return latest is none
@@ -30,18 +32,47 @@ pub spec fn meets(latest: Latest?, due: Due?) -> Bool {
     and found.value.units == expected.hundredths
     and found.round == expected.dated.round
     and found.surveyed_at == expected.dated.surveyed_at
+    and every round: Text { found.rests_on.has(round) == expected.rests_on.has(round) }
+}
+
+// The rounds on either side of each replacement.
+spec fn around_replacements(series: [DatedFigure]) -> [Text] {
+  [.., earlier, later] = series else return []
+  around_replacements(series[..series.size - 1])
+    + if earlier.figure.value.marker != later.figure.value.marker {
+      [earlier.round, later.round]
+    } else {
+      []
+    }
 }
 
 pub spec fn settlement_due(series: [DatedFigure]) -> Due? {
   last = try series.last()
-  Due { hundredths: last.figure.value.settlement.units, dated: last }
+  Due {
+    hundredths: last.figure.value.settlement.units,
+    dated: last,
+    rests_on: [series[0].round, last.round] + around_replacements(series),
+  }
 }
 
 pub fn settlement(series: [DatedFigure]) -> Latest? {
   claim meets(result, settlement_due(series))
 
   last = try series.last()
-  Latest(last.settlement(), last)
+  var rests_on = Set.of([series[0].round, last.round])
+  for at in 1..series.size {
+    invariant every round: Text {
+      rests_on.has(round)
+        == (round == series[0].round
+          or round == last.round
+          or around_replacements(series[..at]).has(round))
+    }
+
+    (earlier, later) = (series[at - 1], series[at])
+    if earlier.marker() != later.marker() { rests_on.extend([earlier.round, later.round]) }
+  }
+
+  Latest(last.settlement(), last, rests_on)
 }
 
 // Over less than a week, a small error in a reading would look like a fast rate.
@@ -69,7 +100,11 @@ pub spec fn rate_due(series: [DatedFigure]) -> Due? {
 
   gained = last.figure.value.settlement.units - baseline.figure.value.settlement.units
   elapsed = last.surveyed_at.micros() - baseline.surveyed_at.micros()
-  Due { hundredths: nearest(gained * 30 * micros_per_day, elapsed), dated: last }
+  Due {
+    hundredths: nearest(gained * 30 * micros_per_day, elapsed),
+    dated: last,
+    rests_on: [baseline.round, last.round],
+  }
 }
 
 pub fn rate(series: [DatedFigure]) -> Latest? {
@@ -80,7 +115,8 @@ pub fn rate(series: [DatedFigure]) -> Latest? {
 
     earlier = series[..at].last_where(it => is_baseline(it, later)) else continue
     gained = later.settlement() - earlier.settlement()
-    return Latest(per_30_days(gained, later.surveyed_at - earlier.surveyed_at), later)
+    value = per_30_days(gained, later.surveyed_at - earlier.surveyed_at)
+    return Latest(value, later, Set.of([earlier.round, later.round]))
   }
 
   none
@@ -123,9 +159,22 @@ spec fn differential_over(pairs: [Pair]) -> Int {
     }
 }
 
+spec fn around_replacements_of_either(pairs: [Pair]) -> [Text] {
+  [.., earlier, later] = pairs else return []
+  is_replaced = earlier.from.figure.value.marker != later.from.figure.value.marker
+    or earlier.to.figure.value.marker != later.to.figure.value.marker
+  around_replacements_of_either(pairs[..pairs.size - 1])
+    + if is_replaced { [earlier.from.round, later.from.round] } else { [] }
+}
+
 pub spec fn differential_due(from: [DatedFigure], to: [DatedFigure]) -> Due? {
   pairs = shared_rounds(from, to)
-  Due { hundredths: differential_over(pairs), dated: (try pairs.last()).from }
+  last = (try pairs.last()).from
+  Due {
+    hundredths: differential_over(pairs),
+    dated: last,
+    rests_on: [pairs[0].from.round, last.round] + around_replacements_of_either(pairs),
+  }
 }
 
 // How much more `to` has sunk than `from`. It's added up step by step, since the two settlements
@@ -135,18 +184,26 @@ pub fn differential(from: [DatedFigure], to: [DatedFigure]) -> Latest? {
 
   pairs = in_shared_rounds(from, to)
   last = try pairs.last()
-  var total = Mm(0)
+  var total = Mm(0), rests_on = Set.of([pairs[0].from.round, last.from.round])
   for at in 1..pairs.size {
     invariant total.units == differential_over(pairs[..at])
+    invariant every round: Text {
+      rests_on.has(round)
+        == (round == pairs[0].from.round
+          or round == last.from.round
+          or around_replacements_of_either(pairs[..at]).has(round))
+    }
 
     (earlier, later) = (pairs[at - 1], pairs[at])
     if earlier.from.marker() == later.from.marker() and earlier.to.marker() == later.to.marker() {
       total += (later.to.settlement() - earlier.to.settlement())
         - (later.from.settlement() - earlier.from.settlement())
+    } else {
+      rests_on.extend([earlier.from.round, later.from.round])
     }
   }
 
-  Latest(total, last.from)
+  Latest(total, last.from, rests_on)
 }
 
 pub fn tilt(difference: Mm, distance: Distance) -> Mm {
