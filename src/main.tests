@@ -970,6 +970,26 @@ test "a measure that isn't doubtful is what it would be if no reference had ever
   })
 }
 
+test "the alerts count the measures that have a trigger but no value" {
+  with_server(() => {
+    site = Watch()
+    expect site.eve.get("{set_up_site(site.eve)}/alerts").int_at("unmeasured") == 0
+    expect site.alerts().int_at("unmeasured") == 5
+    site.accept(0, 500)
+    expect site.alerts().int_at("unmeasured") == 4
+    site.accept(0, none, 600)
+    expect site.alerts().int_at("unmeasured") == 3
+
+    site.accept(180, 504)
+    site.accept(180, none, 591)
+    expect site.level() == "green" and site.measures()[4] == "tilt P-Q null"
+    expect site.alerts().int_at("unmeasured") == 1
+
+    site.decide(usual_triggers.replace(`"tilt_mm_per_m":{"amber":1,"red":2},`, ""))
+    expect site.measures()[4] == "tilt P-Q null" and site.alerts().int_at("unmeasured") == 0
+  })
+}
+
 test "new triggers replace all the old ones, which come back when they're withdrawn" {
   with_server(() => {
     site = Watch()
