@@ -101,6 +101,7 @@ fn Measure.place(self, level: Text?) -> Text {
 pub data Alerts is Json {
   revision: Int,
   level: Text?,
+  unmeasured: Int,
   triggers: Triggers?,
   measures: List<Measure>,
 }
@@ -124,7 +125,18 @@ pub fn alerts(site: SiteModel) -> Alerts {
   }
 
   measures.sort_by(measure => measure.place(measure.level))
-  Alerts { revision: site.approved.size, level: measures[0].level, triggers, measures }
+
+  // Each measure that has a trigger either gets a level, or is unmeasured.
+  watched = points.size * [agreed.settlement_mm, agreed.rate_mm_per_30_days].count(
+    it => it is not none
+  ) + if agreed.tilt_mm_per_m is none { 0 } else { agreed.spans.size }
+  Alerts {
+    revision: site.approved.size,
+    level: measures[0].level,
+    unmeasured: watched - measures.count(measure => measure.level is not none),
+    triggers,
+    measures,
+  }
 }
 
 fn Alerts.same_as(self, other: Measure) -> Measure? {

@@ -1333,7 +1333,7 @@ test "a long run against that model meets every decision, status, refusal and le
       "is_reference", "last_reference", "needs_reason", "no_heights", "not_found", "pending",
       "rate_amber", "rate_green", "rate_red", "rejected", "replace_marker", "retire_reference",
       "settlement_amber", "settlement_green", "settlement_red", "stale", "stale_preview",
-      "tilt_amber", "tilt_green", "tilt_red", "withdraw",
+      "tilt_amber", "tilt_green", "tilt_red", "unmeasured", "withdraw",
     ]
   })
 }

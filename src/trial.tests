@@ -87,6 +87,7 @@ fn Trial.decide(edit self, edit site: SiteModel) {
 fn Trial.check_alerts(edit self, site: SiteModel) {
   shown = json.decode<Alerts>(@eve.get("{site.path}/alerts").body)
   expect shown == alert_model.alerts(site)
+  if shown.unmeasured > 0 { @met.add("unmeasured") }
   for measure in shown.measures {
     if measure.level is some(level) { @met.add("{measure.kind}_{level}") }
     if measure.stale { @met.add("stale") }
