@@ -80,7 +80,7 @@ api $site/alerts | jq .level  # "green"
 | `POST /sites/:site/approvals` | engineers | Takes a `preview`'s id and an optional `note` |
 | `GET /sites/:site/approvals` | members | Who decided what, and when |
 | `GET /sites/:site/settlement` | members | Each monitoring point's figures, oldest first |
-| `GET /sites/:site/alerts` | members | The `revision`, the `triggers`, the `measures`, and the site's `level` |
+| `GET /sites/:site/alerts` | members | The `revision`, the `triggers`, the `measures`, and the site's `level` and `unmeasured` |
 
 | A decision's `action` | Its fields | Effect |
 |-|-|-|
@@ -112,7 +112,8 @@ long, and can't be given twice, even the other way round. Anything else gets 400
 
 The alerts have a `settlement` and a `rate` for each monitoring point, and a `tilt` for each span.
 They're listed red first, then amber, green and null, and within a level by kind and then by names.
-The site's `level` is the worst of theirs. A measure has:
+The site's `level` is the worst of theirs. It says nothing of the measures that have a trigger but no
+value, and `unmeasured` counts those. A measure has:
 - `kind`, and either `point`, or `from`, `to` and `differential_mm`.
 - `value`, `level`, `round` and `surveyed_at`, which like the differential are null without a value.
 - `stale`, if the site has an accepted round that was surveyed at least 7 days after the measure's.
@@ -163,6 +164,7 @@ about 5 seconds and a preview up to 8.
   round that gives both points a figure, and each later one adds how much more `to` sank than `from`.
   A step across either point's replacement adds nothing. If a round ties the two points to different
   references, by loops that aren't joined, a movement between those references shows as tilt.
+  A tilt needs both ends in one field book. Separate books give none, even if they have the same time.
 - **A level** is `red` if the value, whatever its sign, is at least the red trigger, else `amber` if
   it's at least the amber one, else `green`. The value comes from the latest round that gives one,
   and is first rounded to the hundredth, with a half away from zero. With no trigger or no value,

@@ -190,7 +190,14 @@ pub fn changes(
   })
 }
 
-data AlertsView { revision: Int, level: Level?, triggers: Triggers?, measures: List<Measure> }
+data AlertsView {
+  revision: Int,
+  level: Level?,
+  unmeasured: Int,
+  triggers: Triggers?,
+  measures: List<Measure>,
+}
+
 AlertsView is Json { writes_null = true }
 
 fn AlertsView.new(state: State, site: Str) -> AlertsView {
@@ -223,6 +230,7 @@ fn AlertsView.new(state: State, site: Str) -> AlertsView {
   AlertsView {
     revision: state.revision(site),
     level: levels.worst(found),
+    unmeasured: levels.unmeasured(found, standing.triggers),
     triggers: standing.triggers,
     measures: found.map(finding => Measure(finding, caveats)),
   }

@@ -193,6 +193,18 @@ pub fn worst(found: [Finding]) -> Level? {
   (try found.max_by(finding => severity(finding.level))).level
 }
 
+// How many measures have a trigger but no value, and so can't count toward the site's level.
+pub fn unmeasured(found: [Finding], in_force: Triggers?) -> Int {
+  agreed = in_force else return 0
+  found.count(
+    finding => finding.latest is none and match finding.subject {
+      :settlement(_) => agreed.settlement_mm is not none
+      :rate(_) => agreed.rate_mm_per_30_days is not none
+      :tilt(_, _) => agreed.tilt_mm_per_m is not none
+    }
+  )
+}
+
 // `before` is none for a new span, and `after` is none for one that would be dropped.
 pub data Change { before: Finding?, after: Finding? }
 

@@ -646,7 +646,9 @@ test "any member reads a site's alerts, which have values even without triggers"
     expect sam.get("/sites/nowhere/alerts").status() == 404
 
     shown = sam.get("{site}/alerts")
-    expect shown.body.starts_with(`{"revision":1,"level":null,"triggers":null,"measures":[`)
+    expect shown.body.starts_with(
+      `{"revision":1,"level":null,"unmeasured":0,"triggers":null,"measures":[`
+    )
     expect shown.int_at("measures.size") == 4
     expect shown.json_at("measures.0")
       == `{"kind":"settlement","point":"P","value":0.00,"level":null,"round":"`
