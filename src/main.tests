@@ -992,6 +992,34 @@ test "the alerts count the measures that have a trigger but no value" {
   })
 }
 
+test "the alerts count their own site's pending rounds" {
+  with_server(() => {
+    site = Watch()
+    other = site.another()
+    site.accept(0, 500, 600)
+    site.accept(30, 500, 600)
+    expect site.pending_rounds() == 0
+
+    rounds = List.filled_by(2, _ => site.upload(60, 475, 575))
+    expect site.level() == "green" and site.alerts().int_at("revision") == 3
+    expect site.pending_rounds() == 2 and other.pending_rounds() == 0
+    site.decide(reject(rounds[0]))
+    expect site.pending_rounds() == 1
+    site.decide(accept(rounds[1]))
+    expect site.pending_rounds() == 0 and site.level() == "red"
+
+    site.decide(withdraw(5))
+    for _ in 0..2 {
+      expect site.pending_rounds() == 1 and site.level() == "green"
+      kill()
+      start([])
+    }
+
+    _ = site.upload_loops(-30, [misread(survey(500), 9)])  // It's old, and gives no heights.
+    expect site.pending_rounds() == 2
+  })
+}
+
 test "new triggers replace all the old ones, which come back when they're withdrawn" {
   with_server(() => {
     site = Watch()

@@ -47,6 +47,8 @@ pub fn Watch.alerts(self) -> Reply { @eve.get("{@path}/alerts") }
 
 pub fn Watch.level(self) -> Text { @alerts().json_at("level").replace(`"`, "") }
 
+pub fn Watch.pending_rounds(self) -> Int { @alerts().int_at("pending_rounds") }
+
 pub data Measure is Json {
   kind: Text,
   point: Text? = none,
