@@ -102,6 +102,7 @@ pub data Alerts is Json {
   revision: Int,
   level: Text?,
   unmeasured: Int,
+  pending_rounds: Int,
   triggers: Triggers?,
   measures: List<Measure>,
 }
@@ -134,6 +135,7 @@ pub fn alerts(site: SiteModel) -> Alerts {
     revision: site.approved.size,
     level: measures[0].level,
     unmeasured: watched - measures.count(measure => measure.level is not none),
+    pending_rounds: site.uploads.count(upload => site.status(upload.id) == "pending"),
     triggers,
     measures,
   }

@@ -23,6 +23,7 @@ fn Trial.upload(edit self, edit site: SiteModel) {
   upload = Upload { id: reply.text_at("id"), book }
   expect checks_in(reply) == site.report(upload)
   site.uploads.push(upload)
+  @check_alerts(site)
 }
 
 // With so few values, it often sends one that the site has, or had before.
