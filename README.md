@@ -80,7 +80,7 @@ api $site/alerts | jq .level  # "green"
 | `POST /sites/:site/approvals` | engineers | Takes a `preview`'s id and an optional `note` |
 | `GET /sites/:site/approvals` | members | Who decided what, and when |
 | `GET /sites/:site/settlement` | members | Each monitoring point's figures, oldest first |
-| `GET /sites/:site/alerts` | members | The `revision`, the `triggers`, the `measures`, and the site's `level` and `unmeasured` |
+| `GET /sites/:site/alerts` | members | The `revision`, the `triggers`, the `measures`, and the site's `level`, `unmeasured` and `pending_rounds` |
 
 | A decision's `action` | Its fields | Effect |
 |-|-|-|
@@ -113,7 +113,8 @@ long, and can't be given twice, even the other way round. Anything else gets 400
 The alerts have a `settlement` and a `rate` for each monitoring point, and a `tilt` for each span.
 They're listed red first, then amber, green and null, and within a level by kind and then by names.
 The site's `level` is the worst of theirs. It says nothing of the measures that have a trigger but no
-value, and `unmeasured` counts those. A measure has:
+value, and `unmeasured` counts those. Nor does it allow for pending rounds, and `pending_rounds`
+counts those, whatever their dates or checks. A measure has:
 - `kind`, and either `point`, or `from`, `to` and `differential_mm`.
 - `value`, `level`, `round` and `surveyed_at`, which like the differential are null without a value.
 - `stale`, if the site has an accepted round that was surveyed at least 7 days after the measure's.

@@ -194,6 +194,7 @@ data AlertsView {
   revision: Int,
   level: Level?,
   unmeasured: Int,
+  pending_rounds: Int,
   triggers: Triggers?,
   measures: List<Measure>,
 }
@@ -231,6 +232,7 @@ fn AlertsView.new(state: State, site: Str) -> AlertsView {
     revision: state.revision(site),
     level: levels.worst(found),
     unmeasured: levels.unmeasured(found, standing.triggers),
+    pending_rounds: standing.pending_count(state),
     triggers: standing.triggers,
     measures: found.map(finding => Measure(finding, caveats)),
   }

@@ -647,7 +647,7 @@ test "any member reads a site's alerts, which have values even without triggers"
 
     shown = sam.get("{site}/alerts")
     expect shown.body.starts_with(
-      `{"revision":1,"level":null,"unmeasured":0,"triggers":null,"measures":[`
+      `{"revision":1,"level":null,"unmeasured":0,"pending_rounds":0,"triggers":null,"measures":[`
     )
     expect shown.int_at("measures.size") == 4
     expect shown.json_at("measures.0")
@@ -766,7 +766,8 @@ test "a preview lists the levels that a round would change, and none does until 
       "settlement Q 4.00 green day 30 > settlement Q 12.00 amber day 60",
       "tilt P-Q 2.00 0.33 green day 30 > tilt P-Q 8.00 1.33 amber day 60",
     ]
-    expect site.level() == "amber" and site.alerts().body == before
+    expect site.level() == "amber"
+    expect site.alerts().body == before.replace(`"pending_rounds":0`, `"pending_rounds":1`)
 
     site.decide(accept(round))
     expect site.alerts().int_at("revision") == 4 and site.level() == "red"

@@ -201,6 +201,10 @@ pub fn Standing.rejected_count(self) -> Int {
   @decided.count((_, outcome) => outcome.status is :rejected)
 }
 
+pub fn Standing.pending_count(self, state: State) -> Int {
+  state.rounds.count_under(@id) - @decided.size
+}
+
 // The height that a round of that time takes as known. It's none if the reference was retired by
 // then.
 spec fn Standing.known_height(self, name: Str, surveyed_at: Moment) -> Mm? {
