@@ -46,11 +46,12 @@ pub fn set_tolerance(by: TestClient, site: Str, kind: Str, value: Mm) {
   expect by.patch(site, json.object().put("{kind}_tolerance_mm", value).finish()).status() == 200
 }
 
-// The loop tolerance and the reference tolerance, as in "2.00 1.00".
-pub fn tolerances_of(by: TestClient, site: Str) -> Text {
-  reply = by.get(site)
-  "{reply.json_at("loop_tolerance_mm")} {reply.json_at("reference_tolerance_mm")}"
+// The loop tolerance and the reference tolerance, as in "2.00 1.00". `prefix` is like "checks.".
+pub fn tolerances_in(reply: Reply, prefix: Str = "") -> Text {
+  ["loop", "reference"].map(kind => reply.json_at("{prefix}{kind}_tolerance_mm")).join(" ")
 }
+
+pub fn tolerances_of(by: TestClient, site: Str) -> Text { tolerances_in(by.get(site)) }
 
 // One loop around that site, when P and the reference B are at these heights.
 pub fn survey(p: Mm, b: Mm = 1200) -> Loop {

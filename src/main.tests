@@ -8,7 +8,7 @@ import ./books { around, kilometer, misread }
 import ./firm {
   accept, add_member, approve, decide, preview, reject, retire, book, depot, first_admin, hire,
   log_in, month, new_marker, restart_with_admin, set_up_site, settlement_of, survey, upload,
-  set_tolerance, tolerances_of, usual_triggers, withdraw,
+  set_tolerance, tolerances_in, tolerances_of, usual_triggers, withdraw,
 }
 import ./model { Model, Step }
 import ./trial
@@ -1241,6 +1241,48 @@ test "an accepted round keeps its checks, figures and levels, until it's withdra
     site.decide(accept(round))
     expect settlement_of(site.eve, site.path, "Q") == "0.00 2.17"
   })
+}
+
+test "a round's checks and each approval show their tolerances, whatever the site has now" {
+  with_server(() => {
+    site = Watch()
+    Watch { eve, path } = site
+    first = site.upload(0, 500, 600)
+    site.decide(accept(first))
+    b_has_sunk = around([("A", 1000), ("P", 497), ("Q", 597), ("B", 1191), ("C", 900)])
+    uploaded = eve.post("{path}/rounds", book(day(30), [b_has_sunk]))
+    round = uploaded.text_at("id")
+    expect b_judged(uploaded) == "moved by 2.00 1.00"
+
+    set_tolerance(eve, path, "reference", 10)
+    expect b_judged(eve.get("{path}/rounds/{round}")) == "stable by 2.00 10.00"
+    shown = preview(eve, path, accept(round))
+    expect b_judged(shown) == "stable by 2.00 10.00"
+    approval = approve(eve, path, shown)
+    expect approval.int_at("revision") == 3 and tolerances_in(approval) == "2.00 10.00"
+
+    set_tolerance(eve, path, "reference", 1)
+    for _ in 0..2 {
+      expect b_judged(eve.get("{path}/rounds/{round}")) == "stable by 2.00 10.00"
+      expect b_judged(eve.get("{path}/rounds/{first}")) == "stable by 2.00 1.00"
+      expect approved_under(site) == ["2.00 1.00", "2.00 1.00", "2.00 10.00"]
+      kill()
+      start([])
+    }
+
+    site.decide(withdraw(3))
+    expect b_judged(eve.get("{path}/rounds/{round}")) == "moved by 2.00 1.00"
+    expect approved_under(site) == ["2.00 1.00", "2.00 1.00", "2.00 10.00", "2.00 1.00"]
+  })
+}
+
+fn b_judged(reply: Reply) -> Text {
+  "{reply.text_at("checks.references.B")} by {tolerances_in(reply, "checks.")}"
+}
+
+fn approved_under(site: Watch) -> List<Text> {
+  listed = site.eve.get("{site.path}/approvals")
+  List.filled_by(listed.int_at("items.size"), at => tolerances_in(listed, "items.{at}."))
 }
 
 test "new tolerances make a preview of an acceptance stale, and no other" {
