@@ -13,6 +13,8 @@ pub data LoopReport { closes: Bool, length_m: Meters, misclosure_mm: Mm, correct
 pub data Pair { from: Text, to: Text, difference_mm: Mm }
 
 pub data Report is Json {
+  loop_tolerance_mm: Mm,
+  reference_tolerance_mm: Mm,
   loops: List<LoopReport> = [],
   loop_conflicts: List<Pair> = [],
   references: Map<Text, Text> = Map(),
@@ -157,7 +159,12 @@ fn Report.tie(edit self, network: [Level], known: Map<Text, Mm>, limits: Limits)
 
 // `known` has the references that are in use.
 pub fn Report.new(loops: [Loop], known: Map<Text, Mm>, limits: Limits = Limits {}) -> Report {
-  var report = Report {}, waiting = List<List<Level>>()
+  var report = Report {
+    loop_tolerance_mm: Mm.units(limits.closure),
+    reference_tolerance_mm: Mm.units(limits.agreement),
+  }
+
+  var waiting = List<List<Level>>()
   for circuit in loops {
     if report.add_loop(circuit, limits) is some(levels) { waiting.push(levels) }
   }

@@ -14,6 +14,8 @@ import ./units { Mm }
 // `decided_under` is what the site's limits were when the round was last accepted or rejected.
 pub data Upload { id: Text, book: FieldBook, decided_under: Limits? = none }
 
+pub data Approval is Json { decision: Decision, loop_tolerance_mm: Mm, reference_tolerance_mm: Mm }
+
 // It starts as `set_up_site` leaves a site. A monitoring point's height is only for making up
 // books.
 pub data SiteModel {
@@ -22,12 +24,17 @@ pub data SiteModel {
   monitoring: Map<Text, Mm> = Map.of_pairs([("P", Mm(500)), ("Q", Mm(600))]),
   limits: Limits = Limits {},
   uploads: List<Upload> = [],
-  approved: List<Decision> = [],
+  approved: List<Approval> = [],
   in_force: Map<Int, Decision> = Map(),  // by revision
 }
 
 pub fn SiteModel.approve(edit self, decision: Decision) {
-  @approved.push(decision)
+  @approved.push(Approval {
+    decision,
+    loop_tolerance_mm: Mm.units(@limits.closure),
+    reference_tolerance_mm: Mm.units(@limits.agreement),
+  })
+
   for edit upload in @uploads {
     if accepts(decision, upload.id) or decision == :reject_round(RoundChoice { round: upload.id }) {
       upload.decided_under = @limits
@@ -102,7 +109,7 @@ pub fn SiteModel.refusal(self, decision: Decision) -> Text? {
     }
     :correct_height(correction) => if not @references.has(correction.point) { return "not_found" }
     :withdraw(Withdrawal { revision }) => {
-      target = @approved.get(revision - 1) else return "not_found"
+      target = @approved.get(revision - 1)?.decision else return "not_found"
       if target is :reject_round(_) | :correct_height(_) | :withdraw(_) { return "cannot_withdraw" }
       if not @in_force.has(revision) { return "already_withdrawn" }
     }

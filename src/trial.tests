@@ -7,7 +7,7 @@ import ./alert_model { Alerts }
 import ./decision { Decision }
 import ./firm { approve, hire, preview, set_tolerance, set_up_site }
 import ./round_model { Report }
-import ./site_model { Preview, Settlement, SiteModel, Upload }
+import ./site_model { Approval, Preview, Settlement, SiteModel, Upload }
 import ./units { Mm }
 import ./watch { AlertChange }
 
@@ -76,8 +76,10 @@ fn Trial.decide(edit self, edit site: SiteModel) {
     return
   }
 
-  expect approve(@eve, site.path, shown).status() == 201
+  approval = approve(@eve, site.path, shown)
+  expect approval.status() == 201
   site.approve(decision)
+  expect json.decode<Approval>(approval.body) == site.approved.last()
   alert_changes = alert_model.changes(before, alert_model.alerts(site))
   expect json.decode<List<AlertChange>>(shown.json_at("alert_changes")) == alert_changes
   @check_alerts(site)
@@ -98,6 +100,11 @@ fn Trial.check_alerts(edit self, site: SiteModel) {
 
 fn Trial.check_history(self, site: SiteModel) {
   expect json.decode<Settlement>(@eve.get("{site.path}/settlement").body) == site.settlement()
+}
+
+fn Trial.check_approvals(self, site: SiteModel) {
+  listed = @eve.get("{site.path}/approvals?limit=200").json_at("items")
+  expect json.decode<List<Approval>>(listed) == site.approved
 }
 
 fn Trial.check_rounds(edit self, site: SiteModel) {
@@ -126,6 +133,7 @@ pub fn run(seed: u64, step_count: Int) -> Set<Text> {
     trial.check_history(site)
     trial.check_alerts(site)
     trial.check_rounds(site)
+    trial.check_approvals(site)
   }
 
   trial.met
