@@ -26,6 +26,7 @@ None.
 12. A pending round's checks always use the tolerances that its site shows.
 13. A change of tolerances that's refused alters neither of them.
 14. A measure is never shown as free of doubt while a round that it rests on is in doubt.
+15. Every round's checks show the tolerances that they were really judged by.
 
 ## Other rules
 - The service is for one firm, so every member sees every site.

@@ -106,6 +106,9 @@ that it was decided under, so no figure or level changes. An acceptance that was
 other tolerances gets 409 `stale_preview`. To put an accepted round under the new ones, as when a
 tolerance was mistyped, withdraw its acceptance and accept it again.
 
+A round's `checks` give the `loop_tolerance_mm` and `reference_tolerance_mm` that they used. Each
+approval gives the site's two at the moment that it was approved.
+
 A trigger is like `{"amber":10,"red":20}`, with 0 < amber < red ≤ 10,000. A span is like
 `{"from":"P","to":"Q","distance_m":6}`. It joins two different monitoring points, is 0.01 to 1,000 m
 long, and can't be given twice, even the other way round. Anything else gets 400.

@@ -13,7 +13,8 @@ import ./history { DatedChange, History }
 import ./levels { Subject, level_due }
 import ./paging { Page, Wanted }
 import ./standing { Standing }
-import ./state { Approval, database, Preview, Signature, State }
+import ./state { Approval, database, Preview, Signature, Site, State }
+import ./units { Mm }
 
 part proofs/approvals
 
@@ -119,11 +120,22 @@ data ApprovalView is Json {
   note: Text,
   approved_by: Text,
   approved_at: Moment,
+  loop_tolerance_mm: Mm,
+  reference_tolerance_mm: Mm,
 }
 
-fn ApprovalView.new(revision: Int, approval: Approval) -> ApprovalView {
-  Approval { decision, note, signed, .. } = approval
-  ApprovalView { revision, decision, note, approved_by: signed.name, approved_at: signed.at }
+fn ApprovalView.new(revision: Int, approval: Approval, site: Site) -> ApprovalView {
+  Approval { decision, note, signed, amended, .. } = approval
+  tolerances = site.tolerances_when(amended)
+  ApprovalView {
+    revision,
+    decision,
+    note,
+    approved_by: signed.name,
+    approved_at: signed.at,
+    loop_tolerance_mm: tolerances.loop_mm,
+    reference_tolerance_mm: tolerances.reference_mm,
+  }
 }
 
 fn approve(engineer: Engineer, request: Request, site: Str, new: NewApproval) -> Response {
@@ -145,7 +157,7 @@ fn approve(engineer: Engineer, request: Request, site: Str, new: NewApproval) ->
 
     state.approvals.insert((site, seen.revision + 1), approval)
     _ = state.previews.remove_range(:under(site))  // They're all stale now.
-    Created(ApprovalView(seen.revision + 1, approval)).respond()
+    Created(ApprovalView(seen.revision + 1, approval, stored)).respond()
   })
 }
 
@@ -155,9 +167,12 @@ fn stale_preview() -> error.Error {
 
 fn list(_: SignedIn<Text>, request: Request, site: Str, wanted: Wanted) -> Page<ApprovalView> {
   database.read(request, state => {
-    _ = state.site(site)
+    stored = state.site(site)
     rows = state.approvals.all().under(site)
-    page = rows.page(wanted.from, wanted.limit, ((_, revision), row) => ApprovalView(revision, row))
+    page = rows.page(wanted.from, wanted.limit, ((_, revision), row) => {
+      ApprovalView(revision, row, stored)
+    })
+
     Page { items: page.items, next: page.next }
   })
 }

@@ -38,6 +38,8 @@ fn LoopCheck.new(circuit: Loop, tolerance: Tolerance) -> LoopCheck {
 }
 
 pub data Checks is Json {
+  loop_tolerance_mm: Mm,
+  reference_tolerance_mm: Mm,
   loops: List<LoopCheck>,
   loop_conflicts: List<Discrepancy>,  // Where loops that each close disagree with one another.
   references: Map<Text, Stability>,
@@ -47,6 +49,10 @@ pub data Checks is Json {
 }
 
 pub fn Checks.new(loops: [Loop], tolerances: Tolerances, references: Heights) -> Checks {
+  // It shows the very tolerances that everything below is judged by.
+  claim result.loop_tolerance_mm == tolerances.loop_mm
+    and result.reference_tolerance_mm == tolerances.reference_mm
+
   // The references are judged by the loops that close, and by no others.
   spec closed = loops.filter(circuit => closure.is_within(circuit, tolerances.loop_mm))
   claim result.loop_conflicts == conflicts.find(
@@ -101,6 +107,8 @@ pub fn Checks.new(loops: [Loop], tolerances: Tolerances, references: Heights) ->
   visited =
     Set.of(loops.flat_map(circuit => circuit.setups.filter_map(setup => Text(try setup.to))))
   Checks {
+    loop_tolerance_mm: tolerances.loop_mm,
+    reference_tolerance_mm: tolerances.reference_mm,
     loops: loops.map(circuit => LoopCheck(circuit, tolerances.loop_mm)),
     loop_conflicts,
     references: comparison.verdicts,

@@ -144,3 +144,20 @@ pub proof fn an_approval_gives_the_previewed_levels(
     an_approval_gives_the_previewed_figures(then, now, site, decision, point)
   }
 }
+
+// The approval was made `then`, so `State.rules` gave it the site's `amended` of that time.
+pub proof fn an_approval_shows_the_tolerances_of_its_time(
+  then: State,
+  now: State,
+  site: Str,
+  revision: Int,
+  approval: Approval,
+) {
+  require now.extends(then)
+  claim if then.sites.row(site) is some(was) and approval.amended == was.amended {
+    now.sites.row(site) is some(stored)
+      and ApprovalView(revision, approval, stored).loop_tolerance_mm == was.tolerances().loop_mm
+      and ApprovalView(revision, approval, stored).reference_tolerance_mm
+        == was.tolerances().reference_mm
+  }
+}
