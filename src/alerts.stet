@@ -28,27 +28,50 @@ spec fn rests_on_doubt(found: Finding?, state: State, standing: Standing) -> Boo
 // What decides whether some findings are stale or doubtful.
 data Caveats { last_surveyed: Moment?, doubtful_rounds: Set<Text> }
 
-// Checking a round is slow, so only those that these findings rest on are checked, once each.
+// Checking a round is slow, so none is checked twice, and a finding's rounds are checked only until
+// one is found to be in doubt.
 fn Caveats.new(state: State, standing: Standing, history: History, found: [Finding]) -> Caveats {
   claim every finding in found {
     result.doubts(finding) == rests_on_doubt(finding, state, standing)
   }
 
-  var rounds = Set<Text>()
+  var sound = Set<Text>(), doubtful_rounds = Set<Text>()
   for at, finding in found {
+    invariant every id in sound { not is_in_doubt(id, state, standing) }
+    invariant every id in doubtful_rounds { is_in_doubt(id, state, standing) }
     invariant every done in found[..at] {
-      done.latest is not some(latest) or every round in latest.rests_on { rounds.has(round) }
+      done.latest is not some(latest)
+        or doubtful_rounds.has_any(latest.rests_on)
+        or every id in latest.rests_on { not is_in_doubt(id, state, standing) }
     }
 
-    if finding.latest is some(latest) { rounds.add_all(latest.rests_on) }
+    latest = finding.latest else continue
+    if doubtful_rounds.has_any(latest.rests_on) { continue }
+    if find_doubt(latest.rests_on, edit sound, state, standing) is some(id) {
+      doubtful_rounds.add(id)
+    }
   }
 
-  rounds.retain(id => {
-    round = state.rounds.get((standing.id, id)) else panic("a figure comes from a stored round")
-    not standing.check(id, round.book).is_sound()
-  })
+  Caveats { last_surveyed: history.last_surveyed(), doubtful_rounds }
+}
 
-  Caveats { last_surveyed: history.last_surveyed(), doubtful_rounds: rounds }
+// One of these rounds that's in doubt. `sound` remembers the rounds that were found not to be.
+fn find_doubt(rounds: Set<Text>, edit sound: Set<Text>, state: State, standing: Standing) -> Text? {
+  proved require every id in sound { not is_in_doubt(id, state, standing) }
+  claim every id in sound { not is_in_doubt(id, state, standing) }
+  claim match result {
+    some(id) => rounds.has(id) and is_in_doubt(id, state, standing)
+    none => every id in rounds { not is_in_doubt(id, state, standing) }
+  }
+
+  for id in rounds {
+    if sound.has(id) { continue }
+    round = state.rounds.get((standing.id, id)) else panic("a figure comes from a stored round")
+    if not standing.check(id, round.book).is_sound() { return id }
+    sound.add(id)
+  }
+
+  none
 }
 
 fn Caveats.doubts(self, finding: Finding) -> Bool {
