@@ -865,6 +865,9 @@ test "a baseline that's in doubt makes the measures from it doubtful, until that
     site.decide(accept(site.upload(0, 500, 600, b: 1209), "B is being watched"))
     site.accept(30, 497, 597)
     expect site.measures() == all_zero("day 30 doubtful")
+    kill()
+    start([])
+    expect site.measures() == all_zero("day 30 doubtful")
     expect site.changes(retire("B")) == [
       "rate P 0.00 green day 30 doubtful > rate P 3.00 amber day 30",
       "rate Q 0.00 green day 30 doubtful > rate Q 3.00 amber day 30",
