@@ -30,13 +30,17 @@ None.
 
 ## Other rules
 - The service is for one firm, so every member sees every site.
-- A site has at most 1,000 rounds. Pending ones count, and rejected ones don't.
+- A site has at most 1,000 rounds. Pending ones count, and rejected ones don't. Daily surveys fill
+  it in under three years, and a new site's settlement starts again at zero.
 - A round that's accepted or rejected keeps the tolerances that its site had at that approval, since
   a change of tolerances isn't previewed (rules 6 and 10). To put an accepted round under the present
   ones, withdraw its acceptance and accept it again.
 - A preview of an acceptance gets 409 `stale_preview` while the site's tolerances differ from those
   that it used. Other previews outlast a change of tolerances.
-- A change of tolerances isn't an approval. It keeps the site's revision, and isn't listed.
+- A change of tolerances isn't an approval. It keeps the site's revision, and isn't listed. No
+  answer says who made it.
+- For a day, a repeat under an `Idempotency-Key` gets the first answer as it was sent, even if an
+  earlier release sent it without the tolerances.
 - A tolerance that's sent as null gets 400.
 - A field book is refused unless each loop returns to its start, visits another marked point, visits
   none twice, and names only the site's points. A loop that merely fails to close is kept.
@@ -50,11 +54,18 @@ None.
 - If two closed loops differ by more than the reference tolerance, the rise that they differ about
   most is listed under `loop_conflicts`. So is that of a loop which is that far from the fit of the
   ones before it. Each rise is listed once, worst first.
+- Averaging can hide a ring of loops that doesn't close, so the order of a book's loops can decide
+  whether it has a conflict.
+- A sound reference is called `moved` if most of the others sink together, since the readings can't
+  tell which moved.
 - A group's conflicts aren't added up. Only the largest counts against a verdict of `moved`.
 - Each round rests on the references that it visits, so a still point can seem to move when the route
-  changes. A flagged reference counts toward the heights until it's retired.
+  changes. That can raise a rate's level or hide it, with no flag.
+- A flagged reference counts toward the heights until it's retired.
 - Retiring a round's only reference loses its figures, which the preview shows with `"after": null`.
-- Sinking between a marker's last reading and its replacement's first counts as zero.
+- Sinking between a marker's last reading and its replacement's first counts as zero, and no measure
+  says that it has such a gap.
+- A rate's 7 days have no slack, so a weekly survey that's a little early gives none from the last.
 - Half a hundredth rounds upward, in a mean and in the running total of a loop's corrections.
 - The history is in the order of `surveyed_at`, and on a tie, of upload. An older round that's
   accepted late can become the baseline.
@@ -69,13 +80,16 @@ None.
 - Within a new level, `alert_changes` are in the order of the measures. A span sorts by `from` and
   then `to`, as they were given.
 - A measure with no value is neither stale nor doubtful.
+- A measure doesn't go stale by the clock, but only when a later round is accepted.
 - Only the engineer who made a preview can approve it. Any approval makes the site's other previews
   stale, and they then get 409 `stale_preview`.
 - The last reference in use can't be retired. A retired one can be retired again from further back,
   and loops may still pass through it.
 - A damaged reference isn't replaced. It's retired, and a new one is added under a new name.
 - An admin can read and upload, but can't set up sites or decide. An admin chooses a member's first
-  password, and so could act as them until they change it.
+  password, and so could act as them until they change it, even after being disabled.
+  `GET /members` doesn't say who added a member, or whether they've changed that password.
+- Two members' names may look alike, such as "eve" with a Latin and with a Cyrillic first letter.
 - Accounts are disabled, never removed. A change of role or a forgotten password takes a new account.
 - An admin can't disable an admin, unless the operator added them by `ADMIN_NAME` after the first.
   Such a one can disable anyone but the operator's later admins, and themselves. Disabling an admin

@@ -92,6 +92,9 @@ api $site/alerts | jq .level  # "green"
 | `set_triggers` | Any of `settlement_mm`, `rate_mm_per_30_days`, `tilt_mm_per_m` and `spans` | Replaces all earlier triggers and spans |
 | `withdraw` | `revision` | The site stands as if that approval had never been made |
 
+Logging in and changing a password give `role` as a number: 0 for a surveyor, 1 for an engineer, and
+2 or more for an admin. It's above 2 for one whom the operator added after the first.
+
 Accepting a round takes a `reason` that isn't blank if its checks have a `moved` or `suspect`
 reference, or any loop conflict. Without one the preview gets 409 `needs_reason`, whose message says
 what's flagged. A reason is shown wherever its decision is, and like a note has at most 2,000 bytes.
@@ -163,7 +166,9 @@ about 5 seconds and a preview up to 8.
 - **Heights** are set so that the references in use have their known heights on average.
 - **Settlement** is the drop since the point's first accepted height, so sinking is positive.
 - **A rate** is the settlement gained since the latest figure of the same marker that's at least
-  7 days older, scaled to 30 days. Without such a figure, that round gives no rate.
+  7 days older, scaled to 30 days. Without such a figure, that round gives no rate. **A rate is an
+  average, so a sudden drop after a long gap can stay green.** A drop of 9 mm in three days, after a
+  gap of six months, is a rate of 1.48.
 - **A tilt** is a span's differential divided by its distance. The differential is 0 in the first
   round that gives both points a figure, and each later one adds how much more `to` sank than `from`.
   A step across either point's replacement adds nothing. If a round ties the two points to different

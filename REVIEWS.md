@@ -1,5 +1,7 @@
 # Reviews
 
+The owner has settled every question below. README.md and NOTES.md say what holds now.
+
 ## 2027-01-08, at 1abf082
 
 **No bug found.** All of this was tried on the built server:

@@ -100,6 +100,19 @@ test "a member replaces the password that the admin chose" {
   })
 }
 
+test "logging in and changing a password give the role as a number" {
+  with_server(() => {
+    change = `{"old_password":"eve password","new_password":"known only to eve"}`
+    expect hire("eve", "engineer").put("/me/password", change).int_at("role") == 1
+    _ = hire("sam", "surveyor")
+    _ = restart_with_admin("root")
+    for (name, role) in [("sam", 0), ("ada", 2), ("root", 3)] {
+      login = json.object().put("name", name).put("password", "{name} password").finish()
+      expect anonymous().post("/login", login).int_at("role") == role
+    }
+  })
+}
+
 test "a site's tolerances are positive, and in whole hundredths" {
   with_server(() => {
     eve = hire("eve", "engineer")
