@@ -266,7 +266,7 @@ tested: the refusals' codes, and that what was withdrawn can be decided again.
 
 Only tested: that a tilt's `from` and `to` are shown the right way round, so that its sign says
 which end sank more. So are its `differential_mm`, the order of the list, that measures with no
-value are in it, `stale` and `doubtful`.
+value are in it, `stale`, `unmeasured` and `pending_rounds`.
 
 **10. Changes of level.** Proved:
 - A preview lists every measure whose level its decision changes, with the real values and levels
@@ -289,6 +289,17 @@ that site and every other as it was. One that has neither tolerance or names an 
 refused, and alters nothing. The bounds are checked as the body is read, before anything is altered.
 Checked on every write: only an engineer alters a site. Only tested: the refusals' statuses and
 fields, and that a crash or a disk failure changes both tolerances or neither.
+
+**14. Doubt.** Proved: in the alerts, and on each side of a preview's `alert_changes`, a measure is
+`doubtful` just if a round that it rests on is in doubt, by the rules above. That goes by the checks
+that the round's report shows, or would show after the approval, so the gaps under 2 and 3 apply.
+Only tested: that a measure which isn't doubtful owes nothing to a reference that was seen to move or
+was read alone. References that move together aren't noticed.
+
+**15. The tolerances that are shown.** Proved: a round's checks show the two that its loops and
+references were judged by, which are those under 12. An approval shows the two that its site had when
+it was approved, whatever they've been changed to since. Only tested: that each route shows an
+approval with its own site's.
 
 **The rest is only tested,** such as that each route sends what was calculated, the other
 permissions, the limits, and freedom from overflow. The tests compare the service with four plain
