@@ -114,6 +114,15 @@ spec fn shows(shown: Measure?, found: Finding?) -> Bool {
     and measure.level == finding.level
 }
 
+spec fn shows_with_doubt(
+  shown: Measure?,
+  found: Finding?,
+  state: State,
+  standing: Standing,
+) -> Bool {
+  shows(shown, found) and (shown?.doubtful else false) == rests_on_doubt(found, state, standing)
+}
+
 // Whether it's the measure with that key, with the value, the level and the doubt that it should
 // have.
 spec fn is_right(
@@ -124,9 +133,8 @@ spec fn is_right(
   standing: Standing,
 ) -> Bool {
   any found: Finding? {
-    shows(shown, found)
+    shows_with_doubt(shown, found, state, standing)
       and levels.is_right(found, key, history, standing.triggers)
-      and (shown?.doubtful else false) == rests_on_doubt(found, state, standing)
   }
 }
 
@@ -207,10 +215,17 @@ pub fn changes(
       or caveats_next.doubts(finding) == rests_on_doubt(finding, state, next)
   }
 
-  changed.map(change => AlertChange {
+  listed = changed.map(change => AlertChange {
     before: change.before.map(finding => Measure(finding, caveats_now)),
     after: change.after.map(finding => Measure(finding, caveats_next)),
   })
+
+  prove every at, change in changed {
+    shows_with_doubt(listed[at].before, change.before, state, now)
+      and shows_with_doubt(listed[at].after, change.after, state, next)
+  }
+
+  listed
 }
 
 data AlertsView {
