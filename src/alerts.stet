@@ -210,6 +210,7 @@ pub fn changes(
       or caveats_now.doubts(finding) == rests_on_doubt(finding, state, now)
   }
 
+  // Each side is judged under its own decisions, since this one may raise a doubt or clear it.
   prove every change in changed {
     change.after is not some(finding)
       or caveats_next.doubts(finding) == rests_on_doubt(finding, state, next)
