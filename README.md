@@ -143,8 +143,8 @@ at fault if there is one.
 A site may have 500 points, 50 of them references, 500 spans, and 1,000 rounds that aren't rejected.
 A field book may have 50 loops and 2,000 setups. Readings are within ±10 m, and a setup is at most
 1 km. A site at all of those limits takes about a second to recalculate, and the server about 500 MB.
-If its measures come from nearly 1,000 different rounds, each full of conflicts, its alerts take
-about 5 seconds and a preview up to 8.
+If its measures rest on all 1,000 rounds, as in slow/every_round.stet, its alerts take about
+4 seconds and a preview 8. At worst, with every round full of conflicts, they take about 10 and 20.
 
 ## How it calculates
 

@@ -6,10 +6,10 @@ import settings
 import web
 
 data Session is Json { token: Text }
-data Made is Json { id: Text }
+pub data Made is Json { id: Text }
 
 // Starts the server, and waits until it says that it's ready.
-fn start() -> exec.Child {
+pub fn start() -> exec.Child {
   program = settings.program("PROGRAM") else panic("PROGRAM isn't set")
   options = exec.Start {
     output: :pipe,
@@ -35,15 +35,23 @@ fn log_in(name: Str) -> web.Client {
   api
 }
 
+pub fn hire_engineer() -> web.Client {
+  _ = log_in("ada").post_json<Made>(
+    "/members",
+    `{"name":"eve","password":"eve password","role":"engineer"}`,
+  )
+  log_in("eve")
+}
+
 data Reference is Json { name: Text, height_mm: Int }
 data Setup { backsight_mm: Int, foresight_mm: Int, distance_m: Int, to: Text }
 data Loop is Json { start: Text, setups: List<Setup> }
 
 // Points 0 to 49 are the references.
-fn point(number: Int) -> Text { (number % 500).zero_pad(32) }
+pub fn point(number: Int) -> Text { (number % 500).zero_pad(32) }
 
 // Fifty overlapping loops of forty setups. All is level, except that reference 0 has sunk.
-fn largest_book(surveyed_at: Str, sunk: Int) -> Text {
+pub fn largest_book(surveyed_at: Str, sunk: Int) -> Text {
   loops = List.filled_by(50, index => {
     first = index * 10
     setups = List.filled_by(40, at => {
@@ -62,19 +70,27 @@ fn largest_book(surveyed_at: Str, sunk: Int) -> Text {
   json.object().put("surveyed_at", surveyed_at).put("loops", loops).finish()
 }
 
-data Change {}
-data Preview is Json { id: Text, changes: Map<Text, List<Change>>, alert_changes: List<Change> }
+pub data Change {}
+pub data Preview is Json { id: Text, changes: Map<Text, List<Change>>, alert_changes: List<Change> }
 
-data Measure { stale: Bool, doubtful: Bool }
-data Alerts is Json { level: Text, measures: List<Measure> }
-data Trigger { amber: Int, red: Int }
-data Span { from: Text, to: Text, distance_m: Int }
+pub data Measure { stale: Bool, doubtful: Bool }
 
-data Decision is Json {
+pub data Alerts is Json {
+  level: Text,
+  unmeasured: Int,
+  pending_rounds: Int,
+  measures: List<Measure>,
+}
+
+pub data Trigger { amber: Int, red: Int }
+pub data Span { from: Text, to: Text, distance_m: Int }
+
+pub data Decision is Json {
   action: Text,
   round: Text? = none,
   reason: Text? = none,
   point: Text? = none,
+  at: Moment? = none,
   revision: Int? = none,
   settlement_mm: Trigger? = none,
   rate_mm_per_30_days: Trigger? = none,
@@ -82,7 +98,7 @@ data Decision is Json {
   spans: List<Span>? = none,
 }
 
-fn decide(engineer: web.Client, site: Str, decision: Decision) -> Preview {
+pub fn decide(engineer: web.Client, site: Str, decision: Decision) -> Preview {
   shown = engineer.post_json<Preview>("/sites/{site}/previews", json.encode(decision))
   _ = engineer.post_json<json.RawJson>(
     "/sites/{site}/approvals",
@@ -91,7 +107,7 @@ fn decide(engineer: web.Client, site: Str, decision: Decision) -> Preview {
   shown
 }
 
-fn largest_site(engineer: web.Client) -> Text {
+pub fn largest_site(engineer: web.Client) -> Text {
   site = engineer.post_json<Made>(
     "/sites",
     `{"name":"Depot","loop_tolerance_mm":2,"reference_tolerance_mm":1}`,
@@ -104,7 +120,7 @@ fn largest_site(engineer: web.Client) -> Text {
   site
 }
 
-fn largest_triggers() -> Decision {
+pub fn largest_triggers() -> Decision {
   trigger = Trigger { amber: 1, red: 2 }
   Decision {
     action: "set_triggers",
@@ -124,11 +140,7 @@ const rounds_to_accept = 40
 
 fn main() {
   var server = start()
-  _ = log_in("ada").post_json<Made>(
-    "/members",
-    `{"name":"eve","password":"eve password","role":"engineer"}`,
-  )
-  eve = log_in("eve")
+  eve = hire_engineer()
   site = largest_site(eve)
   (baseline, later) =
     (largest_book("2020-01-01T00:00:00Z", 0), largest_book("2020-01-31T00:00:00Z", 50))
@@ -153,6 +165,10 @@ fn main() {
   alerts = json.decode<Alerts>(eve.get("/sites/{site}/alerts").body)
   if alerts.level != "amber" or alerts.measures.count(it => it.doubtful and not it.stale) != 1_400 {
     panic("the reference that sank should make every measure doubtful, and the site amber")
+  }
+
+  if alerts.unmeasured != 0 or alerts.pending_rounds != 1_000 - rounds_to_accept {
+    panic("every measure should have a value, and the rounds that weren't decided be pending")
   }
 
   retired = decide(eve, site, Decision { action: "retire_reference", point: point(0) })
