@@ -10,7 +10,7 @@ import ./firm {
   log_in, month, new_marker, restart_with_admin, set_up_site, settlement_of, survey, upload,
   set_tolerance, tolerances_in, tolerances_of, usual_triggers, withdraw,
 }
-import ./model { Model, Step }
+import ./point_model { Model, Step }
 import ./trial
 import ./units { Mm }
 import ./watch { Watch, day }
@@ -1384,7 +1384,8 @@ test "previews and the history agree with a plain model" (steps: List<Step>) {
     var expected = Model {}
     for step in steps {
       decision = match step {
-        :level(visit) => accept(upload(eve, site, visit.month, [model.route(visit)]), "B may sink")
+        :level(visit) =>
+          accept(upload(eve, site, visit.month, [point_model.route(visit)]), "B may sink")
         :retire_b(from) => retire("B", from.map(it => Int(it)))
         :replace_p(at) => new_marker("P", month(at))
       }
@@ -1395,10 +1396,10 @@ test "previews and the history agree with a plain model" (steps: List<Step>) {
         continue
       }
 
-      before = model.figures_in(eve.get("{site}/settlement").body)
+      before = point_model.figures_in(eve.get("{site}/settlement").body)
       expect approve(eve, site, shown).status() == 201
-      after = model.figures_in(eve.get("{site}/settlement").body)
-      expect after == model.with_changes(before, shown.body)
+      after = point_model.figures_in(eve.get("{site}/settlement").body)
+      expect after == point_model.with_changes(before, shown.body)
 
       expected.steps.push(step)
       expect after.values() == expected.figures()

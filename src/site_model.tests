@@ -6,7 +6,7 @@ import ./decision {
   Acceptance, Decision, HeightCorrection, Replacement, Retirement, RoundChoice, Withdrawal,
 }
 import ./field_book { FieldBook }
-import ./model { Figure }
+import ./point_model { Figure }
 import ./round_model { Limits, Report }
 import ./triggers { Span }
 import ./units { Mm }
