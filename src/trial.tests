@@ -5,7 +5,7 @@ import random { Rng }
 import server/scenarios { Reply, TestClient, kill, start }
 import ./alert_model { Alerts }
 import ./decision { Decision }
-import ./firm { approve, hire, preview, set_tolerance, set_up_site }
+import ./scenes/kit/firm { approve, hire, preview, set_tolerance, set_up_site }
 import ./round_model { Report }
 import ./site_model { Approval, Preview, Settlement, SiteModel, Upload }
 import ./units { Mm }

@@ -3,7 +3,7 @@ import json { Json }
 import server/scenarios { Reply, TestClient }
 import ./books { around }
 import ./field_book { Loop }
-import ./firm { accept, book, decide, hire, preview, set_up_site, usual_triggers }
+import ./scenes/kit/firm { accept, book, decide, hire, preview, set_up_site, usual_triggers }
 import ./units { Mm }
 
 // Day 0 is 2026-01-01 at 09:00.

@@ -1,11 +1,14 @@
 // Helpers for the tests that run the real server on a simulated network, disk and clock.
 import json
 import server/scenarios { Reply, TestClient, anonymous, as_user, kill, start }
-import ./books { around }
-import ./field_book { Loop }
-import ./units { Mm }
+import ../../books { around }
+import ../../field_book { Loop }
+import ../../main
+import ../../units { Mm }
 
 pub const first_admin: List<Text> = ["ADMIN_NAME=ada", "ADMIN_PASSWORD=ada password"]
+
+pub fn with_server(scene: fn()) { scenarios.run(main.main, settings: first_admin, scene) }
 
 pub fn log_in(name: Str) -> TestClient {
   login = json.object().put("name", name).put("password", "{name} password").finish()
