@@ -6,9 +6,9 @@ import server/request_search
 import server/scenarios { Reply, TestClient, anonymous, kill, start }
 import ./books { around, kilometer, misread }
 import ./scenes/kit/firm {
-  accept, add_member, approve, decide, preview, reject, retire, book, depot, first_admin, hire,
-  log_in, month, new_marker, restart_with_admin, set_up_site, settlement_of, survey, upload,
-  set_tolerance, tolerances_in, tolerances_of, usual_triggers, withdraw, with_server,
+  accept, approve, decide, preview, reject, retire, book, depot, hire, log_in, month, new_marker,
+  set_up_site, settlement_of, survey, upload, set_tolerance, tolerances_in, tolerances_of,
+  usual_triggers, withdraw, with_server,
 }
 import ./point_model { Model, Step }
 import ./trial
@@ -16,85 +16,6 @@ import ./units { Mm }
 import ./watch { Watch, day }
 
 with scenarios
-
-test "a site's tolerances are positive, and in whole hundredths" {
-  with_server(() => {
-    eve = hire("eve", "engineer")
-    expect eve.post("/sites", depot).json_at("loop_tolerance_mm") == "2.00"
-    for unfit in ["0", "-1", "2.001", "100.01"] {
-      expect eve.post("/sites", depot.replace("2", unfit)).status() == 400
-    }
-  })
-}
-
-test "sites are listed in pages" {
-  with_server(() => {
-    eve = hire("eve", "engineer")
-    sites = [set_up_site(eve), set_up_site(eve)]
-    next = eve.get("/sites?limit=1").text_at("next")
-    expect eve.get("/sites?from={next}").json_at("items") == "[{eve.get(sites[1]).body}]"
-    expect eve.get("/sites?from=damaged").body == eve.get("/sites").body
-    expect eve.get("/sites/nowhere").status() == 404
-  })
-}
-
-test "points are added all together or not at all" {
-  with_server(() => {
-    eve = hire("eve", "engineer")
-    points = "{set_up_site(eve)}/points"
-    taken = eve.post(points, `{"monitoring":["R","A"]}`)
-    expect taken.status() == 409 and taken.text_at("field") == "monitoring[1]"
-    expect eve.post(points, `{"monitoring":["R "]}`).status() == 400
-    expect eve.get(points).int_at("monitoring.size") == 2
-
-    crowd = List.filled_by(48, n => json.object().put("name", "R{n}").put("height_mm", 0).finish())
-    expect eve.post(points, `{"references":[` + crowd.join(",") + `]}`).text_at("error")
-      == "site_full"
-
-    rest = json.object().put("monitoring", List.filled_by(495, n => "M{n}")).finish()
-    expect eve.post(points, rest).status() == 201
-    expect eve.post(points, `{"monitoring":["R"]}`).text_at("error") == "site_full"
-  })
-}
-
-test "a field book reads back as it was sent, even if it doesn't close" {
-  with_server(() => {
-    (site, sam) = (set_up_site(hire("eve", "engineer")), hire("sam", "surveyor"))
-    circuit = misread(survey(500.01), 9)
-    round = upload(sam, site, 1, [circuit])
-    expect sam.get("{site}/rounds/{round}/field-book").json_at("loops.0") == json.encode(circuit)
-    expect sam.get("{site}/rounds").text_at("items.0.uploaded_by") == "sam"
-  })
-}
-
-test "a field book is refused if it's from the future, empty, or names an unknown point" {
-  with_server(() => {
-    eve = hire("eve", "engineer")
-    rounds = "{set_up_site(eve)}/rounds"
-    expect eve.post(rounds, book("2062-01-01T09:00:00Z", [survey(500)])).text_at("field")
-      == "surveyed_at"
-    expect eve.post(rounds, book(month(1), [])).status() == 400
-    stray = book(month(1), [around([("A", 0), ("Z", 0)])])
-    expect eve.post(rounds, stray).text_at("field") == "loops[0].setups[0].to"
-    expect eve.get(rounds).int_at("items.size") == 0
-  })
-}
-
-test "an upload is answered with its checks, which flag a reference that moved" {
-  with_server(() => {
-    eve = hire("eve", "engineer")
-    site = set_up_site(eve)
-    report = eve.post("{site}/rounds", book(month(1), [misread(survey(500, b: 1197), 0.50)]))
-    expect report.json_at("checks.loops.0")
-      == `{"closes":true,"length_m":250.00,"misclosure_mm":0.50,`
-        + `"allowed_mm":1.00,"corrections_mm":[-0.10,-0.10,-0.10,-0.10,-0.10]}`
-    expect report.json_at("checks.references") == `{"A":"stable","B":"moved","C":"stable"}`
-    expect report.json_at("checks.reference_pairs.0")
-      == `{"from":"A","to":"B","difference_mm":-2.80}`
-    expect report.json_at("checks.heights_mm.P") == "501.30"
-    expect eve.get("{site}/rounds/{report.text_at("id")}").body == report.body
-  })
-}
 
 test "a round is decided once, by the engineer who previewed it" {
   with_server(() => {
@@ -121,41 +42,6 @@ test "a round that gives no heights can only be rejected" {
     expect preview(eve, site, accept(round)).text_at("error") == "no_heights"
     decide(eve, site, reject(round))
     expect eve.get("{site}/rounds").text_at("items.0.status") == "rejected"
-  })
-}
-
-test "only accepted rounds are in the history, and only their closed loops" {
-  with_server(() => {
-    eve = hire("eve", "engineer")
-    site = set_up_site(eve)
-    decide(eve, site, accept(upload(eve, site, 1, [survey(500)])))
-    decide(eve, site, reject(upload(eve, site, 2, [survey(400)])))
-    failed = misread(around([("A", 1000), ("Q", 590)]), 5)
-    shown = preview(eve, site, accept(upload(eve, site, 3, [
-      around([("A", 1000), ("P", 497.50)]),
-      failed,
-    ])))
-    expect shown.json_at("changes.P.0.before") == "null"
-    expect shown.json_at("changes.P.0.after")
-      == `{"marker":1,"height_mm":497.50,"settlement_mm":2.50}`
-    expect settlement_of(eve, site, "P") == "0.00"
-
-    expect approve(eve, site, shown).status() == 201
-    expect settlement_of(eve, site, "P") == "0.00 2.50"
-    expect settlement_of(eve, site, "Q") == "0.00"
-  })
-}
-
-test "an older round that's accepted late becomes the baseline" {
-  with_server(() => {
-    eve = hire("eve", "engineer")
-    site = set_up_site(eve)
-    decide(eve, site, accept(upload(eve, site, 5, [survey(497)])))
-    shown = preview(eve, site, accept(upload(eve, site, 1, [survey(500)])))
-    expect shown.json_at("changes.P.1.before.settlement_mm") == "0.00"
-    expect shown.json_at("changes.P.1.after.settlement_mm") == "3.00"
-    expect approve(eve, site, shown).status() == 201
-    expect settlement_of(eve, site, "P") == "0.00 3.00"
   })
 }
 

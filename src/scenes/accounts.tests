@@ -2,7 +2,8 @@
 import json
 import server/scenarios { TestClient, anonymous, start }
 import ../access { Role }
-import ./kit/firm { add_member, depot, first_admin, hire, log_in, restart_with_admin, with_server }
+import ./kit/firm { add_member, first_admin, hire, log_in, restart_with_admin, with_server }
+import ./kit/sites { depot }
 
 with scenarios
 
