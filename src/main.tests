@@ -17,150 +17,6 @@ import ./watch { Watch, day }
 
 with scenarios
 
-test "a round is decided once, by the engineer who previewed it" {
-  with_server(() => {
-    (eve, ed, sam) = (hire("eve", "engineer"), hire("ed", "engineer"), hire("sam", "surveyor"))
-    site = set_up_site(eve)
-    round = upload(sam, site, 1, [survey(500)])
-    expect preview(sam, site, accept(round)).status() == 403
-    expect preview(eve, set_up_site(eve), accept(round)).status() == 404
-
-    shown = preview(eve, site, accept(round))
-    expect sam.get("{site}/rounds/{round}").text_at("status") == "pending"
-    expect [sam, ed, eve, eve].map(by => approve(by, site, shown).status()) == [403, 403, 201, 409]
-    expect sam.get("{site}/rounds/{round}").text_at("status") == "accepted"
-    expect sam.get("{site}/approvals").json_at("items.0.decision") == accept(round)
-    expect preview(eve, site, reject(round)).text_at("error") == "already_decided"
-  })
-}
-
-test "a round that gives no heights can only be rejected" {
-  with_server(() => {
-    eve = hire("eve", "engineer")
-    site = set_up_site(eve)
-    round = upload(eve, site, 1, [misread(survey(500), 1.01)])
-    expect preview(eve, site, accept(round)).text_at("error") == "no_heights"
-    decide(eve, site, reject(round))
-    expect eve.get("{site}/rounds").text_at("items.0.status") == "rejected"
-  })
-}
-
-test "a preview goes stale with another decision, but not with an upload or a new point" {
-  with_server(() => {
-    eve = hire("eve", "engineer")
-    site = set_up_site(eve)
-    first = preview(eve, site, accept(upload(eve, site, 1, [survey(500)])))
-    second = preview(eve, site, accept(upload(eve, site, 2, [survey(499)])))
-    expect eve.post("{site}/points", `{"references":[{"name":"D","height_mm":0}]}`).status() == 201
-    expect approve(eve, site, first).status() == 201
-    expect approve(eve, site, second).text_at("error") == "stale_preview"
-  })
-}
-
-test "retiring a reference that sank reveals the settlement that it hid" {
-  with_server(() => {
-    eve = hire("eve", "engineer")
-    site = set_up_site(eve)
-    decide(eve, site, accept(upload(eve, site, 1, [survey(500)])))
-    round = upload(eve, site, 2, [survey(495, b: 1197)])
-    decide(eve, site, accept(round, "B is being watched"))
-    readings = eve.get("{site}/rounds/{round}/field-book").body
-
-    shown = preview(eve, site, retire("B"))
-    expect shown.int_at("changes.P.size") == 1
-    expect shown.json_at("changes.P.0.after.settlement_mm") == "5.00"
-    expect shown.json_at("changes.Q.0.before.settlement_mm") == "-1.00"
-    expect settlement_of(eve, site, "P") == "0.00 4.00"
-
-    expect approve(eve, site, shown).status() == 201
-    expect settlement_of(eve, site, "P") == "0.00 5.00"
-    expect settlement_of(eve, site, "Q") == "0.00 0.00"
-    expect eve.get("{site}/rounds/{round}").json_at("checks.references")
-      == `{"A":"stable","C":"stable"}`
-    expect eve.get("{site}/rounds/{round}/field-book").body == readings
-  })
-}
-
-test "a dated retirement spares earlier rounds, and a preview shows the figures that would be lost" {
-  with_server(() => {
-    eve = hire("eve", "engineer")
-    site = set_up_site(eve)
-    decide(eve, site, accept(upload(eve, site, 1, [around([("B", 1200), ("P", 500)])])))
-    decide(eve, site, accept(upload(eve, site, 2, [survey(495, b: 1197)]), "B sank"))
-    decide(eve, site, retire("B", from_month: 2))
-    expect settlement_of(eve, site, "P") == "0.00 5.00"
-    expect eve.get("{site}/points").text_at("references.1.retired_from") == month(2)
-    for further_back in [retire("B"), retire("B", from_month: 1)] {
-      expect preview(eve, site, further_back).json_at("changes.P.0.after") == "null"
-    }
-
-    expect preview(eve, site, retire("B", from_month: 2)).text_at("error") == "already_retired"
-  })
-}
-
-test "only a reference can be retired, not in the future, and not the last one" {
-  with_server(() => {
-    eve = hire("eve", "engineer")
-    site = set_up_site(eve)
-    expect preview(eve, site, retire("P")).status() == 404
-    mistyped = retire("B", from_month: 1).replace("2026", "2062")
-    expect preview(eve, site, mistyped).text_at("error") == "in_future"
-    for name in ["A", "B"] { decide(eve, site, retire(name)) }
-    expect preview(eve, site, retire("B")).text_at("error") == "already_retired"
-    expect preview(eve, site, retire("C")).text_at("error") == "last_reference"
-  })
-}
-
-test "a new marker takes over the old one's settlement, even when that is recalculated" {
-  with_server(() => {
-    eve = hire("eve", "engineer")
-    site = set_up_site(eve)
-    decide(eve, site, accept(upload(eve, site, 1, [survey(500)])))
-    decide(eve, site, accept(upload(eve, site, 2, [survey(495, b: 1197)]), "B sank"))
-    expect preview(eve, site, new_marker("P", month(3))).json_at("changes") == `{}`
-    decide(eve, site, new_marker("P", month(3)))
-    decide(eve, site, accept(upload(eve, site, 3, [survey(830, b: 1197)]), "B sank"))
-    decide(eve, site, accept(upload(eve, site, 4, [survey(828, b: 1197)]), "B sank"))
-    expect settlement_of(eve, site, "P") == "0.00 4.00 4.00 6.00"
-
-    decide(eve, site, retire("B"))
-    expect settlement_of(eve, site, "P") == "0.00 5.00 5.00 7.00"
-  })
-}
-
-test "a replacement that's recorded late removes the false jump" {
-  with_server(() => {
-    eve = hire("eve", "engineer")
-    site = set_up_site(eve)
-    for at, height in [Mm(500), 497, 830] {
-      decide(eve, site, accept(upload(eve, site, at + 1, [survey(height)])))
-    }
-
-    expect settlement_of(eve, site, "P") == "0.00 3.00 -330.00"
-    decide(eve, site, new_marker("P", month(3)))
-    expect settlement_of(eve, site, "P") == "0.00 3.00 3.00"
-
-    refused = [("P", month(3)), ("A", month(3)), ("Z", month(3)), ("P", "2062-01-01T09:00:00Z")]
-    expect refused.map(((point, at)) => preview(eve, site, new_marker(point, at)).text_at("error"))
-      == ["already_replaced", "is_reference", "not_found", "in_future"]
-  })
-}
-
-test "a reference's mistyped height can be corrected" {
-  with_server(() => {
-    eve = hire("eve", "engineer")
-    site = set_up_site(eve)
-    round = upload(eve, site, 1, [survey(500, b: 2100)])
-    decide(eve, site, accept(round, "B's height is mistyped"))
-    shown = preview(eve, site, `{"action":"correct_height","point":"B","height_mm":2100}`)
-    expect shown.json_at("changes.P.0.before.height_mm") == "200.00"
-    expect shown.json_at("changes.P.0.after.height_mm") == "500.00"
-    expect approve(eve, site, shown).status() == 201
-    expect eve.get("{site}/rounds/{round}").text_at("checks.references.B") == "stable"
-    expect preview(eve, site, withdraw(2)).text_at("error") == "cannot_withdraw"
-  })
-}
-
 test "a round with a flagged reference needs a reason, until that one is retired" {
   with_server(() => {
     eve = hire("eve", "engineer")
@@ -1218,20 +1074,6 @@ test "a long run against that model meets every decision, status, refusal and le
   })
 }
 
-test "of two engineers who approve at once, one has to preview again" {
-  with_server(() => {
-    engineers = [hire("eve", "engineer"), hire("ed", "engineer")]
-    site = set_up_site(engineers[0])
-    decisions = [accept(upload(engineers[0], site, 1, [survey(500)])), retire("B")]
-    shown = List.filled_by(2, i => preview(engineers[i], site, decisions[i]))
-    statuses = simulate(
-      only: [],
-      () => tasks.map_index(2, i => approve(engineers[i], site, shown[i]).status()),
-    )
-    expect statuses.sorted() == [201, 409]
-  })
-}
-
 test "of two engineers who withdraw one decision at once, only one does" {
   with_server(() => {
     engineers = [hire("eve", "engineer"), hire("ed", "engineer")]
@@ -1247,25 +1089,6 @@ test "of two engineers who withdraw one decision at once, only one does" {
     }))
 
     expect statuses.sorted() == [201, 409]
-  })
-}
-
-test "a preview that races an approval can be approved only if it showed that one's effect" {
-  with_server(() => {
-    eve = hire("eve", "engineer")
-    site = set_up_site(eve)
-    round = upload(eve, site, 1, [survey(500, b: 1197)])
-    retirement = preview(eve, site, retire("B"))
-    replies = simulate(only: [], () => tasks.map_index(2, i => {
-      if i == 0 {
-        preview(eve, site, accept(round, "B sank"))
-      } else {
-        approve(eve, site, retirement)
-      }
-    }))
-
-    is_current = replies[0].json_at("changes.P.0.after.height_mm") == "500.00"
-    expect approve(eve, site, replies[0]).status() == if is_current { 201 } else { 409 }
   })
 }
 

@@ -1,0 +1,36 @@
+// Replacing a monitoring point's marker.
+import server/scenarios
+import ../units { Mm }
+import ./kit/decisions { replacement, retirement }
+import ./kit/sites { day, survey, with_site }
+
+with scenarios
+
+test "a new marker takes over the old one's settlement, even when that is recalculated" {
+  with_site(site => {
+    site.add_round(0, [survey(500, 600)])
+    site.add_round(30, [survey(495, 600, b: 1197)], "B sank")
+    expect site.preview(replacement("P", day(60))).json_at("changes") == `{}`
+    site.decide(replacement("P", day(60)))
+    site.add_round(60, [survey(830, 600, b: 1197)], "B sank")
+    site.add_round(90, [survey(828, 600, b: 1197)], "B sank")
+    expect site.settlement_of("P") == "0.00 4.00 4.00 6.00"
+
+    site.decide(retirement("B"))
+    expect site.settlement_of("P") == "0.00 5.00 5.00 7.00"
+  })
+}
+
+test "a replacement that's recorded late removes the false jump" {
+  with_site(site => {
+    for at, height in [Mm(500), 497, 830] { site.add_round(30 * at, [survey(height, 600)]) }
+
+    expect site.settlement_of("P") == "0.00 3.00 -330.00"
+    site.decide(replacement("P", day(60)))
+    expect site.settlement_of("P") == "0.00 3.00 3.00"
+
+    refused = [("P", day(60)), ("A", day(60)), ("Z", day(60)), ("P", "2062-01-01T09:00:00Z")]
+    expect refused.map(((point, at)) => site.preview(replacement(point, at)).text_at("error"))
+      == ["already_replaced", "is_reference", "not_found", "in_future"]
+  })
+}
