@@ -6,7 +6,7 @@ import server/request_search
 import server/scenarios { Reply, TestClient, anonymous, kill, start }
 import ./books { around, kilometer, misread }
 import ./scenes/kit/firm {
-  accept, approve, decide, preview, reject, retire, book, depot, hire, log_in, month, new_marker,
+  accept, approve, decide, preview, reject, retire, book, hire, log_in, month, new_marker,
   set_up_site, settlement_of, survey, upload, set_tolerance, tolerances_in, tolerances_of,
   usual_triggers, withdraw, with_server,
 }
@@ -16,214 +16,6 @@ import ./units { Mm }
 import ./watch { Watch, day }
 
 with scenarios
-
-test "a round with a flagged reference needs a reason, until that one is retired" {
-  with_server(() => {
-    eve = hire("eve", "engineer")
-    site = set_up_site(eve)
-    round = upload(eve, site, 2, [survey(497, b: 1191)])
-    refused = preview(eve, site, accept(round))
-    expect refused.status() == 409 and refused.text_at("error") == "needs_reason"
-    expect refused.text_at("message")
-      == "Give a reason for accepting this round. Reference B is flagged as moved."
-
-    decide(eve, site, retire("B"))
-    decide(eve, site, accept(round))
-  })
-}
-
-test "loops that differ need a reason only once they conflict" {
-  with_server(() => {
-    eve = hire("eve", "engineer")
-    site = set_up_site(eve)
-    rounds = [Mm(499), 498.99].map(p => {
-      upload(eve, site, 1, [survey(500), around([("B", 1200), ("P", p)])])
-    })
-
-    decide(eve, site, accept(rounds[0]))
-    refused = preview(eve, site, accept(rounds[1]))
-    expect refused.text_at("error") == "needs_reason" and refused.contains("loops conflict")
-    for name in ["A", "B", "C"] { expect refused.contains("{name} is flagged as suspect") }
-  })
-}
-
-test "a conflict needs a reason though no reference is flagged, and the approval keeps it" {
-  with_server(() => {
-    eve = hire("eve", "engineer")
-    site = set_up_site(eve)
-    round = upload(eve, site, 1, [
-      around([("A", 1000), ("C", 900)]),
-      around([("B", 1200), ("P", 500)]),
-      around([("B", 1200), ("P", 492)]),
-    ])
-    for decision in [
-      accept(round),
-      accept(round, ""),
-      accept(round, "  "),
-      accept(round, "\n\u{a0}"),
-    ] {
-      refused = preview(eve, site, decision)
-      expect refused.status() == 409 and refused.text_at("error") == "needs_reason"
-      expect refused.text_at("message")
-        == "Give a reason for accepting this round. The round's loops conflict."
-    }
-
-    reason = "P will be leveled again"
-    shown = preview(eve, site, accept(round, reason))
-    expect shown.text_at("decision.reason") == reason
-    expect approve(eve, site, shown).text_at("decision.reason") == reason
-    kill()
-    start([])
-    expect eve.get("{site}/approvals").text_at("items.0.decision.reason") == reason
-    expect preview(eve, site, accept(round)).text_at("error") == "already_decided"
-  })
-}
-
-test "a round that gives no heights is refused for that, before a reason is asked for" {
-  with_server(() => {
-    eve = hire("eve", "engineer")
-    site = set_up_site(eve)
-    round =
-      upload(eve, site, 1, [around([("P", 500), ("Q", 600)]), around([("P", 500), ("Q", 608)])])
-    expect preview(eve, site, accept(round)).text_at("error") == "no_heights"
-  })
-}
-
-test "a failed loop or an unchecked reference needs no reason, but may have one as long as a note" {
-  with_server(() => {
-    eve = hire("eve", "engineer")
-    site = set_up_site(eve)
-    round = upload(eve, site, 1, [around([("A", 1000), ("P", 500)]), misread(survey(500), 9)])
-    expect preview(eve, site, accept(round)).status() == 201
-
-    longest = "x".repeat(2_000)
-    expect preview(eve, site, accept(round, longest)).text_at("decision.reason") == longest
-    expect preview(eve, site, accept(round, "{longest}x")).status() == 400
-    expect preview(eve, site, accept(round, "why").replace("accept", "reject")).status() == 400
-  })
-}
-
-test "a refusal names every flagged reference, however many and long their names" {
-  with_server(() => {
-    eve = hire("eve", "engineer")
-    site = "/sites/{eve.post("/sites", depot).text_at("id")}"
-    names = List.filled_by(50, n => n.zero_pad(32))
-    all = names.map(name => json.object().put("name", name).put("height_mm", 0).finish())
-    expect eve.post("{site}/points", `{"references":[` + all.join(",") + `]}`).status() == 201
-
-    round = upload(eve, site, 1, [around(List.filled_by(50, n => (names[n][..], Mm(5 * n))))])
-    message = preview(eve, site, accept(round)).text_at("message")
-    for name in names { expect message.contains(name) }
-  })
-}
-
-test "withdrawing a retirement puts the reference back, and every acceptance stands" {
-  with_server(() => {
-    eve = hire("eve", "engineer")
-    site = set_up_site(eve)
-    rounds = [(1, Mm(500), Mm(1200)), (2, 497, 1191)].map(((at, p, b)) => {
-      upload(eve, site, at, [around([("A", 1000), ("P", p), ("B", b), ("C", 900)])])
-    })
-
-    for decision in [accept(rounds[0]), retire("B"), accept(rounds[1])] {
-      decide(eve, site, decision)
-    }
-
-    expect settlement_of(eve, site, "P") == "0.00 3.00"
-
-    shown = preview(eve, site, withdraw(2))
-    expect shown.json_at("changes")
-      == `{"P":[{"surveyed_at":"`
-        + month(2)
-        + `","round":"`
-        + rounds[1]
-        + `",`
-        + `"before":{"marker":1,"height_mm":497.00,"settlement_mm":3.00},`
-        + `"after":{"marker":1,"height_mm":500.00,"settlement_mm":0.00}}]}`
-    expect approve(eve, site, shown).int_at("revision") == 4
-    expect eve.get("{site}/points").json_at("references.1.retired") == "false"
-    for round in rounds {
-      expect eve.get("{site}/rounds/{round}").text_at("status") == "accepted"
-    }
-  })
-}
-
-test "a round that was accepted with the wrong year can be withdrawn, and nothing is lost" {
-  with_server(() => {
-    eve = hire("eve", "engineer")
-    site = set_up_site(eve)
-    decide(eve, site, accept(upload(eve, site, 1, [survey(500)])))
-    decide(eve, site, accept(upload(eve, site, 2, [survey(495)])))
-    mistyped = month(3).replace("2026", "2016")
-    round = eve.post("{site}/rounds", book(mistyped, [survey(490)])).text_at("id")
-    readings = eve.get("{site}/rounds/{round}/field-book").body
-    acceptance = approve(eve, site, preview(eve, site, accept(round))).body
-    expect settlement_of(eve, site, "P") == "0.00 -10.00 -5.00"
-
-    shown = preview(eve, site, withdraw(3))
-    expect shown.text_at("changes.P.0.surveyed_at") == mistyped
-    expect shown.json_at("changes.P.0.after") == "null"
-    expect shown.json_at("changes.P.1.after.settlement_mm") == "0.00"
-    expect shown.json_at("changes.P.2.after.settlement_mm") == "5.00"
-    expect approve(eve, site, shown).int_at("revision") == 4
-    expect settlement_of(eve, site, "P") == "0.00 5.00"
-    expect eve.get("{site}/rounds/{round}").text_at("status") == "pending"
-    expect eve.get("{site}/rounds/{round}/field-book").body == readings
-
-    decide(eve, site, reject(round))
-    for (revision, code) in [
-      (3, "already_withdrawn"),
-      (4, "cannot_withdraw"),
-      (5, "cannot_withdraw"),
-    ] {
-      refused = preview(eve, site, withdraw(revision))
-      expect refused.status() == 409 and refused.text_at("error") == code
-    }
-
-    for unknown in [6, 0, -1, Int.min_value(), Int.max_value()] {
-      expect preview(eve, site, withdraw(unknown)).status() == 404
-    }
-
-    approvals = eve.get("{site}/approvals")
-    expect approvals.int_at("items.size") == 5 and approvals.json_at("items.2") == acceptance
-  })
-}
-
-test "a replacement can be withdrawn, and then approved again" {
-  with_server(() => {
-    eve = hire("eve", "engineer")
-    site = set_up_site(eve)
-    for at, height in [Mm(500), 495, 490] {
-      decide(eve, site, accept(upload(eve, site, at + 1, [survey(height)])))
-    }
-
-    replacement = new_marker("P", "2026-02-15T09:00:00Z")
-    decide(eve, site, replacement)
-    expect settlement_of(eve, site, "P") == "0.00 5.00 5.00"
-
-    decide(eve, site, withdraw(4))
-    expect settlement_of(eve, site, "P") == "0.00 5.00 10.00"
-    history = eve.get("{site}/settlement")
-    for at in 0..3 { expect history.int_at("points.P.{at}.marker") == 1 }
-    kill()
-    start([])
-    expect eve.get("{site}/settlement").body == history.body
-
-    decide(eve, site, replacement)
-    expect settlement_of(eve, site, "P") == "0.00 5.00 5.00"
-  })
-}
-
-test "withdrawing either of a reference's two retirements leaves the other in force" {
-  with_server(() => {
-    eve = hire("eve", "engineer")
-    site = set_up_site(eve)
-    for from in [5, 2] { decide(eve, site, retire("B", from)) }
-    (revision, left) = each((1, 2), (2, 5))
-    decide(eve, site, withdraw(revision))
-    expect eve.get("{site}/points").text_at("references.1.retired_from") == month(left)
-  })
-}
 
 test "triggers are previewed, approved and withdrawn like any other decision" {
   with_server(() => {
@@ -1071,24 +863,6 @@ test "a long run against that model meets every decision, status, refusal and le
       "settlement_amber", "settlement_green", "settlement_red", "stale", "stale_preview",
       "tilt_amber", "tilt_green", "tilt_red", "unmeasured", "withdraw",
     ]
-  })
-}
-
-test "of two engineers who withdraw one decision at once, only one does" {
-  with_server(() => {
-    engineers = [hire("eve", "engineer"), hire("ed", "engineer")]
-    site = set_up_site(engineers[0])
-    decide(engineers[0], site, retire("B"))
-    statuses = simulate(only: [], () => tasks.map_index(2, i => {
-      shown = preview(engineers[i], site, withdraw(1))
-      if shown.status() == 201 {
-        approve(engineers[i], site, shown).status()
-      } else {
-        shown.status()
-      }
-    }))
-
-    expect statuses.sorted() == [201, 409]
   })
 }
 

@@ -25,6 +25,11 @@ pub fn hire(name: Str, role: Str) -> TestClient {
   log_in(name)
 }
 
+pub fn restart() {
+  kill()
+  start([])
+}
+
 // What the operator does to add an admin.
 pub fn restart_with_admin(name: Str) -> TestClient {
   kill()
