@@ -2,10 +2,10 @@
 // hundredths and seconds, and uses none of the service's calculations.
 import json { Json }
 import random { Rng }
+import ./scenes/kit/measures { AlertChange, Measure }
 import ./site_model { Row, SiteModel }
 import ./triggers { Span, Trigger, Triggers }
 import ./units { Meters, Mm }
-import ./watch { AlertChange, Measure }
 
 const day = 86_400
 

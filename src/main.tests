@@ -17,186 +17,6 @@ import ./watch { Watch, day }
 
 with scenarios
 
-test "triggers are previewed, approved and withdrawn like any other decision" {
-  with_server(() => {
-    (eve, sam) = (hire("eve", "engineer"), hire("sam", "surveyor"))
-    site = set_up_site(eve)
-    expect preview(sam, site, usual_triggers).status() == 403
-
-    shown = preview(eve, site, usual_triggers)
-    expect shown.json_at("changes") == `{}`
-    expect shown.json_at("decision.spans") == `[{"from":"P","to":"Q","distance_m":6.00}]`
-    expect approve(eve, site, shown).json_at("decision") == shown.json_at("decision")
-    decide(eve, site, withdraw(1))
-    expect preview(eve, site, withdraw(1)).text_at("error") == "already_withdrawn"
-  })
-}
-
-test "unfit triggers and spans are refused, with the field at fault" {
-  with_server(() => {
-    eve = hire("eve", "engineer")
-    site = set_up_site(eve)
-    for (fit, unfit, field) in [
-      (`"red":20`, `"red":10`, "settlement_mm"),
-      (`"amber":3`, `"amber":7`, "rate_mm_per_30_days"),
-      (`"amber":10`, `"amber":0`, "settlement_mm.amber"),
-      (`"red":20`, `"red":10000.01`, "settlement_mm.red"),
-      (`"amber":1,`, `"amber":1.001,`, "tilt_mm_per_m.amber"),
-      (`,"red":6`, "", "rate_mm_per_30_days.red"),
-      (`"to":"Q"`, `"to":"P"`, "spans[0].to"),
-      (`"to":"Q"`, `"to":"A"`, "spans[0].to"),
-      (`"to":"Q"`, `"to":"Z"`, "spans[0].to"),
-      (`"from":"P"`, `"from":"A"`, "spans[0].from"),
-      (`"distance_m":6`, `"distance_m":0`, "spans[0].distance_m"),
-      (`"distance_m":6`, `"distance_m":1000.01`, "spans[0].distance_m"),
-      (`}]`, `},{"from":"Q","to":"P","distance_m":7}]`, "spans[1]"),
-      (`}]`, `},{"from":"P","to":"Q","distance_m":6}]`, "spans[1]"),
-      (`"spans"`, `"span"`, "span"),
-    ] {
-      refused = preview(eve, site, usual_triggers.replace(fit, unfit))
-      expect refused.status() == 400 and refused.text_at("field") == field
-    }
-
-    for (usual, extreme) in [
-      (`"amber":10,"red":20`, `"amber":0.01,"red":10000`),
-      (`"distance_m":6`, `"distance_m":0.01`),
-      (`"distance_m":6`, `"distance_m":1000`),
-    ] {
-      expect preview(eve, site, usual_triggers.replace(usual, extreme)).status() == 201
-    }
-  })
-}
-
-test "a site may have 500 spans, however long their names and however they're indented" {
-  with_server(() => {
-    eve = hire("eve", "engineer")
-    site = set_up_site(eve)
-    names = List.filled_by(46, n => n.zero_pad(32))
-    expect eve.post("{site}/points", json.object().put("monitoring", names).finish()).status()
-      == 201
-
-    spans = List.filled_by(501, n => {
-      span = json.object().put("from", names[n / 23]).put("to", names[23 + n % 23])
-      span.put("distance_m", 1000).finish().replace(",", ",\n" + " ".repeat(16))
-    })
-
-    opening = `{"action":"set_triggers","spans":[`
-    decide(eve, site, opening + spans[..500].join(",") + "]}")
-    refused = preview(eve, site, opening + spans.join(",") + "]}")
-    expect refused.status() == 400 and refused.text_at("field") == "spans"
-  })
-}
-
-test "any member reads a site's alerts, which have values even without triggers" {
-  with_server(() => {
-    (eve, sam) = (hire("eve", "engineer"), hire("sam", "surveyor"))
-    site = set_up_site(eve)
-    round = upload(sam, site, 1, [survey(500)])
-    decide(eve, site, accept(round))
-    expect anonymous().get("{site}/alerts").status() == 401
-    expect sam.get("/sites/nowhere/alerts").status() == 404
-
-    shown = sam.get("{site}/alerts")
-    expect shown.body.starts_with(
-      `{"revision":1,"level":null,"unmeasured":0,"pending_rounds":0,"triggers":null,"measures":[`
-    )
-    expect shown.int_at("measures.size") == 4
-    expect shown.json_at("measures.0")
-      == `{"kind":"settlement","point":"P","value":0.00,"level":null,"round":"`
-        + round
-        + `","surveyed_at":"2026-01-01T09:00:00.000Z","stale":false,"doubtful":false}`
-  })
-}
-
-test "there are no levels before any round, and then a rise counts as much as a drop" {
-  with_server(() => {
-    site = Watch()
-    expect site.level() == "null"
-    expect site.measures()
-      == ["settlement P null", "settlement Q null", "rate P null", "rate Q null", "tilt P-Q null"]
-    expect site.alerts().json_at("measures.4")
-      == `{"kind":"tilt","from":"P","to":"Q","differential_mm":null,"value":null,"level":null,`
-        + `"round":null,"surveyed_at":null,"stale":false,"doubtful":false}`
-    expect site.alerts().json_at("triggers")
-      == `{"settlement_mm":{"amber":10.00,"red":20.00},`
-        + `"rate_mm_per_30_days":{"amber":3.00,"red":6.00},`
-        + `"tilt_mm_per_m":{"amber":1.00,"red":2.00},`
-        + `"spans":[{"from":"P","to":"Q","distance_m":6.00}]}`
-
-    site.accept(0, 500, 600)
-    site.accept(60, 494.01, 605.99)
-    expect site.measures() == [
-      "tilt P-Q -11.98 -2.00 red day 60",
-      "rate P 3.00 amber day 60",
-      "rate Q -3.00 amber day 60",
-      "settlement P 5.99 green day 60",
-      "settlement Q -5.99 green day 60",
-    ]
-
-    site.accept(360, 490.01, 620)
-    expect site.measures().has("settlement P 9.99 green day 360")
-    expect site.measures().has("settlement Q -20.00 red day 360")
-  })
-}
-
-test "a rate is measured from the latest figure that's at least a week older" {
-  with_server(() => {
-    site = Watch()
-    site.accept(0, 500)
-    site.accept(6, 499)
-    expect site.measures().has("rate P null")
-    site.accept(7, 498.60)
-    expect site.measures()[0] == "rate P 6.00 red day 7"
-    site.accept(13, 498.30)
-    expect site.measures() == [
-      "rate P 3.00 amber day 13",
-      "settlement P 1.70 green day 13",
-      "settlement Q null",
-      "rate Q null",
-      "tilt P-Q null",
-    ]
-  })
-}
-
-test "a new marker shows no tilt, and the old one's rate stands until it has its own" {
-  with_server(() => {
-    site = Watch()
-    site.accept(0, 500, 600)
-    site.accept(30, 492, 592)
-    site.decide(new_marker("P", day(45)))
-    site.accept(60, 530, 584)
-    expect site.measures() == [
-      "rate P 8.00 red day 30 stale",
-      "rate Q 8.00 red day 60",
-      "settlement Q 16.00 amber day 60",
-      "settlement P 8.00 green day 60",
-      "tilt P-Q 0.00 0.00 green day 60",
-    ]
-
-    site.accept(90, 529, 583)
-    expect site.level() == "amber"
-    expect site.measures() == [
-      "settlement Q 17.00 amber day 90",
-      "settlement P 9.00 green day 90",
-      "rate P 1.00 green day 90",
-      "rate Q 1.00 green day 90",
-      "tilt P-Q 0.00 0.00 green day 90",
-    ]
-  })
-}
-
-test "a measure is stale once a round is accepted from a week later, even one with no figures" {
-  with_server(() => {
-    site = Watch()
-    site.accept(0, 500)
-    site.accept(6, none)
-    round = site.upload(7, none)
-    expect site.measures()[0] == "settlement P 0.00 green day 0"
-    site.decide(accept(round))
-    expect site.measures()[0] == "settlement P 0.00 green day 0 stale"
-  })
-}
-
 const sinking_unevenly: List<Text> = [
   "rate Q 8.00 red day 60",
   "settlement Q 12.00 amber day 60",
@@ -224,26 +44,6 @@ test "a preview lists the levels that a round would change, and none does until 
     expect site.alerts().int_at("revision") == 4 and site.level() == "red"
     expect site.measures() == sinking_unevenly
     expect site.alerts().text_at("measures.0.round") == round
-  })
-}
-
-test "a point that later rounds miss keeps its levels, and so does its site" {
-  with_server(() => {
-    site = Watch()
-    site.accept(0, 500)
-    site.accept(30, 490, 600)
-    site.accept(60, 489, 586)
-    round = site.upload(90, 488)
-    expect site.changes(accept(round)) == []
-    site.decide(accept(round))
-    expect site.level() == "red"
-    expect site.measures() == [
-      "rate Q 14.00 red day 60 stale",
-      "tilt P-Q 13.00 2.17 red day 60 stale",
-      "settlement P 12.00 amber day 90",
-      "settlement Q 14.00 amber day 60 stale",
-      "rate P 1.00 green day 90",
-    ]
   })
 }
 
@@ -424,54 +224,6 @@ test "a measure that isn't doubtful is what it would be if no reference had ever
       expect not truth.any(measure => measure.ends_with("doubtful"))
       for measure in site.measures() { expect measure.ends_with("doubtful") or truth.has(measure) }
     }
-  })
-}
-
-test "the alerts count the measures that have a trigger but no value" {
-  with_server(() => {
-    site = Watch()
-    expect site.eve.get("{set_up_site(site.eve)}/alerts").int_at("unmeasured") == 0
-    expect site.alerts().int_at("unmeasured") == 5
-    site.accept(0, 500)
-    expect site.alerts().int_at("unmeasured") == 4
-    site.accept(0, none, 600)
-    expect site.alerts().int_at("unmeasured") == 3
-
-    site.accept(180, 504)
-    site.accept(180, none, 591)
-    expect site.level() == "green" and site.measures()[4] == "tilt P-Q null"
-    expect site.alerts().int_at("unmeasured") == 1
-
-    site.decide(usual_triggers.replace(`"tilt_mm_per_m":{"amber":1,"red":2},`, ""))
-    expect site.measures()[4] == "tilt P-Q null" and site.alerts().int_at("unmeasured") == 0
-  })
-}
-
-test "the alerts count their own site's pending rounds" {
-  with_server(() => {
-    site = Watch()
-    other = site.another()
-    site.accept(0, 500, 600)
-    site.accept(30, 500, 600)
-    expect site.pending_rounds() == 0
-
-    rounds = List.filled_by(2, _ => site.upload(60, 475, 575))
-    expect site.level() == "green" and site.alerts().int_at("revision") == 3
-    expect site.pending_rounds() == 2 and other.pending_rounds() == 0
-    site.decide(reject(rounds[0]))
-    expect site.pending_rounds() == 1
-    site.decide(accept(rounds[1]))
-    expect site.pending_rounds() == 0 and site.level() == "red"
-
-    site.decide(withdraw(5))
-    for _ in 0..2 {
-      expect site.pending_rounds() == 1 and site.level() == "green"
-      kill()
-      start([])
-    }
-
-    _ = site.upload_loops(-30, [misread(survey(500), 9)])  // It's old, and gives no heights.
-    expect site.pending_rounds() == 2
   })
 }
 

@@ -9,7 +9,7 @@ import ./scenes/kit/firm { approve, hire, preview, set_tolerance, set_up_site }
 import ./round_model { Report }
 import ./site_model { Approval, Preview, Settlement, SiteModel, Upload }
 import ./units { Mm }
-import ./watch { AlertChange }
+import ./scenes/kit/measures { AlertChange }
 
 // `met` has each refusal's code, each round's status, and the action of each approval that changed
 // a figure or a level. It also has each kind of measure with its levels, and any caveat on one.

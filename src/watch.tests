@@ -1,9 +1,10 @@
 // Helpers for the tests of alerts, which follow one site day by day.
-import json { Json }
+import json
 import server/scenarios { Reply, TestClient }
 import ./books { around }
 import ./field_book { Loop }
 import ./scenes/kit/firm { accept, book, decide, hire, preview, set_up_site, usual_triggers }
+import ./scenes/kit/measures { AlertChange, Measure }
 import ./units { Mm }
 
 // Day 0 is 2026-01-01 at 09:00.
@@ -49,41 +50,11 @@ pub fn Watch.level(self) -> Text { @alerts().json_at("level").replace(`"`, "") }
 
 pub fn Watch.pending_rounds(self) -> Int { @alerts().int_at("pending_rounds") }
 
-pub data Measure is Json {
-  kind: Text,
-  point: Text? = none,
-  from: Text? = none,
-  to: Text? = none,
-  differential_mm: Mm? = none,
-  value: Mm? = none,
-  level: Text? = none,
-  round: Text? = none,
-  surveyed_at: Moment? = none,
-  stale: Bool = false,
-  doubtful: Bool = false,
-}
-
-// As in "tilt P-Q 8.00 1.33 amber day 60 stale", where 8.00 is the differential.
-fn Measure.in_words(self) -> Text {
-  var words: List<Text> = [@kind, @point else "{@from else ""}-{@to else ""}"]
-  for number in [@differential_mm, @value] {
-    if number is some(it) { words.push("{it}") }
-  }
-
-  words.push(@level else "null")
-  if @surveyed_at is some(at) { words.push("day {(at.seconds() - 1_767_258_000) / 86_400}") }
-  if @stale { words.push("stale") }
-  if @doubtful { words.push("doubtful") }
-  words.join(" ")
-}
-
 pub fn Watch.measures(self) -> List<Text> {
   json.decode<List<Measure>>(@alerts().json_at("measures")).map(it => it.in_words())
 }
 
 pub fn Watch.doubtful(self) -> List<Text> { @measures().filter(it => it.ends_with("doubtful")) }
-
-pub data AlertChange is Json { before: Measure?, after: Measure? }
 
 // The alert changes that a preview of this lists, as in "none > tilt P-Q 8.00 1.33 amber day 60".
 pub fn Watch.changes(self, decision: Str) -> List<Text> {

@@ -1,8 +1,9 @@
 // Replacing a monitoring point's marker.
 import server/scenarios
 import ../units { Mm }
+import ./kit/days { day }
 import ./kit/decisions { replacement, retirement }
-import ./kit/sites { day, survey, with_site }
+import ./kit/sites { survey, with_site }
 
 with scenarios
 

@@ -1,8 +1,9 @@
 // Retiring a reference, and correcting its height.
 import server/scenarios
 import ../books { around }
+import ./kit/days { day }
 import ./kit/decisions { acceptance, retirement, withdrawal }
-import ./kit/sites { day, survey, with_site }
+import ./kit/sites { survey, with_site }
 
 with scenarios
 

@@ -2,8 +2,9 @@
 import json
 import server/scenarios
 import ../books { around, misread }
+import ./kit/days { day }
 import ./kit/firm { hire }
-import ./kit/sites { book, day, survey, with_site }
+import ./kit/sites { book, survey, with_site }
 
 with scenarios
 

@@ -2,9 +2,10 @@
 import tasks
 import server/scenarios
 import ../units { Mm }
+import ./kit/days { day }
 import ./kit/decisions { acceptance, rejection, replacement, retirement, withdrawal }
 import ./kit/firm { hire, restart }
-import ./kit/sites { book, day, survey, with_site }
+import ./kit/sites { book, survey, with_site }
 
 with scenarios
 

@@ -4,14 +4,21 @@ import server/scenarios { Reply, TestClient }
 import ../../books { around }
 import ../../field_book { Loop }
 import ../../units { Mm }
-import ./decisions { acceptance }
+import ./days { day }
+import ./decisions { acceptance, usual_triggers }
 import ./firm { hire, with_server }
+import ./measures { AlertChange, Measure }
 
 // A site, and the member who makes these calls.
 pub data Site { member: TestClient, path: Text }
 
 // Starts the server, and has the engineer Eve set up a site.
 pub fn with_site(scene: fn(Site)) { with_server(() => scene(Site(hire("eve", "engineer")))) }
+
+// The same, with the usual triggers as its revision 1.
+pub fn with_triggers(scene: fn(Site)) {
+  with_server(() => scene(Site.with_triggers(hire("eve", "engineer"))))
+}
 
 pub const depot = `{"name":"Depot","loop_tolerance_mm":2,"reference_tolerance_mm":1}`
 
@@ -29,6 +36,12 @@ pub fn Site.new(engineer: TestClient) -> Site {
   site
 }
 
+pub fn Site.with_triggers(engineer: TestClient) -> Site {
+  site = Site(engineer)
+  site.decide(usual_triggers)
+  site
+}
+
 // The same site, as another member calls it.
 pub fn Site.by(self, member: TestClient) -> Site { Site { ..self, member } }
 
@@ -36,11 +49,6 @@ pub fn Site.by(self, member: TestClient) -> Site { Site { ..self, member } }
 pub fn Site.get(self, below: Str = "") -> Reply { @member.get("{@path}{below}") }
 
 pub fn Site.post(self, below: Str, body: Str) -> Reply { @member.post("{@path}{below}", body) }
-
-// Day 0 is 2026-01-01 at 09:00. The simulated clock starts on day 424.
-pub const day_0 = Moment.from_seconds(1_767_258_000)
-
-pub fn day(number: Int) -> Text { "{day_0 + 24h * number}" }
 
 // One loop through A, those of P and Q that have heights, B and C.
 pub fn survey(p: Mm?, q: Mm?, b: Mm = 1200) -> Loop {
@@ -79,4 +87,22 @@ pub fn Site.settlement_of(self, point: Str) -> Text {
   reply = @get("/settlement")
   count = reply.int_at("points.{point}.size")
   List.filled_by(count, at => reply.json_at("points.{point}.{at}.settlement_mm")).join(" ")
+}
+
+pub fn Site.alerts(self) -> Reply { @get("/alerts") }
+
+pub fn Site.level(self) -> Text { @alerts().json_at("level").replace(`"`, "") }
+
+pub fn Site.pending_rounds(self) -> Int { @alerts().int_at("pending_rounds") }
+
+pub fn Site.measures(self) -> List<Text> {
+  json.decode<List<Measure>>(@alerts().json_at("measures")).map(it => it.in_words())
+}
+
+pub fn Site.doubtful(self) -> List<Text> { @measures().filter(it => it.ends_with("doubtful")) }
+
+// What a preview of this decision lists.
+pub fn Site.alert_changes(self, decision: Str) -> List<Text> {
+  listed = @preview(decision).json_at("alert_changes")
+  json.decode<List<AlertChange>>(listed).map(change => change.in_words())
 }
