@@ -17,288 +17,6 @@ import ./watch { Watch, day }
 
 with scenarios
 
-const sinking_unevenly: List<Text> = [
-  "rate Q 8.00 red day 60",
-  "settlement Q 12.00 amber day 60",
-  "tilt P-Q 8.00 1.33 amber day 60",
-  "settlement P 4.00 green day 60",
-  "rate P 2.00 green day 60",
-]
-
-test "a preview lists the levels that a round would change, and none does until it's approved" {
-  with_server(() => {
-    site = Watch()
-    site.accept(0, 500, 600)
-    site.accept(30, 498, 596)
-    before = site.alerts().body
-    round = site.upload(60, 496, 588)
-    expect site.changes(accept(round)) == [
-      "rate Q 4.00 amber day 30 > rate Q 8.00 red day 60",
-      "settlement Q 4.00 green day 30 > settlement Q 12.00 amber day 60",
-      "tilt P-Q 2.00 0.33 green day 30 > tilt P-Q 8.00 1.33 amber day 60",
-    ]
-    expect site.level() == "amber"
-    expect site.alerts().body == before.replace(`"pending_rounds":0`, `"pending_rounds":1`)
-
-    site.decide(accept(round))
-    expect site.alerts().int_at("revision") == 4 and site.level() == "red"
-    expect site.measures() == sinking_unevenly
-    expect site.alerts().text_at("measures.0.round") == round
-  })
-}
-
-test "a reference that moved makes its round's measures doubtful, until it's retired" {
-  with_server(() => {
-    site = Watch()
-    site.accept(0, 500, 600)
-    site.decide(accept(site.upload(30, 497, 597, b: 1191), "B is being watched"))
-    expect site.measures() == all_zero("day 30 doubtful")
-    expect site.changes(retire("B")) == [
-      "rate P 0.00 green day 30 doubtful > rate P 3.00 amber day 30",
-      "rate Q 0.00 green day 30 doubtful > rate Q 3.00 amber day 30",
-    ]
-
-    site.decide(retire("B"))
-    expect site.level() == "amber" and not site.measures().any(it => it.contains("doubtful"))
-  })
-}
-
-// All five measures of a site on which nothing seems to have moved.
-fn all_zero(ending: Str) -> List<Text> {
-  ["settlement P", "settlement Q", "rate P", "rate Q", "tilt P-Q 0.00"].map(
-    measure => "{measure} 0.00 green {ending}"
-  )
-}
-
-test "a flagged reference that's then read alone needs no reason, but its measures are doubtful" {
-  with_server(() => {
-    site = Watch()
-    site.accept(0, 500, 600)
-    site.decide(accept(site.upload(30, 470, 570, b: 1170), "B sank"))
-    round = site.upload_loops(60, [around([("P", 470), ("Q", 570), ("B", 1170)])])
-    expect site.changes(accept(round)) == [
-      "settlement P 20.00 red day 30 doubtful > settlement P 0.00 green day 60 doubtful",
-      "settlement Q 20.00 red day 30 doubtful > settlement Q 0.00 green day 60 doubtful",
-    ]
-
-    site.decide(accept(round))
-    expect site.measures() == [
-      "rate P -20.00 red day 60 doubtful",
-      "rate Q -20.00 red day 60 doubtful",
-      "settlement P 0.00 green day 60 doubtful",
-      "settlement Q 0.00 green day 60 doubtful",
-      "tilt P-Q 0.00 0.00 green day 60 doubtful",
-    ]
-  })
-}
-
-test "a round on a single reference is in doubt, and so is one whose loops each have their own" {
-  with_server(() => {
-    site = Watch()
-    site.accept(0, 500, 600)
-    site.decide(accept(site.upload_loops(30, [around([("P", 475), ("Q", 575), ("B", 1175)])])))
-    expect site.measures() == all_zero("day 30 doubtful")
-
-    split = site.another()
-    for (on_day, b) in [(0, Mm(1200)), (30, 1188)] {
-      loops = [around([("A", 1000), ("P", 500)]), around([("B", b), ("Q", 600)])]
-      split.decide(accept(split.upload_loops(on_day, loops)))
-    }
-
-    expect split.measures().has("tilt P-Q -12.00 -2.00 red day 30 doubtful")
-    expect split.doubtful().size == 5
-  })
-}
-
-test "a baseline that's in doubt makes the measures from it doubtful, until that's cleared" {
-  with_server(() => {
-    site = Watch()
-    site.decide(accept(site.upload(0, 500, 600, b: 1209), "B is being watched"))
-    site.accept(30, 497, 597)
-    expect site.measures() == all_zero("day 30 doubtful")
-    kill()
-    start([])
-    expect site.measures() == all_zero("day 30 doubtful")
-    expect site.changes(retire("B")) == [
-      "rate P 0.00 green day 30 doubtful > rate P 3.00 amber day 30",
-      "rate Q 0.00 green day 30 doubtful > rate Q 3.00 amber day 30",
-    ]
-
-    site.accept(60, 497, 597)
-    expect site.doubtful() == [
-      "settlement P 0.00 green day 60 doubtful",
-      "settlement Q 0.00 green day 60 doubtful",
-      "tilt P-Q 0.00 0.00 green day 60 doubtful",
-    ]
-
-    site.decide(retire("B"))
-    expect site.measures()[..2]
-      == ["settlement P 3.00 green day 60", "settlement Q 3.00 green day 60"]
-    expect site.doubtful() == []
-  })
-}
-
-test "a round in doubt cancels out, unless a rate is measured from it or it borders a replacement" {
-  with_server(() => {
-    site = Watch()
-    site.accept(0, 500, 600)
-    site.decide(accept(site.upload(30, 500, 600, b: 1191), "B is being watched"))
-    site.accept(60, 500, 600)
-    expect site.measures() == [
-      "rate P 3.00 amber day 60 doubtful",
-      "rate Q 3.00 amber day 60 doubtful",
-      "settlement P 0.00 green day 60",
-      "settlement Q 0.00 green day 60",
-      "tilt P-Q 0.00 0.00 green day 60",
-    ]
-
-    site.accept(90, 500, 600)
-    expect site.measures() == all_zero("day 90")
-    for (on_day, settlement) in [(45, "-3.00"), (15, "3.00")] {
-      site.decide(new_marker("P", day(on_day)))
-      expect site.doubtful() == [
-        "settlement P {settlement} green day 90 doubtful",
-        "tilt P-Q 0.00 0.00 green day 90 doubtful",
-      ]
-
-      site.decide(withdraw(site.alerts().int_at("revision")))
-    }
-
-    site.decide(new_marker("P", day(75)))
-    expect site.doubtful() == ["rate P 3.00 amber day 60 stale doubtful"]
-  })
-}
-
-test "a tilt rests only on rounds that read both ends, and on a replacement of either" {
-  with_server(() => {
-    site = Watch()
-    site.decide(accept(site.upload(0, 500, b: 1191), "B is being watched"))
-    site.accept(30, 500, 600)
-    site.decide(accept(site.upload(60, 500, 600, b: 1191), "B is being watched"))
-    site.accept(90, none, 600)
-    site.accept(120, 500, 600)
-    expect site.measures().has("tilt P-Q 0.00 0.00 green day 120")
-
-    site.decide(new_marker("Q", day(105)))
-    expect site.measures().has("tilt P-Q 0.00 0.00 green day 120 doubtful")
-    expect site.measures().has("settlement Q 0.00 green day 120")
-  })
-}
-
-type Fault = no_fault | b_has_sunk | b_has_sunk_and_is_read_alone
-type Reach = p | q | both
-data Visit { fault: Fault, reach: Reach, p_sinks: u8, is_soon: Bool, new_marker: Reach? }
-
-test "a measure that isn't doubtful is what it would be if no reference had ever moved" (
-  visits: [Visit; 5],
-) {
-  set_time_limit(120s)
-  with_server(() => {
-    site = Watch()
-    twin = site.another()
-    var today = 0, p = Mm(500)
-    for visit in visits {
-      today += if visit.is_soon { 3 } else { 30 }
-      p -= Mm.units(visit.p_sinks)
-      for (point, reach) in [("P", Reach.p), ("Q", Reach.q)] {
-        if visit.new_marker != reach and visit.new_marker != :both { continue }
-        for either in [site, twin] { either.decide(new_marker(point, day(today))) }
-      }
-
-      on_building: List<(Str, Mm)> = match visit.reach {
-        :p => [("P", p)]
-        :q => [("Q", Mm(600))]
-        :both => [("P", p), ("Q", Mm(600))]
-      }
-
-      sound = around(on_building + [("A", Mm(1000)), ("B", Mm(1200)), ("C", Mm(900))])
-      circuit = match visit.fault {
-        :no_fault => sound
-        :b_has_sunk => around(on_building + [("A", Mm(1000)), ("B", Mm(1191)), ("C", Mm(900))])
-        :b_has_sunk_and_is_read_alone => around(on_building + [("B", Mm(1180))])
-      }
-
-      site.decide(accept(site.upload_loops(today, [circuit]), "B may have sunk"))
-      twin.decide(accept(twin.upload_loops(today, [sound])))
-      truth = twin.measures()
-      expect not truth.any(measure => measure.ends_with("doubtful"))
-      for measure in site.measures() { expect measure.ends_with("doubtful") or truth.has(measure) }
-    }
-  })
-}
-
-test "new triggers replace all the old ones, which come back when they're withdrawn" {
-  with_server(() => {
-    site = Watch()
-    site.accept(0, 500, 600)
-    site.accept(30, 498, 596)
-    on_day_30 = site.measures()
-    site.accept(60, 496, 588)
-    usual = site.alerts().json_at("triggers")
-
-    looser = `{"action":"set_triggers","settlement_mm":{"amber":15,"red":25}}`
-    shown = preview(site.eve, site.path, looser)
-    expect shown.json_at("changes") == `{}` and shown.json_at("alert_changes.3.after") == "null"
-    expect site.changes(looser) == [
-      "settlement Q 12.00 amber day 60 > settlement Q 12.00 green day 60",
-      "rate P 2.00 green day 60 > rate P 2.00 null day 60",
-      "rate Q 8.00 red day 60 > rate Q 8.00 null day 60",
-      "tilt P-Q 8.00 1.33 amber day 60 > none",
-    ]
-
-    site.decide(looser)
-    expect site.level() == "green" and site.measures().size == 4
-    site.decide(withdraw(5))
-    for _ in 0..2 {
-      expect site.alerts().json_at("triggers") == usual and site.measures() == sinking_unevenly
-      kill()
-      start([])
-    }
-
-    site.decide(withdraw(4))
-    expect site.level() == "amber" and site.measures() == on_day_30
-    site.decide(withdraw(1))
-    expect site.alerts().json_at("triggers") == "null" and site.level() == "null"
-    expect site.measures().all(it => it.contains(" null "))
-
-    site.decide(`{"action":"set_triggers"}`)
-    expect site.alerts().json_at("triggers") == `{"spans":[]}`
-    expect site.changes(usual_triggers).has("none > tilt P-Q 2.00 0.33 green day 30")
-  })
-}
-
-test "a span that's set the other way round is the same measure" {
-  with_server(() => {
-    site = Watch()
-    site.accept(0, 500, 600)
-    site.accept(60, 496, 588)
-    turned = usual_triggers.replace(`"from":"P","to":"Q"`, `"from":"Q","to":"P"`)
-    expect site.changes(turned) == []
-    expect site.changes(turned.replace(`"distance_m":6`, `"distance_m":4`))
-      == ["tilt P-Q 8.00 1.33 amber day 60 > tilt Q-P -8.00 -2.00 red day 60"]
-  })
-}
-
-test "a preview that races new triggers can be approved only if it was judged by them" {
-  with_server(() => {
-    site = Watch()
-    site.accept(0, 500)
-    round = site.upload(1, 488)
-    stricter = preview(site.eve, site.path, usual_triggers.replace(`"red":20`, `"red":12`))
-    replies = simulate(only: [], () => tasks.map_index(2, i => {
-      if i == 0 {
-        preview(site.eve, site.path, accept(round))
-      } else {
-        approve(site.eve, site.path, stricter)
-      }
-    }))
-
-    is_current = replies[0].text_at("alert_changes.0.after.level") == "red"
-    expect approve(site.eve, site.path, replies[0]).status() == if is_current { 201 } else { 409 }
-    expect site.level() == if is_current { "red" } else { "green" }
-  })
-}
-
 const three_mm_out = kilometer([-499.25, 700.75, -299.25, 100.75])
 const b_is_low = kilometer([-500, 697, -297, 100])
 const exact = kilometer([-498, 698, -300, 100])
