@@ -50,6 +50,13 @@ pub fn Site.get(self, below: Str = "") -> Reply { @member.get("{@path}{below}") 
 
 pub fn Site.post(self, below: Str, body: Str) -> Reply { @member.post("{@path}{below}", body) }
 
+pub fn Site.patch(self, body: Str) -> Reply { @member.patch(@path, body) }
+
+// `kind` is "loop" or "reference".
+pub fn Site.set_tolerance(self, kind: Str, value: Mm) {
+  expect @patch(json.object().put("{kind}_tolerance_mm", value).finish()).status() == 200
+}
+
 // One loop through A, those of P and Q that have heights, B and C.
 pub fn survey(p: Mm?, q: Mm?, b: Mm = 1200) -> Loop {
   var stops: List<(Str, Mm)> = [("A", Mm(1000))]
