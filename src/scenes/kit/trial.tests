@@ -2,24 +2,28 @@
 // and alert_model.tests say.
 import json
 import random { Rng }
-import server/scenarios { Reply, TestClient, kill, start }
-import ./alert_model { Alerts }
-import ./decision { Decision }
-import ./scenes/kit/firm { approve, hire, preview, set_tolerance, set_up_site }
-import ./round_model { Report }
-import ./site_model { Approval, Preview, Settlement, SiteModel, Upload }
-import ./units { Mm }
-import ./scenes/kit/measures { AlertChange }
+import server/scenarios { Reply, TestClient }
+import ../../alert_model { Alerts }
+import ../../decision { Decision }
+import ./firm { hire, restart }
+import ../../round_model { Report }
+import ../../site_model { Approval, Preview, Settlement, SiteModel, Upload }
+import ../../units { Mm }
+import ./measures { AlertChange }
+import ./sites { Site }
 
 // `met` has each refusal's code, each round's status, and the action of each approval that changed
 // a figure or a level. It also has each kind of measure with its levels, and any caveat on one.
 type Trial { eve: TestClient, rng: Rng, met: Set<Text> = Set() }
 
+// The real site that this model follows.
+fn Trial.real(self, site: SiteModel) -> Site { Site { member: @eve, path: site.path } }
+
 fn checks_in(reply: Reply) -> Report { json.decode<Report>(reply.json_at("checks")) }
 
 fn Trial.upload(edit self, edit site: SiteModel) {
   book = site.random_book(edit @rng)
-  reply = @eve.post("{site.path}/rounds", json.encode(book))
+  reply = @real(site).post("/rounds", json.encode(book))
   upload = Upload { id: reply.text_at("id"), book }
   expect checks_in(reply) == site.report(upload)
   site.uploads.push(upload)
@@ -30,7 +34,7 @@ fn Trial.upload(edit self, edit site: SiteModel) {
 fn Trial.change_tolerance(edit self, edit site: SiteModel) {
   hundredths = [30, 100, 200, 2_000][@rng.below(4)]
   is_loop = @rng.below(2) == 0
-  set_tolerance(@eve, site.path, if is_loop { "loop" } else { "reference" }, Mm.units(hundredths))
+  @real(site).set_tolerance(if is_loop { "loop" } else { "reference" }, Mm.units(hundredths))
   if is_loop { site.limits.closure = hundredths } else { site.limits.agreement = hundredths }
   @check_rounds(site)
 }
@@ -39,7 +43,7 @@ fn Trial.change_tolerance(edit self, edit site: SiteModel) {
 fn Trial.add_points(self, edit site: SiteModel) {
   if site.references.has("A2") { return }
   points = `{"references":[{"name":"A2","height_mm":-0.01}],"monitoring":["P2"]}`
-  expect @eve.post("{site.path}/points", points).status() == 201
+  expect @real(site).post("/points", points).status() == 201
   site.references["A2"] = -0.01
   site.monitoring["P2"] = Mm(-300)
 }
@@ -51,7 +55,7 @@ fn Trial.decide(edit self, edit site: SiteModel) {
     site.random_decision(edit @rng)
   }
 
-  shown = preview(@eve, site.path, json.encode(decision))
+  shown = @real(site).preview(json.encode(decision))
   if site.refusal(decision) is some(code) {
     expect shown.text_at("error") == code
     @met.add(code)
@@ -71,12 +75,12 @@ fn Trial.decide(edit self, edit site: SiteModel) {
   @check_alerts(site)
 
   if decision is :accept_round(_) and site.limits != previewed_under {
-    expect approve(@eve, site.path, shown).text_at("error") == "stale_preview"
+    expect @real(site).approve(shown).text_at("error") == "stale_preview"
     @met.add("stale_preview")
     return
   }
 
-  approval = approve(@eve, site.path, shown)
+  approval = @real(site).approve(shown)
   expect approval.status() == 201
   site.approve(decision)
   expect json.decode<Approval>(approval.body) == site.approved.last()
@@ -88,7 +92,7 @@ fn Trial.decide(edit self, edit site: SiteModel) {
 }
 
 fn Trial.check_alerts(edit self, site: SiteModel) {
-  shown = json.decode<Alerts>(@eve.get("{site.path}/alerts").body)
+  shown = json.decode<Alerts>(@real(site).get("/alerts").body)
   expect shown == alert_model.alerts(site)
   if shown.unmeasured > 0 { @met.add("unmeasured") }
   for measure in shown.measures {
@@ -99,20 +103,20 @@ fn Trial.check_alerts(edit self, site: SiteModel) {
 }
 
 fn Trial.check_history(self, site: SiteModel) {
-  expect json.decode<Settlement>(@eve.get("{site.path}/settlement").body) == site.settlement()
+  expect json.decode<Settlement>(@real(site).get("/settlement").body) == site.settlement()
 }
 
 fn Trial.check_approvals(self, site: SiteModel) {
-  listed = @eve.get("{site.path}/approvals?limit=200").json_at("items")
+  listed = @real(site).get("/approvals?limit=200").json_at("items")
   expect json.decode<List<Approval>>(listed) == site.approved
 }
 
 fn Trial.check_rounds(edit self, site: SiteModel) {
   for upload in site.uploads {
     Upload { id, book, .. } = upload
-    reply = @eve.get("{site.path}/rounds/{id}")
+    reply = @real(site).get("/rounds/{id}")
     expect reply.text_at("status") == site.status(id) and checks_in(reply) == site.report(upload)
-    expect @eve.get("{site.path}/rounds/{id}/field-book").body == json.encode(book)
+    expect @real(site).get("/rounds/{id}/field-book").body == json.encode(book)
     @met.add(site.status(id))
   }
 }
@@ -120,15 +124,14 @@ fn Trial.check_rounds(edit self, site: SiteModel) {
 // Works on two sites whose points have the same names, and returns what it met.
 pub fn run(seed: u64, step_count: Int) -> Set<Text> {
   var trial = Trial { eve: hire("eve", "engineer"), rng: random.new(seed) }
-  var sites = List.filled_by(2, _ => SiteModel { path: set_up_site(trial.eve) })
+  var sites = List.filled_by(2, _ => SiteModel { path: Site(trial.eve).path })
   for step in 0..step_count {
     edit site = sites[if step % 5 == 0 { 1 } else { 0 }]
     if trial.rng.below(4) == 0 { trial.upload(edit site) } else { trial.decide(edit site) }
     trial.check_history(site)
   }
 
-  kill()
-  start([])
+  restart()
   for site in sites {
     trial.check_history(site)
     trial.check_alerts(site)
