@@ -9,6 +9,11 @@ import ./kit/sites { Site, survey, with_triggers }
 
 with scenarios
 
+// One round of a generated history.
+data Visit { fault: Fault, reach: Reach, p_sinks: u8, is_soon: Bool, new_marker: Reach? }
+type Fault = no_fault | b_has_sunk | b_has_sunk_and_is_read_alone
+type Reach = p | q | both
+
 // All five measures of a site on which nothing seems to have moved.
 fn all_zero(ending: Str) -> List<Text> {
   ["settlement P", "settlement Q", "rate P", "rate Q", "tilt P-Q 0.00"].map(
@@ -139,10 +144,6 @@ test "a tilt rests only on rounds that read both ends, and on a replacement of e
     expect site.measures().has("settlement Q 0.00 green day 120")
   })
 }
-
-type Fault = no_fault | b_has_sunk | b_has_sunk_and_is_read_alone
-type Reach = p | q | both
-data Visit { fault: Fault, reach: Reach, p_sinks: u8, is_soon: Bool, new_marker: Reach? }
 
 test "a measure that isn't doubtful is what it would be if no reference had ever moved" (
   visits: [Visit; 5],

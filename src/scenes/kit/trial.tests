@@ -5,10 +5,10 @@ import random { Rng }
 import server/scenarios { Reply, TestClient }
 import ../../alert_model { Alerts }
 import ../../decision { Decision }
-import ./firm { hire, restart }
 import ../../round_model { Report }
 import ../../site_model { Approval, Preview, Settlement, SiteModel, Upload }
 import ../../units { Mm }
+import ./firm { hire, restart }
 import ./measures { AlertChange }
 import ./sites { Site }
 
