@@ -18,6 +18,15 @@ test "only an admin adds members, and only an engineer adds sites" {
   })
 }
 
+test "logging out ends that session and no other, and the health check needs none" {
+  with_server(() => {
+    (first, second) = (hire("sam", "surveyor"), log_in("sam"))
+    expect first.post("/logout", "").status() == 204
+    expect [first, second].map(by => by.get("/sites").status()) == [401, 200]
+    expect anonymous().get("/healthz").status() == 200
+  })
+}
+
 test "a disabled member is signed out" {
   with_server(() => {
     ada = log_in("ada")

@@ -1,10 +1,13 @@
 // Previewing a decision and approving it, also when engineers race.
+import json
 import tasks
 import server/scenarios
 import ../books { misread }
+import ../field_book { Loop }
+import ./kit/days { day }
 import ./kit/decisions { acceptance, rejection, retirement }
 import ./kit/firm { hire }
-import ./kit/sites { Site, survey, with_site }
+import ./kit/sites { Site, survey, with_site, with_triggers }
 
 with scenarios
 
@@ -21,6 +24,29 @@ test "a round is decided once, by the engineer who previewed it" {
     expect sam.get("/rounds/{round}").text_at("status") == "accepted"
     expect sam.get("/approvals").json_at("items.0.decision") == acceptance(round)
     expect site.preview(rejection(round)).text_at("error") == "already_decided"
+  })
+}
+
+test "a field book and an approval each keep their note" {
+  with_triggers(site => {
+    (ed, sam) = (site.by(hire("ed", "engineer")), site.by(hire("sam", "surveyor")))
+    loops: List<Loop> = [survey(500, 600)]
+    windy = json.object().put("surveyed_at", day(0)).put("note", "Windy").put("loops", loops)
+    round = sam.post("/rounds", windy.finish()).text_at("id")
+    expect sam.get("/rounds/{round}/field-book").text_at("note") == "Windy"
+
+    shown = site.preview(acceptance(round))
+    by_ed = ed.approve(shown)
+    expect by_ed.status() == 403 and by_ed.text_at("error") == "not_your_preview"
+    too_long = site.approve(shown, note: "x".repeat(2_001))
+    expect too_long.status() == 400 and too_long.text_at("field") == "note"
+
+    approval = site.approve(shown, note: "Checked on site")
+    expect approval.status() == 201 and approval.int_at("revision") == 2
+    expect approval.text_at("note") == "Checked on site"
+      and approval.text_at("approved_by") == "eve"
+    listed = site.get("/approvals")
+    expect listed.json_at("items.1") == approval.body and listed.text_at("items.0.note") == ""
   })
 }
 

@@ -74,6 +74,30 @@ test "a round on a single reference is in doubt, and so is one whose loops each 
   })
 }
 
+test "retiring all references but one makes every measure doubtful, though no level changes" {
+  with_triggers(site => {
+    site.add_round(0, [survey(500, 600)])
+    site.add_round(30, [survey(497, 597)])
+    site.decide(retirement("B"))
+    sound = site.measures()
+    expect sound == [
+      "rate P 3.00 amber day 30",
+      "rate Q 3.00 amber day 30",
+      "settlement P 3.00 green day 30",
+      "settlement Q 3.00 green day 30",
+      "tilt P-Q 0.00 0.00 green day 30",
+    ]
+
+    shown = site.preview(retirement("C"))
+    expect shown.json_at("changes") == `{}` and shown.json_at("alert_changes") == "[]"
+    expect site.approve(shown).int_at("revision") == 5
+    expect site.measures() == sound.map(measure => "{measure} doubtful")
+
+    site.decide(withdrawal(5))
+    expect site.measures() == sound
+  })
+}
+
 test "a baseline that's in doubt makes the measures from it doubtful, until that's cleared" {
   with_triggers(site => {
     site.add_round(0, [survey(500, 600, b: 1209)], "B is being watched")

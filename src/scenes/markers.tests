@@ -2,8 +2,8 @@
 import server/scenarios
 import ../units { Mm }
 import ./kit/days { day }
-import ./kit/decisions { replacement, retirement }
-import ./kit/sites { survey, with_site }
+import ./kit/decisions { replacement, retirement, withdrawal }
+import ./kit/sites { survey, with_site, with_triggers }
 
 with scenarios
 
@@ -33,5 +33,17 @@ test "a replacement that's recorded late removes the false jump" {
     refused = [("P", day(60)), ("A", day(60)), ("Z", day(60)), ("P", "2062-01-01T09:00:00Z")]
     expect refused.map(((point, at)) => site.preview(replacement(point, at)).text_at("error"))
       == ["already_replaced", "is_reference", "not_found", "in_future"]
+  })
+}
+
+test "a point lists its replacements in order of time, without those that were withdrawn" {
+  with_triggers(site => {
+    for on_day in [45, 15] { site.decide(replacement("P", day(on_day))) }
+    expect site.get("/points").json_at("monitoring")
+      == `[{"name":"P","replaced_at":["2026-01-16T09:00:00.000Z","2026-02-15T09:00:00.000Z"]},`
+        + `{"name":"Q","replaced_at":[]}]`
+
+    site.decide(withdrawal(3))
+    expect site.get("/points").json_at("monitoring.0.replaced_at") == `["2026-02-15T09:00:00.000Z"]`
   })
 }

@@ -43,3 +43,15 @@ test "points are added all together or not at all" {
     expect site.post("/points", `{"monitoring":["R"]}`).text_at("error") == "site_full"
   })
 }
+
+test "a point's name is its own, counting case, and has at most 32 letters" {
+  with_site(site => {
+    replies = ["p", "x".repeat(32), "P", "x".repeat(33)].map(name => {
+      site.post("/points", json.object().put("monitoring", [name]).finish())
+    })
+
+    expect replies.map(reply => reply.status()) == [201, 201, 409, 400]
+    expect replies[2].text_at("error") == "name_taken"
+    for refused in replies[2..] { expect refused.text_at("field") == "monitoring[0]" }
+  })
+}

@@ -77,8 +77,12 @@ pub fn Site.upload(self, on_day: Int, loops: List<Loop>) -> Text {
 
 pub fn Site.preview(self, decision: Str) -> Reply { @post("/previews", decision) }
 
-pub fn Site.approve(self, shown: Reply) -> Reply {
-  @post("/approvals", json.object().put("preview", shown.text_at("id")).finish())
+pub fn Site.approve(self, shown: Reply, note: Str? = none) -> Reply {
+  body = json.object().put("preview", shown.text_at("id"))
+  @post(
+    "/approvals",
+    if note is some(text) { body.put("note", text).finish() } else { body.finish() },
+  )
 }
 
 // Previews the decision, and approves it.
