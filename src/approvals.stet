@@ -7,7 +7,9 @@ import server/verbs { Verbs }
 import ./access { Engineer }
 import ./alerts { AlertChange }
 import ./checks { Checks, NeedsReason }
-import ./decision { Decision, a_withdrawal_ignores_tolerances, adds_to_remaining, remaining }
+import ./decision {
+  Decision, Ruling, a_withdrawal_ignores_tolerances, adds_to_remaining, remaining,
+}
 import ./field_book { Note }
 import ./history { DatedChange, History }
 import ./levels { Subject, level_due }
@@ -97,16 +99,19 @@ fn PreviewView.new(id: Str, state: State, site: Str, decision: Decision) -> Prev
 fn preview(engineer: Engineer, request: Request, site: Str, decision: Decision) -> Response {
   decision.check_is_past(Clock.now())
   id = "{uuid.v4(Random.bytes(16))}"
-  (revision, amended, body) = database.read(request, state => {
+  (revision, tolerances, body) = database.read(request, state => {
     view = PreviewView(id, state, site, decision)
-    (state.revision(site), state.site(site).amended, json.encode(view))
+    (state.revision(site), state.site(site).tolerances(), json.encode(view))
   }) catch NeedsReason(refusal) {
     reply = json.object().put("error", "needs_reason").put("message", refusal.message)
     return http.json(409, reply.finish())
   }
 
   database.change(engineer.caller, (state, tx) => {
-    state.previews.insert((site, id), Preview { decision, revision, engineer: tx.user_id, amended })
+    state.previews.insert(
+      (site, id),
+      Preview(Ruling { decision, tolerances }, revision, tx.user_id),
+    )
   })
 
   http.json(201, body)
@@ -125,8 +130,8 @@ data ApprovalView is Json {
 }
 
 fn ApprovalView.new(revision: Int, approval: Approval, site: Site) -> ApprovalView {
-  Approval { decision, note, signed, amended, .. } = approval
-  tolerances = site.tolerances_when(amended)
+  Approval { decision, note, signed, .. } = approval
+  tolerances = approval.tolerances(site)
   ApprovalView {
     revision,
     decision,
@@ -147,14 +152,8 @@ fn approve(engineer: Engineer, request: Request, site: Str, new: NewApproval) ->
       fail error.forbidden("That preview was shown to another engineer.", code: "not_your_preview")
     }
 
-    approval = Approval {
-      decision: seen.decision,
-      preview: new.preview,
-      note: new.note,
-      signed: Signature(tx),
-      amended: stored.amended,
-    }
-
+    ruling = Ruling { decision: seen.decision, tolerances: stored.tolerances() }
+    approval = Approval(ruling, new.preview, new.note, Signature(tx))
     state.approvals.insert((site, seen.revision + 1), approval)
     _ = state.previews.remove_range(:under(site))  // They're all stale now.
     Created(ApprovalView(seen.revision + 1, approval, stored)).respond()

@@ -52,8 +52,8 @@ pub fn Decision.can_be_withdrawn(self) -> Bool {
   }
 }
 
-// A decision, with its site's `amended` tolerances at the time of its approval.
-pub data Ruling { decision: Decision, amended: Tolerances? }
+// A decision, with the tolerances that its site had when it was made.
+pub data Ruling { decision: Decision, tolerances: Tolerances }
 
 // `approved` is all of a site's decisions, and its first is revision 1.
 pub spec fn is_withdrawn(approved: [Ruling], revision: Int) -> Bool {

@@ -43,12 +43,12 @@ fn SiteView.new(id: Str, site: Site) -> SiteView {
 }
 
 fn create(engineer: Engineer, request: Request, new: NewSite) -> Response {
-  site = Site {
-    name: new.name,
-    first_loop_tolerance: new.loop_tolerance_mm,
-    first_reference_tolerance: new.reference_tolerance_mm,
+  tolerances = Tolerances {
+    loop_mm: new.loop_tolerance_mm,
+    reference_mm: new.reference_tolerance_mm,
   }
 
+  site = Site(new.name, tolerances)
   database.write(request, engineer.caller, (state, tx) => {
     id = tx.new_id()
     state.sites.insert(id, site)
@@ -98,7 +98,7 @@ fn amend(edit state: State, id: Str, wanted: Amendment) -> Site {
   }
 
   if next != current {
-    site.amended = next
+    site.set_tolerances(next)
     state.sites.put(id, site)
   }
 

@@ -12,7 +12,7 @@ import ./decision {
 }
 import ./field_book { FieldBook }
 import ./settlement { Markers }
-import ./state { Site, State }
+import ./state { State }
 import ./triggers { Triggers }
 import ./units { Mm, Tolerances }
 
@@ -38,7 +38,7 @@ data Outcome { status: Status, tolerances: Tolerances }
 
 pub type Standing {
   pub readonly id: Text,
-  site: Site,
+  present_tolerances: Tolerances,
   pub readonly references: Map<Text, Reference> = Map(),
   pub readonly monitoring: Map<Text, Markers> = Map(),
   pub readonly triggers: Triggers? = none,
@@ -61,18 +61,15 @@ pub spec fn status_after(rulings: [Ruling], round: Str) -> Status {
   }
 }
 
-spec fn amended_when_decided(rulings: [Ruling], round: Str) -> Tolerances? {
+spec fn decided_under(rulings: [Ruling], round: Str) -> Tolerances? {
+  claim (result is none) == (status_after(rulings, round) is :pending)
+
   last = try rulings.last()
   match last.decision {
-    :accept_round(choice) if choice.round == round => last.amended
-    :reject_round(choice) if choice.round == round => last.amended
-    else => amended_when_decided(rulings[..rulings.size - 1], round)
+    :accept_round(choice) if choice.round == round => last.tolerances
+    :reject_round(choice) if choice.round == round => last.tolerances
+    else => decided_under(rulings[..rulings.size - 1], round)
   }
-}
-
-spec fn tolerances_after(rulings: [Ruling], round: Str, site: Site) -> Tolerances {
-  if status_after(rulings, round) is :pending { return site.tolerances() }
-  site.tolerances_when(amended_when_decided(rulings, round))
 }
 
 spec fn service_after(rulings: [Ruling], name: Str) -> Service {
@@ -113,11 +110,12 @@ spec fn triggers_after(rulings: [Ruling]) -> Triggers? {
 
 // Whether this is just what these rulings make of the stored site and its points.
 pub spec fn Standing.is_after(self, state: State, rulings: [Ruling]) -> Bool {
-  state.sites.row(@id) == @site
+  state.sites.row(@id) is some(site)
+    and @present_tolerances == site.tolerances()
     and @triggers == triggers_after(rulings)
     and (every round: Text { @status(round) == status_after(rulings, round) })
     and (every round: Text {
-      @tolerances(round) == tolerances_after(rulings, round, @site)
+      @tolerances(round) == (decided_under(rulings, round) else site.tolerances())
     })
     and every name: Text {
       match state.points.row((@id, name)) {
@@ -138,7 +136,7 @@ fn Standing.undecided(state: State, id: Str) -> Standing {
   claim succeeds == (state.sites.row(id) is not none)
   claim if succeeds { result.id == id and result.is_after(state, []) }
 
-  var standing = Standing { id, site: state.site(id) }
+  var standing = Standing { id, present_tolerances: state.site(id).tolerances() }
   rows = state.points.all().under(id).to_list()
   prove every row in rows { row.0.0 == id and state.points.row((id, row.0.1)) == row.1 }
   prove every name: Text {
@@ -194,7 +192,7 @@ pub fn Standing.status(self, round: Str) -> Status { @decided.get(round)?.status
 // A pending round follows its site's tolerances. A decided one keeps its own, so that changing the
 // site's alters no figure or level.
 pub fn Standing.tolerances(self, round: Str) -> Tolerances {
-  @decided.get(round)?.tolerances else @site.tolerances()
+  @decided.get(round)?.tolerances else @present_tolerances
 }
 
 pub fn Standing.rejected_count(self) -> Int {
@@ -278,7 +276,7 @@ spec fn Standing.may_retire(self, retirement: Retirement) -> Bool {
 
 // The decision as it would be if it were approved now.
 pub fn Standing.ruling(self, decision: Decision) -> Ruling {
-  Ruling { decision, amended: @site.amended }
+  Ruling { decision, tolerances: @present_tolerances }
 }
 
 // Where the site would stand after this decision. Fails if it can't be made.
@@ -409,7 +407,7 @@ fn check_withdrawal(withdrawal: Withdrawal, approved: [Ruling]) {
 fn Standing.apply(edit self, ruling: Ruling) {
   claim @follows(old self, ruling)
 
-  tolerances = @site.tolerances_when(ruling.amended)
+  tolerances = ruling.tolerances
   match ruling.decision {
     :accept_round(choice) => @decided[choice.round] = Outcome { status: :accepted, tolerances }
     :reject_round(choice) => @decided[choice.round] = Outcome { status: :rejected, tolerances }

@@ -12,28 +12,42 @@ part proofs/state
 
 pub type SiteName = Text where 1 <= it.size <= 200
 
-// `amended` is the site's present tolerances, or none while it has its first ones. Each preview and
-// approval keeps the value that it had at the time.
-pub data Site {
-  name: SiteName,
+// Tolerances are saved in a shape of their own, which only this module sees. The releases from
+// before they could be changed saved them with the site alone, and an upgrade can't copy them from
+// there into a preview or an approval, since it sees one row at a time. So a site keeps its first
+// ones for good, and those apply to any row that has none saved with it.
+pub type Site {
+  pub readonly name: SiteName,
   first_loop_tolerance: Tolerance,
   first_reference_tolerance: Tolerance,
-  amended: Tolerances? = none,
+  saved_tolerances: Tolerances? = none,
 }
 
 pub Site is store.Row {
   first_loop_tolerance as "loop_tolerance"
   first_reference_tolerance as "reference_tolerance"
+  saved_tolerances as "amended"
 }
 
-pub fn Site.tolerances_when(self, amended: Tolerances?) -> Tolerances {
-  amended
-    else Tolerances { loop_mm: @first_loop_tolerance, reference_mm: @first_reference_tolerance }
+pub fn Site.new(take name: SiteName, tolerances: Tolerances) -> Site {
+  Site {
+    name,
+    first_loop_tolerance: tolerances.loop_mm,
+    first_reference_tolerance: tolerances.reference_mm,
+  }
 }
 
-pub fn Site.tolerances(self) -> Tolerances { @tolerances_when(@amended) }
+fn Site.first_tolerances(self) -> Tolerances {
+  Tolerances { loop_mm: @first_loop_tolerance, reference_mm: @first_reference_tolerance }
+}
 
-fn Site.is_set_up_like(self, other: Site) -> Bool { self == Site { ..other, amended: @amended } }
+pub fn Site.tolerances(self) -> Tolerances { @saved_tolerances else @first_tolerances() }
+
+pub fn Site.set_tolerances(edit self, tolerances: Tolerances) { @saved_tolerances = tolerances }
+
+fn Site.is_set_up_like(self, other: Site) -> Bool {
+  self == Site { ..other, saved_tolerances: @saved_tolerances }
+}
 
 // A reference is supposed to be stable, and a monitoring point is on the building.
 pub type Point = reference(KnownHeight) | monitoring
@@ -49,23 +63,57 @@ pub fn Signature.new(tx: Tx) -> Signature {
 pub data Round { book: FieldBook, uploaded: Signature }
 
 // A decision whose effects were shown to an engineer, when the site was at `revision`.
-pub data Preview { decision: Decision, revision: Int, engineer: Text, amended: Tolerances? = none }
+pub type Preview {
+  pub readonly decision: Decision,
+  pub readonly revision: Int,
+  pub readonly engineer: Text,
+  saved_tolerances: Tolerances? = none,
+}
+
+pub Preview is store.Row { saved_tolerances as "amended" }
+
+pub fn Preview.new(take ruling: Ruling, revision: Int, engineer: Str) -> Preview {
+  Preview { decision: ruling.decision, revision, engineer, saved_tolerances: ruling.tolerances }
+}
+
+// Those that its site had when it was worked out.
+fn Preview.tolerances(self, site: Site) -> Tolerances {
+  @saved_tolerances else site.first_tolerances()
+}
 
 // Whether what it showed still holds under the site's tolerances. Only an acceptance's effects
 // depend on those, since every other round in the history keeps its own.
 pub fn Preview.suits(self, site: Site) -> Bool {
-  @decision is not :accept_round(_) or site.tolerances_when(@amended) == site.tolerances()
+  @decision is not :accept_round(_) or @tolerances(site) == site.tolerances()
 }
 
-pub data Approval {
-  decision: Decision,
-  preview: Text,
-  note: Text,
-  signed: Signature,
-  amended: Tolerances? = none,
+pub type Approval {
+  pub readonly decision: Decision,
+  pub readonly preview: Text,
+  pub readonly note: Text,
+  pub readonly signed: Signature,
+  saved_tolerances: Tolerances? = none,
 }
 
-pub fn Approval.ruling(self) -> Ruling { Ruling { decision: @decision, amended: @amended } }
+pub Approval is store.Row { saved_tolerances as "amended" }
+
+pub fn Approval.new(
+  take ruling: Ruling,
+  preview: Str,
+  note: Str,
+  take signed: Signature,
+) -> Approval {
+  Approval { decision: ruling.decision, preview, note, signed, saved_tolerances: ruling.tolerances }
+}
+
+// Those that its site had when it was approved.
+pub fn Approval.tolerances(self, site: Site) -> Tolerances {
+  @saved_tolerances else site.first_tolerances()
+}
+
+pub fn Approval.ruling(self, site: Site) -> Ruling {
+  Ruling { decision: @decision, tolerances: @tolerances(site) }
+}
 
 pub type State {
   pub sites: store.Table<Text, Site> = store.Table(),
@@ -101,15 +149,18 @@ spec fn State.approvals_of(self, site: Str) -> [((Text, Int), Approval)] {
 
 // What has been approved for a site, in the order of its revisions.
 pub spec fn State.approved(self, site: Str) -> [Ruling] {
-  @approvals_of(site).map(row => row.1.ruling())
+  stored = @sites.row(site) else return []
+  @approvals_of(site).map(row => row.1.ruling(stored))
 }
 
 pub fn State.rulings(self, site: Str) -> List<Ruling> {
-  claim result == @approved(site)
+  claim succeeds == (@sites.row(site) is not none)
+  claim if succeeds { result == @approved(site) }
 
+  stored = @site(site)
   rows = @approvals.all().under(site).to_list()
   proof same_members_sorted(rows, @approvals_of(site), (a, b) => a.0 < b.0)
-  rows.map(row => row.1.ruling())
+  rows.map(row => row.1.ruling(stored))
 }
 
 // Whether each site's approvals are numbered from 1 up to its revision.
@@ -227,7 +278,7 @@ pub State is saved_state.Stored {
       added is some(approval)
         and before.sites.get(id) is some(site)
         and before.previews.get((id, approval.preview)) is some(seen)
-        and approval.amended == site.amended
+        and approval.tolerances(site) == site.tolerances()
         and seen.suits(site)
     })
 

@@ -26,9 +26,9 @@ fn approve(
   decision: Decision,
   preview: Str,
   revision: Int,
-  amended: Tolerances? = none,
+  saved_tolerances: Tolerances? = none,
 ) {
-  approval = Approval { decision, preview, note: "", signed: by_eve, amended }
+  approval = Approval { decision, preview, note: "", signed: by_eve, saved_tolerances }
   state.approvals.put(("depot", revision), approval)
 }
 
@@ -54,7 +54,7 @@ fn is_allowed(make_edit: fn(edit State), role: Role = :engineer, site: Site = de
 }
 
 test "only a site's present tolerances are altered" {
-  expect is_allowed(state => state.sites.put("depot", Site { ..depot, amended: finer }))
+  expect is_allowed(state => state.sites.put("depot", Site { ..depot, saved_tolerances: finer }))
   expect not is_allowed(state => state.sites.put("depot", Site { ..depot, name: "Yard" }))
   expect is_allowed(state => state.sites.insert("other", depot))
   expect not is_allowed(state => state.sites.put("depot", Site {
@@ -104,13 +104,13 @@ test "an approval keeps its preview's reason" {
 }
 
 test "an approval has its site's tolerances, and an acceptance was previewed under them" {
-  site = Site { ..depot, amended: finer }
+  site = Site { ..depot, saved_tolerances: finer }
   expect not is_allowed(state => approve(edit state, accept, "fresh", 2, finer))
   expect not is_allowed(state => approve(edit state, accept, "fresh", 2), site: site)
   expect not is_allowed(state => approve(edit state, accept, "fresh", 2, finer), site: site)
 
   first = depot.tolerances()
-  restored = Site { ..depot, amended: first }
+  restored = Site { ..depot, saved_tolerances: first }
   expect is_allowed(state => approve(edit state, accept, "fresh", 2, first), site: restored)
 }
 
@@ -126,5 +126,16 @@ test "only an engineer previews or approves" {
 
 test "only an engineer alters a site" {
   role = each(Role.surveyor, Role.admin)
-  expect not is_allowed(state => state.sites.put("depot", Site { ..depot, amended: finer }), role)
+  expect not is_allowed(
+    state => state.sites.put("depot", Site { ..depot, saved_tolerances: finer }),
+    role,
+  )
+}
+
+test "an approval that was saved without tolerances has its site's first ones" {
+  var state = State {}
+  state.sites.insert("depot", Site { ..depot, saved_tolerances: finer })
+  approve(edit state, reject, "earlier", 1)
+  approve(edit state, accept, "later", 2, finer)
+  expect state.rulings("depot").map(ruling => ruling.tolerances) == [depot.tolerances(), finer]
 }

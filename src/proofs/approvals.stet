@@ -42,8 +42,7 @@ spec fn approves_preview(then: State, now: State, site: Str, decision: Decision)
   now.approvals.row((site, now.revision(site))) is some(approval)
     and approval.decision == decision
     and then.sites.row(site) is some(stored)
-    and (decision is not :accept_round(_)
-      or stored.tolerances_when(approval.amended) == stored.tolerances())
+    and (decision is not :accept_round(_) or approval.tolerances(stored) == stored.tolerances())
 }
 
 // The preview was worked out `then`, and its decision is the site's one approval since.
@@ -75,14 +74,14 @@ pub proof fn an_approval_gives_the_previewed_figures(
   accepted_rounds_are_stored(then, site)
   stored = then.sites.row(site) else return
   approval = now.approvals.row((site, now.revision(site))) else return
-  (proposed, made) = (Standing(then, site).ruling(decision), approval.ruling())
+  (proposed, made) = (Standing(then, site).ruling(decision), approval.ruling(stored))
   if decision is :withdraw(_) {
     a_withdrawal_ignores_tolerances(then.approved(site), proposed, made)
   } else {
     earlier = remaining(then.approved(site))
     standing.adds_one_decision(Standing(then, site), previewed, then, earlier, proposed)
     adds_to_remaining(then.approved(site), made)
-    standing.only_acceptances_need_tolerances(earlier, proposed, made, stored)
+    standing.only_acceptances_need_tolerances(earlier, proposed, made)
   }
 
   (foreseen, actual) = (remaining(then.approved(site) + [proposed]), remaining(now.approved(site)))
@@ -145,7 +144,7 @@ pub proof fn an_approval_gives_the_previewed_levels(
   }
 }
 
-// The approval was made `then`, so `State.rules` gave it the site's `amended` of that time.
+// The approval was made `then`, so `State.rules` gave it the site's tolerances of that time.
 pub proof fn an_approval_shows_the_tolerances_of_its_time(
   then: State,
   now: State,
@@ -154,7 +153,7 @@ pub proof fn an_approval_shows_the_tolerances_of_its_time(
   approval: Approval,
 ) {
   require now.extends(then)
-  claim if then.sites.row(site) is some(was) and approval.amended == was.amended {
+  claim if then.sites.row(site) is some(was) and approval.tolerances(was) == was.tolerances() {
     now.sites.row(site) is some(stored)
       and ApprovalView(revision, approval, stored).loop_tolerance_mm == was.tolerances().loop_mm
       and ApprovalView(revision, approval, stored).reference_tolerance_mm

@@ -42,7 +42,8 @@ proof fn is_in_order(figures: Figures, markers: Markers, times: Map<Text, Moment
   prove every at in 1..ids.size { is_earlier(ids[at - 1], ids[at], times) }
 }
 
-// The same decisions give the same figures, whatever has been uploaded, added or amended since.
+// The same decisions give the same figures, whatever has been uploaded or added since, and however
+// the tolerances have changed.
 pub proof fn same_figures(
   then: State,
   a: Standing,

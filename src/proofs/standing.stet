@@ -13,11 +13,11 @@ pub proof fn adds_one_decision(
 }
 
 // Whether these differ in nothing that a figure or a level depends on.
-pub spec fn have_same_effect(xs: [Ruling], ys: [Ruling], site: Site) -> Bool {
+pub spec fn have_same_effect(xs: [Ruling], ys: [Ruling]) -> Bool {
   has_same_rounds = every round: Text {
     status_after(xs, round) == status_after(ys, round)
       and (status_after(xs, round) is not :accepted
-        or tolerances_after(xs, round, site) == tolerances_after(ys, round, site))
+        or decided_under(xs, round) == decided_under(ys, round))
   }
 
   has_same_rounds and triggers_after(xs) == triggers_after(ys) and every name: Text {
@@ -30,11 +30,10 @@ pub spec fn have_same_effect(xs: [Ruling], ys: [Ruling], site: Site) -> Bool {
 }
 
 // The tolerances at an approval matter to the figures only if it accepts a round.
-pub proof fn only_acceptances_need_tolerances(earlier: [Ruling], x: Ruling, y: Ruling, site: Site) {
+pub proof fn only_acceptances_need_tolerances(earlier: [Ruling], x: Ruling, y: Ruling) {
   require identical(x.decision, y.decision)
-  require x.decision is not :accept_round(_)
-    or site.tolerances_when(x.amended) == site.tolerances_when(y.amended)
-  claim have_same_effect(earlier + [x], earlier + [y], site)
+  require x.decision is not :accept_round(_) or x.tolerances == y.tolerances
+  claim have_same_effect(earlier + [x], earlier + [y])
 }
 
 // Whether these are one site's standings after such decisions, in a store and in a later one.
@@ -51,7 +50,7 @@ pub spec fn are_alike(
     and a.id == b.id
     and a.is_after(then, xs)
     and b.is_after(now, ys)
-    and have_same_effect(xs, ys, a.site)
+    and have_same_effect(xs, ys)
 }
 
 pub proof fn same_height(

@@ -4,12 +4,14 @@ part of state
 // A site's decisions change only with its revision, and then by the one that was approved.
 pub proof fn decisions_follow_revisions(then: State, now: State, site: Str) {
   require then.has_numbered_approvals(), now.has_numbered_approvals(), now.extends(then)
+  require then.sites.row(site) is not none
 
   spec revision = now.revision(site)
   claim if revision == then.revision(site) { now.approved(site) == then.approved(site) }
   claim if revision == then.revision(site) + 1 {
     now.approvals.row((site, revision)) is some(approval)
-      and now.approved(site) == then.approved(site) + [approval.ruling()]
+      and then.sites.row(site) is some(stored)
+      and now.approved(site) == then.approved(site) + [approval.ruling(stored)]
   }
 
   (earlier, later) = (then.approvals_of(site), now.approvals_of(site))
