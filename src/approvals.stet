@@ -14,6 +14,7 @@ import ./field_book { Note }
 import ./history { DatedChange, History }
 import ./levels { Subject, level_due }
 import ./paging { Page, Wanted }
+import ./snapshot { Snapshot }
 import ./standing { Standing }
 import ./state { Approval, database, Preview, Signature, Site, State }
 import ./units { Mm }
@@ -39,24 +40,15 @@ data PreviewView is Json {
 }
 
 fn PreviewView.new(id: Str, state: State, site: Str, decision: Decision) -> PreviewView {
-  claim succeeds == (Standing(state, site) returns now and now.after(decision, state) succeeds)
-  claim if succeeds {
-    now = Standing(state, site)
-    result.decision == decision
-      and History(state, now).differs_by(History(state, now.after(decision, state)), result.changes)
-  }
+  claim succeeds
+    == (Standing(state, site) returns standing and standing.after(decision, state) succeeds)
 
   claim if succeeds {
-    now = Standing(state, site)
-    next = now.after(decision, state)
-    alerts.shows_changes(
-      result.alert_changes,
-      state,
-      History(state, now),
-      now,
-      History(state, next),
-      next,
-    )
+    before = Snapshot(state, Standing(state, site))
+    after = Snapshot(state, before.standing.after(decision, state))
+    result.decision == decision
+      and before.history.differs_by(after.history, result.changes)
+      and alerts.shows_changes(result.alert_changes, before, after)
   }
 
   // The round to be accepted is still pending, so its checks use the site's present tolerances.
@@ -79,18 +71,18 @@ fn PreviewView.new(id: Str, state: State, site: Str, decision: Decision) -> Prev
     decision is :accept_round(choice) and choice.reason is some(reason) and not reason.is_blank()
   }
 
-  before = Standing(state, site)
-  after = before.after(decision, state)
+  // The decision is tried first, so that a refusal doesn't wait for a recalculation.
+  standing = Standing(state, site)
+  after = Snapshot(state, standing.after(decision, state))
+  before = Snapshot(state, standing)
   checks = if decision is :accept_round(choice) {
-    some(before.check(choice.round, state.round(site, choice.round).book))
+    some(before.standing.check(choice.round, state.round(site, choice.round).book))
   } else {
     none
   }
 
-  (history_before, history_after) = (History(state, before), History(state, after))
-  changes = history_before.changes_to(history_after)
-  alert_changes = alerts.changes(state, before, history_before, after, history_after)
-  PreviewView { id, decision, checks, changes, alert_changes }
+  changes = before.history.changes_to(after.history)
+  PreviewView { id, decision, checks, changes, alert_changes: alerts.changes(before, after) }
 }
 
 // The recalculation is done in a read, so that other writers don't wait for it. The preview keeps
