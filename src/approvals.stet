@@ -5,7 +5,7 @@ import uuid
 import server/http { Created, Reply, Request, Response, SignedIn }
 import server/verbs { Verbs }
 import ./access { Engineer }
-import ./alerts { AlertChange }
+import ./alert_changes { AlertChange }
 import ./checks { Checks, NeedsReason }
 import ./decision {
   Decision, Ruling, a_withdrawal_ignores_tolerances, adds_to_remaining, remaining,
@@ -48,7 +48,7 @@ fn PreviewView.new(id: Str, state: State, site: Str, decision: Decision) -> Prev
     after = Snapshot(state, before.standing.after(decision, state))
     result.decision == decision
       and before.history.differs_by(after.history, result.changes)
-      and alerts.shows_changes(result.alert_changes, before, after)
+      and alert_changes.shows_changes(result.alert_changes, before, after)
   }
 
   // The round to be accepted is still pending, so its checks use the site's present tolerances.
@@ -82,7 +82,7 @@ fn PreviewView.new(id: Str, state: State, site: Str, decision: Decision) -> Prev
   }
 
   changes = before.history.changes_to(after.history)
-  PreviewView { id, decision, checks, changes, alert_changes: alerts.changes(before, after) }
+  PreviewView { id, decision, checks, changes, alert_changes: alert_changes.changes(before, after) }
 }
 
 // The recalculation is done in a read, so that other writers don't wait for it. The preview keeps
