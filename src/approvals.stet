@@ -6,7 +6,7 @@ import server/http { Created, Reply, Request, Response, SignedIn }
 import server/verbs { Verbs }
 import ./access { Engineer }
 import ./alert_changes { AlertChange }
-import ./checks { Checks, NeedsReason }
+import ./checks { Checks }
 import ./decision {
   Decision, Ruling, a_withdrawal_ignores_tolerances, adds_to_remaining, remaining,
 }
@@ -14,6 +14,7 @@ import ./field_book { Note }
 import ./history { DatedChange, History }
 import ./levels { Subject, level_due }
 import ./paging { Page, Wanted }
+import ./refusals { NeedsReason }
 import ./snapshot { Snapshot }
 import ./standing { Standing }
 import ./state { Approval, database, Preview, Signature, Site, State }
@@ -89,7 +90,7 @@ fn PreviewView.new(id: Str, state: State, site: Str, decision: Decision) -> Prev
 // the revision and the tolerances that were read, so it can't miss a change that slips in before
 // it's saved.
 fn preview(engineer: Engineer, request: Request, site: Str, decision: Decision) -> Response {
-  decision.check_is_past(Clock.now())
+  refusals.check_dates(decision, Clock.now())
   id = "{uuid.v4(Random.bytes(16))}"
   (revision, tolerances, body) = database.read(request, state => {
     view = PreviewView(id, state, site, decision)

@@ -134,21 +134,3 @@ pub fn Checks.is_sound(self) -> Bool {
 pub spec fn Checks.needs_reason(self) -> Bool {
   @loop_conflicts.size > 0 or any _, verdict in @references { verdict is :moved | :suspect }
 }
-
-// It isn't an error.Error, whose message is logged and so can't have names that members chose.
-pub data NeedsReason { message: Text }
-
-pub fn Checks.demand_reason(self) {
-  claim fails == @needs_reason()
-
-  flagged = @references.entry_list().filter(entry => entry.value is :moved | :suspect)
-  if flagged.is_empty() and @loop_conflicts.is_empty() { return }
-
-  var message = "Give a reason for accepting this round."
-  for entry in flagged {
-    message.add(" Reference {entry.key} is flagged as {entry.value}.")
-  }
-
-  if not @loop_conflicts.is_empty() { message.add(" The round's loops conflict.") }
-  fail NeedsReason { message }
-}

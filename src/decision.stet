@@ -1,7 +1,6 @@
 // What an engineer can decide about a site. Nothing else changes its figures or its levels.
 import json { Json }
 import ./field_book { Note }
-import ./times
 import ./triggers { Triggers }
 import ./units { KnownHeight, Tolerances }
 
@@ -34,23 +33,6 @@ pub data HeightCorrection { point: Text, height_mm: KnownHeight }
 
 // The site stands as if the approval with this revision had never been made.
 pub data Withdrawal { revision: Int }
-
-pub fn Decision.check_is_past(self, now: Moment) {
-  match self {
-    :retire_reference(Retirement { from, .. }) => if from is some(at) {
-      times.check_is_past("from", at, now)
-    }
-    :replace_marker(Replacement { at, .. }) => times.check_is_past("at", at, now)
-    :accept_round(_) | :reject_round(_) | :correct_height(_) | :withdraw(_) | :set_triggers(_) => {}
-  }
-}
-
-pub fn Decision.can_be_withdrawn(self) -> Bool {
-  match self {
-    :accept_round(_) | :retire_reference(_) | :replace_marker(_) | :set_triggers(_) => true
-    :reject_round(_) | :correct_height(_) | :withdraw(_) => false
-  }
-}
 
 // A decision, with the tolerances that its site had when it was made.
 pub data Ruling { decision: Decision, tolerances: Tolerances }

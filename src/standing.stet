@@ -1,16 +1,15 @@
 // Where a site stands after its decisions: all that its figures and levels depend on, apart from
 // the readings. It's never stored, but replayed from the decisions, so a preview is just one more
 // of them.
-import error
 import json { Json }
 import ./checks { Checks }
 import ./closure
 import ./datum { Heights }
 import ./decision {
-  Acceptance, Decision, HeightCorrection, Replacement, Retirement, Ruling, Withdrawal, in_force,
-  is_withdrawn, remaining,
+  Decision, HeightCorrection, Replacement, Retirement, Ruling, in_force, remaining,
 }
 import ./field_book { FieldBook }
+import ./refusals
 import ./settlement { Markers }
 import ./state { State }
 import ./triggers { Triggers }
@@ -266,14 +265,6 @@ pub spec fn Standing.follows(self, before: Standing, ruling: Ruling) -> Bool {
 // A list of any length, where a plain List would have a limit.
 spec data Rulings { list: List<Ruling> }
 
-spec fn Standing.may_retire(self, retirement: Retirement) -> Bool {
-  match @references.get(retirement.point)?.service {
-    some(:in_use) => @references.entry_list().count(entry => entry.value.service is :in_use) > 1
-    some(:retired_from(current)) => retirement.from is not some(from) or from < current
-    some(:retired_throughout) | none => false
-  }
-}
-
 // The decision as it would be if it were approved now.
 pub fn Standing.ruling(self, decision: Decision) -> Ruling {
   Ruling { decision, tolerances: @present_tolerances }
@@ -287,25 +278,7 @@ pub fn Standing.after(self, decision: Decision, state: State) -> Standing {
       and result.is_after(state, remaining(state.approved(@id) + [@ruling(decision)]))
   }
 
-  claim succeeds == match decision {
-    :accept_round(choice) => @status(choice.round) is :pending
-      and state.rounds.row((@id, choice.round)) is some(round)
-      and not @heights(choice.round, round.book).is_empty()
-      and (not @check(choice.round, round.book).needs_reason()
-        or (choice.reason is some(reason) and not reason.is_blank()))
-    :reject_round(choice) =>
-      @status(choice.round) is :pending and state.rounds.row((@id, choice.round)) is not none
-    :retire_reference(retirement) => @may_retire(retirement)
-    :replace_marker(replacement) => not @references.has(replacement.point)
-      and @monitoring.get(replacement.point) is some(markers)
-      and not markers.replaced_at.has(replacement.at)
-    :correct_height(correction) => @references.has(correction.point)
-    :withdraw(Withdrawal { revision }) => state.sites.row(@id) is not none
-      and state.approved(@id).get(revision - 1)?.decision
-        is some(:accept_round(_) | :retire_reference(_) | :replace_marker(_) | :set_triggers(_))
-      and not is_withdrawn(state.approved(@id), revision)
-    :set_triggers(agreed) => agreed.fit(@monitoring.keys())
-  }
+  claim succeeds == (refusals.check(decision, self, state) succeeds)
 
   // Short of a withdrawal, a decided round keeps its status, and a retired reference stays out.
   claim if succeeds and decision is not :withdraw(_) {
@@ -322,86 +295,14 @@ pub fn Standing.after(self, decision: Decision, state: State) -> Standing {
     }
   }
 
-  match decision {
-    :accept_round(acceptance) => @check_acceptance(acceptance, state)
-    :reject_round(choice) => _ = @pending_book(choice.round, state)
-    :retire_reference(retirement) => @check_retirement(retirement)
-    :replace_marker(replacement) => @check_replacement(replacement)
-    :correct_height(correction) => _ = @reference(correction.point)
-    :set_triggers(agreed) => agreed.check_spans(@monitoring.keys())
-    :withdraw(withdrawal) => {
-      approved = state.rulings(@id)
-      check_withdrawal(withdrawal, approved)
-      return Standing.replay(state, @id, approved + [@ruling(decision)])
-    }
+  refusals.check(decision, self, state)
+  if decision is :withdraw(_) {
+    return Standing.replay(state, @id, state.rulings(@id) + [@ruling(decision)])
   }
 
   var next = copy self
   next.apply(@ruling(decision))
   next
-}
-
-fn Standing.pending_book(self, round: Str, state: State) -> FieldBook {
-  if @status(round) is not :pending {
-    fail error.conflict("That round has been decided.", code: "already_decided")
-  }
-
-  state.round(@id, round).book
-}
-
-fn Standing.check_acceptance(self, acceptance: Acceptance, state: State) {
-  checks = @check(acceptance.round, @pending_book(acceptance.round, state))
-  if checks.heights_mm.is_empty() {
-    fail error.conflict("No loop that closes is tied to a reference.", code: "no_heights")
-  }
-
-  if acceptance.reason is not some(reason) or reason.is_blank() { checks.demand_reason() }
-}
-
-fn Standing.reference(self, name: Str) -> Reference {
-  @references.get(name) else fail error.not_found("The site has no reference of that name.")
-}
-
-// A retired reference can be retired again only to reach further back.
-fn Standing.check_retirement(self, retirement: Retirement) {
-  match (@reference(retirement.point).service, retirement.from) {
-    (:in_use, _) => if @references.count((_, reference) => reference.service is :in_use) == 1 {
-      fail error.conflict("Add another reference before retiring the last.", code: "last_reference")
-    }
-    (:retired_from(_), none) => {}
-    (:retired_from(current), some(from)) if from < current => {}
-    else => fail error.conflict("That reference is retired already.", code: "already_retired")
-  }
-}
-
-fn Standing.check_replacement(self, replacement: Replacement) {
-  if @references.has(replacement.point) {
-    fail error.conflict("Retire a damaged reference, and add a new one.", code: "is_reference")
-  }
-
-  markers = @monitoring.get(replacement.point)
-    else fail error.not_found("The site has no point of that name.")
-  if markers.replaced_at.has(replacement.at) {
-    fail error.conflict("That replacement is recorded already.", code: "already_replaced")
-  }
-}
-
-fn check_withdrawal(withdrawal: Withdrawal, approved: [Ruling]) {
-  revision = withdrawal.revision
-  if not (1 <= revision <= approved.size) {
-    fail error.not_found("The site has no approval with that revision.")
-  }
-
-  if not approved[revision - 1].decision.can_be_withdrawn() {
-    fail error.conflict(
-      "Only an acceptance, a retirement, a replacement or a set of triggers can be withdrawn.",
-      code: "cannot_withdraw",
-    )
-  }
-
-  if approved[revision..].any(later => later.decision == :withdraw(withdrawal)) {
-    fail error.conflict("That decision is withdrawn already.", code: "already_withdrawn")
-  }
 }
 
 fn Standing.apply(edit self, ruling: Ruling) {

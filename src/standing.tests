@@ -1,4 +1,4 @@
-import ./decision { RoundChoice }
+import ./decision { Acceptance, RoundChoice, Withdrawal }
 import ./state { Site }
 
 fn loop_mm(tolerance: units.Tolerance) -> Tolerances {
