@@ -15,7 +15,7 @@ import ./state { State }
 import ./triggers { Triggers }
 import ./units { Mm, Tolerances }
 
-part proofs/standing
+part standing/rounds, standing/spec, proofs/standing
 
 pub type Status = pending | accepted | rejected
 pub Status is Json
@@ -23,14 +23,6 @@ pub Status is Json
 pub type Service = in_use | retired_from(Moment) | retired_throughout
 
 pub data Reference { height: Mm, service: Service = :in_use }
-
-fn Reference.counts_at(self, surveyed_at: Moment) -> Bool {
-  match @service {
-    :in_use => true
-    :retired_from(from) => surveyed_at < from
-    :retired_throughout => false
-  }
-}
 
 // What became of a round, and the tolerances that it was decided under.
 data Outcome { status: Status, tolerances: Tolerances }
@@ -42,92 +34,6 @@ pub type Standing {
   pub readonly monitoring: Map<Text, Markers> = Map(),
   pub readonly triggers: Triggers? = none,
   decided: Map<Text, Outcome> = Map(),  // by round
-}
-
-// Each of these follows one thing through the decisions in force, of which the latest counts.
-pub spec fn status_after(rulings: [Ruling], round: Str) -> Status {
-  claim if result is :accepted {
-    any ruling in rulings {
-      ruling.decision is :accept_round(choice) and choice.round == round
-    }
-  }
-
-  match rulings.last()?.decision {
-    none => :pending
-    some(:accept_round(choice)) if choice.round == round => :accepted
-    some(:reject_round(choice)) if choice.round == round => :rejected
-    else => status_after(rulings[..rulings.size - 1], round)
-  }
-}
-
-spec fn decided_under(rulings: [Ruling], round: Str) -> Tolerances? {
-  claim (result is none) == (status_after(rulings, round) is :pending)
-
-  last = try rulings.last()
-  match last.decision {
-    :accept_round(choice) if choice.round == round => last.tolerances
-    :reject_round(choice) if choice.round == round => last.tolerances
-    else => decided_under(rulings[..rulings.size - 1], round)
-  }
-}
-
-spec fn service_after(rulings: [Ruling], name: Str) -> Service {
-  match rulings.last()?.decision {
-    none => :in_use
-    some(:retire_reference(retirement)) if retirement.point == name => {
-      if retirement.from is some(from) { :retired_from(from) } else { :retired_throughout }
-    }
-    else => service_after(rulings[..rulings.size - 1], name)
-  }
-}
-
-spec fn height_after(rulings: [Ruling], name: Str, entered: Mm) -> Mm {
-  match rulings.last()?.decision {
-    none => entered
-    some(:correct_height(correction)) if correction.point == name => correction.height_mm
-    else => height_after(rulings[..rulings.size - 1], name, entered)
-  }
-}
-
-spec fn replacements(rulings: [Ruling], name: Str) -> [Moment] {
-  last = rulings.last() else return []
-  earlier = replacements(rulings[..rulings.size - 1], name)
-  if last.decision is :replace_marker(Replacement { point, at }) and point == name {
-    earlier + [at]
-  } else {
-    earlier
-  }
-}
-
-spec fn triggers_after(rulings: [Ruling]) -> Triggers? {
-  match rulings.last()?.decision {
-    none => none
-    some(:set_triggers(agreed)) => agreed
-    else => triggers_after(rulings[..rulings.size - 1])
-  }
-}
-
-// Whether this is just what these rulings make of the stored site and its points.
-pub spec fn Standing.is_after(self, state: State, rulings: [Ruling]) -> Bool {
-  state.sites.row(@id) is some(site)
-    and @present_tolerances == site.tolerances()
-    and @triggers == triggers_after(rulings)
-    and (every round: Text { @status(round) == status_after(rulings, round) })
-    and (every round: Text {
-      @tolerances(round) == (decided_under(rulings, round) else site.tolerances())
-    })
-    and every name: Text {
-      match state.points.row((@id, name)) {
-        none => not @references.has(name) and not @monitoring.has(name)
-        some(:reference(entered)) => not @monitoring.has(name)
-          and @references.get(name) is some(reference)
-          and reference.height == height_after(rulings, name, entered)
-          and reference.service == service_after(rulings, name)
-        some(:monitoring) => not @references.has(name)
-          and @monitoring.get(name) is some(markers)
-          and markers.replaced_at == replacements(rulings, name)
-      }
-    }
 }
 
 // The site as it was set up, before any decision.
@@ -201,69 +107,6 @@ pub fn Standing.rejected_count(self) -> Int {
 pub fn Standing.pending_count(self, state: State) -> Int {
   state.rounds.count_under(@id) - @decided.size
 }
-
-// The height that a round of that time takes as known. It's none if the reference was retired by
-// then.
-spec fn Standing.known_height(self, name: Str, surveyed_at: Moment) -> Mm? {
-  reference = try @references.get(name)
-  if reference.service is :retired_throughout { return none }
-  if reference.service is :retired_from(from) and from <= surveyed_at { return none }
-  reference.height
-}
-
-pub fn Standing.references_at(self, surveyed_at: Moment) -> Heights {
-  claim every name: Text { result.get(name) == @known_height(name, surveyed_at) }
-
-  var heights = Heights()
-  for name, reference in @references {
-    if reference.counts_at(surveyed_at) { heights[name] = reference.height }
-  }
-
-  heights
-}
-
-pub fn Standing.check(self, round: Str, book: FieldBook) -> Checks {
-  claim identical(result, Checks(book.loops, @tolerances(round), @references_at(book.surveyed_at)))
-
-  // The heights in a round's report are the ones that go into the history.
-  claim identical(result.heights_mm, @heights(round, book))
-
-  // A reference gets a verdict just if it wasn't retired by then, and a loop that closes visits it.
-  claim every name: Text {
-    result.references.has(name)
-      == (@known_height(name, book.surveyed_at) is not none and any circuit in book.loops {
-        closure.is_within(circuit, @tolerances(round).loop_mm) and circuit.visits(name)
-      })
-  }
-
-  Checks(book.loops, @tolerances(round), @references_at(book.surveyed_at))
-}
-
-pub fn Standing.heights(self, round: Str, book: FieldBook) -> Heights {
-  // They rest on the references that hadn't been retired by the round's own time.
-  spec in_use = @references_at(book.surveyed_at)
-  claim identical(result, datum.heights(book.loops, @tolerances(round).loop_mm, in_use))
-
-  claim every point, _ in result {
-    any circuit in book.loops {
-      closure.is_within(circuit, @tolerances(round).loop_mm) and circuit.visits(point)
-    }
-  }
-
-  datum.heights(book.loops, @tolerances(round).loop_mm, @references_at(book.surveyed_at))
-}
-
-// Whether this differs from `before` by the ruling, and in nothing else.
-pub spec fn Standing.follows(self, before: Standing, ruling: Ruling) -> Bool {
-  @id == before.id and every state: State {
-    every earlier: Rulings {
-      if before.is_after(state, earlier.list) { @is_after(state, earlier.list + [ruling]) }
-    }
-  }
-}
-
-// A list of any length, where a plain List would have a limit.
-spec data Rulings { list: List<Ruling> }
 
 // The decision as it would be if it were approved now.
 pub fn Standing.ruling(self, decision: Decision) -> Ruling {
