@@ -3,16 +3,16 @@ import json { Json }
 import server/http { Request, SignedIn }
 import server/verbs { Verbs }
 import ./caveats { Caveats }
-import ./history
 import ./levels { Level, Subject, level_due }
 import ./measure_view { Measure, is_true_to }
+import ./route_limits
 import ./snapshot { Snapshot }
 import ./standing { Standing }
 import ./state { database, State }
 import ./triggers { Triggers }
 
 pub fn add_routes(edit router: http.Router<Text>) {
-  router.with(history.route_limits, group => group.read("GET /sites/:site/alerts", show))
+  router.with(route_limits.recalculation, group => group.read("GET /sites/:site/alerts", show))
 }
 
 data AlertsView {

@@ -15,6 +15,7 @@ import ./history { DatedChange, History }
 import ./levels { Subject, level_due }
 import ./paging { Page, Wanted }
 import ./refusals { NeedsReason }
+import ./route_limits
 import ./snapshot { Snapshot }
 import ./standing { Standing }
 import ./state { Approval, database, Preview, Signature, Site, State }
@@ -25,7 +26,7 @@ part proofs/approvals
 pub fn add_routes(edit router: http.Router<Text>) {
   // The usual limit on a body is too small for 500 spans, once they're indented.
   router.with(
-    http.Options { ..history.route_limits, max_body: 1 << 20 },
+    http.Options { ..route_limits.recalculation, max_body: 1 << 20 },
     group => group.write("POST /sites/:site/previews", preview),
   )
   router.write("POST /sites/:site/approvals", approve)

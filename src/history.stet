@@ -2,7 +2,6 @@
 // preview and the history that follows its approval come from the same code.
 import format
 import json { Json }
-import server/http
 import ./datum { Heights }
 import ./decision { Ruling }
 import ./field_book { FieldBook }
@@ -12,9 +11,6 @@ import ./state { State }
 import ./units { Mm }
 
 part proofs/history
-
-// The limits for a route that recalculates a history. They leave room for the largest site.
-pub const route_limits = http.Options { cpu: 60s, memory: 1 << 30, time_limit: 120s }
 
 data AcceptedRound { id: Text, surveyed_at: Moment, heights: Heights }
 

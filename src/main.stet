@@ -14,6 +14,7 @@ import ./alerts
 import ./approvals
 import ./points
 import ./rounds
+import ./settlement_route
 import ./sites
 import ./state { database }
 
@@ -23,6 +24,7 @@ fn add_routes(edit router: http.Router<Text>) {
   points.add_routes(edit router)
   rounds.add_routes(edit router)
   approvals.add_routes(edit router)
+  settlement_route.add_routes(edit router)
   alerts.add_routes(edit router)
   router.health("/healthz", () => true)
 }

@@ -6,7 +6,6 @@ import server/verbs { Verbs }
 import ./access { Engineer }
 import ./checks { Checks }
 import ./field_book { FieldBook }
-import ./history { DatedFigure, History }
 import ./paging { Page, Wanted }
 import ./standing { Standing }
 import ./state { database, Site, SiteName, State }
@@ -19,10 +18,6 @@ pub fn add_routes(edit router: http.Router<Text>) {
   router.read("GET /sites", list)
   router.read("GET /sites/:site", show)
   router.write("PATCH /sites/:site", change_tolerances)
-  router.with(
-    history.route_limits,
-    group => group.read("GET /sites/:site/settlement", show_settlement),
-  )
 }
 
 data NewSite is Json {
@@ -114,18 +109,4 @@ fn change_tolerances(
   database.write(request, engineer.caller, (state, _) => {
     http.json_of(200, SiteView(site, amend(edit state, site, wanted)))
   })
-}
-
-data SettlementView is Json { revision: Int, points: Map<Text, List<DatedFigure>> }
-
-// A long history is encoded inside the read, where it doesn't hold up other requests.
-fn show_settlement(_: SignedIn<Text>, request: Request, site: Str) -> Response {
-  body = database.read(request, state => {
-    json.encode(SettlementView {
-      revision: state.revision(site),
-      points: History(state, Standing(state, site)).by_point(),
-    })
-  })
-
-  http.json(200, body)
 }
