@@ -8,7 +8,7 @@ fn check(loops: [Loop]) -> Checks {
   Checks(loops, usual, Map.of_pairs([("A", Mm(1000)), ("B", Mm(1200)), ("C", Mm(900))]))
 }
 
-test "a failed loop has no corrections or heights, and casts no doubt on a reference" {
+test "a failed loop has no corrections or heights, and flags no reference" {
   checks = check([
     around([("A", 1000), ("P", 500)]),
     misread(around([("A", 1000), ("B", 1200), ("Q", 600)]), 9),
@@ -55,7 +55,7 @@ test "a misreading in one of two loops doesn't have a sunken reference called st
   expect check_two_loops(b: 1198, p: 492).references.values() == [:suspect, :suspect, :suspect]
 }
 
-test "loops cast doubt on the references only once they conflict" {
+test "loops make the references suspect only once they conflict" {
   expect check_two_loops(b: 1200, p: 499).references.values() == [:stable, :stable, :stable]
   expect check_two_loops(b: 1200, p: 498.99).references.values() == [:suspect, :suspect, :suspect]
 }
@@ -65,7 +65,7 @@ test "a reference is still called moved if it's beyond the tolerance plus the co
   expect check_two_loops(b: 1196.50, p: 498).references.values() == [:suspect, :suspect, :suspect]
 }
 
-test "a conflict casts no doubt on another group of loops" {
+test "a conflict flags no reference in another group of loops" {
   checks = check([
     around([("A", 1000), ("C", 900)]),
     around([("B", 1200), ("P", 500)]),

@@ -17,7 +17,8 @@ pub type Decision =
 
 pub Decision is Json { tag = :member("action") }
 
-// `reason` says why the round is accepted, and is needed if its checks cast doubt on it.
+// `reason` says why the round is accepted. It's needed if a reference is flagged, or loops
+// conflict.
 pub data Acceptance { round: Text, reason: Note? = none }
 
 pub data RoundChoice { round: Text }

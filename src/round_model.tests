@@ -116,7 +116,7 @@ fn verdict(own: Int, offsets: [Int], limits: Limits) -> Text {
 }
 
 // The verdict in a network whose loops conflict by at most this much.
-fn doubted_verdict(own: Int, offsets: [Int], conflict: Int, limits: Limits) -> Text {
+fn verdict_with_conflict(own: Int, offsets: [Int], conflict: Int, limits: Limits) -> Text {
   usual = verdict(own, offsets, limits)
   is_near_stable = offsets.any(other => {
     verdict(other, offsets, limits) == "stable"
@@ -140,7 +140,7 @@ fn Report.tie(edit self, network: [Level], known: Map<Text, Mm>, limits: Limits)
   worst = @loop_conflicts.first_where(it => level_of(it.to, network) is not none)?.difference_mm
   for own in offsets {
     @references[own.point] = match worst {
-      some(conflict) => doubted_verdict(own.value, values, conflict.units, limits)
+      some(conflict) => verdict_with_conflict(own.value, values, conflict.units, limits)
       none => verdict(own.value, values, limits)
     }
 

@@ -55,15 +55,15 @@ pub spec fn verdict_given(
   tolerance: Tolerance,
 ) -> Stability {
   verdict = verdict_for(own, offsets, tolerance)
-  doubt = conflict else return verdict
-  is_beyond_doubt = every other in offsets {
+  largest = conflict else return verdict
+  is_beyond_conflict = every other in offsets {
     if is_stable(other, offsets, tolerance) {
-      max(own.units - other.units, other.units - own.units) > tolerance.units + doubt.units
+      max(own.units - other.units, other.units - own.units) > tolerance.units + largest.units
     }
   }
 
   match verdict {
-    :moved if is_beyond_doubt => :moved
+    :moved if is_beyond_conflict => :moved
     :stable | :moved | :suspect => :suspect
     :unchecked => :unchecked
   }
@@ -99,11 +99,11 @@ pub fn judge(offsets: [Mm], tolerance: Tolerance, conflict: Mm?) -> List<Stabili
   stable = backed.filter(own => backed.all(other => agree(own, other, tolerance)))
   prove every own in offsets { stable.has(own) == is_stable(own, offsets, tolerance) }
   offsets.map(own => {
-    is_beyond_doubt =
-      conflict is not some(doubt) or stable.all(other => (own - other).abs() > tolerance + doubt)
+    is_beyond_conflict = conflict is not some(largest)
+      or stable.all(other => (own - other).abs() > tolerance + largest)
     if stable.has(own) and conflict is none {
       Stability.stable
-    } else if stable.any(other => not agree(own, other, tolerance)) and is_beyond_doubt {
+    } else if stable.any(other => not agree(own, other, tolerance)) and is_beyond_conflict {
       :moved
     } else {
       :suspect
