@@ -38,8 +38,7 @@ fn between(earlier: Levels, later: Levels) -> Discrepancy? {
   }
 
   gaps = later.filter_map((point, level) => (Text(point), (try earlier.get(point)) - level))
-  [(to, least), .., (from, greatest)] = gaps.sorted_by(((_, gap)) => gap) else return none
-  Discrepancy { from, to, difference: greatest - least }
+  Discrepancy.widest(gaps.sorted_by(((_, gap)) => gap))
 }
 
 fn between_every_two(loops: [Levels]) -> List<Discrepancy> {

@@ -1,6 +1,6 @@
 // A field book: the raw readings of one survey round, as the surveyor took them.
-import error
 import json { Json }
+import ./bad_input { bad_loop }
 import ./units { Meters, Mm }
 
 const name_bytes = ascii_set_where(c => c is 'A'..='Z' | 'a'..='z' | '0'..='9' | '-' | '_' | '.')
@@ -75,11 +75,11 @@ pub fn FieldBook.check_routes(self, is_on_site: fn(Str) -> Bool) {
     }
 
     path = "loops[{index}]"
-    if not is_on_site(circuit.start) { fail invalid("{path}.start", "isn't a point of this site") }
+    if not is_on_site(circuit.start) { fail bad_loop("{path}.start", "isn't a point of this site") }
 
     last = circuit.setups.size - 1
     if circuit.setups[last].to != circuit.start {
-      fail invalid("{path}.setups[{last}].to", "must be the point that the loop started from")
+      fail bad_loop("{path}.setups[{last}].to", "must be the point that the loop started from")
     }
 
     var visited = Set<Text>()
@@ -96,15 +96,11 @@ pub fn FieldBook.check_routes(self, is_on_site: fn(Str) -> Bool) {
 
       point = setup.to else continue
       field = "{path}.setups[{at}].to"
-      if not is_on_site(point) { fail invalid(field, "isn't a point of this site") }
-      if visited.has(point) { fail invalid(field, "was reached earlier in this loop") }
+      if not is_on_site(point) { fail bad_loop(field, "isn't a point of this site") }
+      if visited.has(point) { fail bad_loop(field, "was reached earlier in this loop") }
       visited.add(point)
     }
 
-    if visited.size < 2 { fail invalid(path, "must visit a second marked point") }
+    if visited.size < 2 { fail bad_loop(path, "must visit a second marked point") }
   }
-}
-
-fn invalid(field: Str, take reason: error.Sentence) -> error.Error {
-  error.with_field(error.bad_request(reason, code: "bad_loop"), field)
 }

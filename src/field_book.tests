@@ -1,3 +1,5 @@
+import error
+
 // The field that's blamed for a loop through these stops, of which "-" is a turning point.
 fn blamed(route: Str) -> Text? {
   stops = route.words().list()

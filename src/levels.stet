@@ -45,21 +45,24 @@ pub fn Subject.kind(self) -> Text {
   }
 }
 
+fn Subject.trigger(self, agreed: Triggers) -> Trigger? {
+  match self {
+    :settlement(_) => agreed.settlement_mm
+    :rate(_) => agreed.rate_mm_per_30_days
+    :tilt(_, _) => agreed.tilt_mm_per_m
+  }
+}
+
 // One measure. `differential` is a tilt's.
 pub data Finding { subject: Subject, latest: Latest?, differential: Mm? = none, level: Level? }
 
-fn Finding.at_point(subject: Subject, latest: Latest?, trigger: Trigger?) -> Finding {
-  Finding { subject, latest, level: judge(latest?.value, trigger) }
+fn Finding.new(subject: Subject, latest: Latest?, agreed: Triggers) -> Finding {
+  Finding { subject, latest, level: judge(latest?.value, subject.trigger(agreed)) }
 }
 
-fn Finding.across(span: Span, difference: Latest?, trigger: Trigger?) -> Finding {
+fn Finding.across(span: Span, difference: Latest?, agreed: Triggers) -> Finding {
   latest = difference.map(it => Latest { ..it, value: measures.tilt(it.value, span.distance_m) })
-  Finding {
-    subject: :tilt(span.from, span.to),
-    latest,
-    differential: difference?.value,
-    level: judge(latest?.value, trigger),
-  }
+  Finding { ..Finding(:tilt(span.from, span.to), latest, agreed), differential: difference?.value }
 }
 
 // Sorts the worst level first, then by kind, and then by names.
@@ -130,10 +133,8 @@ pub fn findings(history: History, in_force: Triggers?) -> Findings {
       _rest.has(name) or (found.has(:settlement(name)) and found.has(:rate(name)))
     }
 
-    found[:settlement(point)] =
-      Finding.at_point(:settlement(point), measures.settlement(series), agreed.settlement_mm)
-    found[:rate(point)] =
-      Finding.at_point(:rate(point), measures.rate(series), agreed.rate_mm_per_30_days)
+    found[:settlement(point)] = Finding(:settlement(point), measures.settlement(series), agreed)
+    found[:rate(point)] = Finding(:rate(point), measures.rate(series), agreed)
   }
 
   for at, span in agreed.spans.value {
@@ -153,8 +154,7 @@ pub fn findings(history: History, in_force: Triggers?) -> Findings {
 
     from = by_point.get(span.from) else panic("the preview found this point")
     to = by_point.get(span.to) else panic("the preview found this point")
-    found[key_of(span)] =
-      Finding.across(span, measures.differential(from, to), agreed.tilt_mm_per_m)
+    found[key_of(span)] = Finding.across(span, measures.differential(from, to), agreed)
   }
 
   found
@@ -196,13 +196,7 @@ pub fn worst(found: [Finding]) -> Level? {
 // How many measures have a trigger but no value, and so can't count toward the site's level.
 pub fn unmeasured(found: [Finding], in_force: Triggers?) -> Int {
   agreed = in_force else return 0
-  found.count(
-    finding => finding.latest is none and match finding.subject {
-      :settlement(_) => agreed.settlement_mm is not none
-      :rate(_) => agreed.rate_mm_per_30_days is not none
-      :tilt(_, _) => agreed.tilt_mm_per_m is not none
-    }
-  )
+  found.count(finding => finding.latest is none and finding.subject.trigger(agreed) is not none)
 }
 
 // `before` is none for a new span, and `after` is none for one that would be dropped.

@@ -11,6 +11,13 @@ pub type Levels = Map<Text, Mm>
 pub data Discrepancy { from: Text, to: Text, difference: Mm }
 pub Discrepancy is Json { difference as "difference_mm" }
 
+// `gaps` has how far each shared point is higher by one set of levels than by another, least first.
+// Returns the rise that the two differ about the most, or none unless they share two points.
+pub fn Discrepancy.widest(gaps: [(Text, Mm)]) -> Discrepancy? {
+  [(to, least), .., (from, greatest)] = gaps else return none
+  Discrepancy { from, to, difference: greatest - least }
+}
+
 // `networks` share no point, so each has its own zero. `discrepancies` has the worst one for each
 // loop that met earlier loops at several points.
 pub data Joined { networks: List<Levels>, discrepancies: List<Discrepancy> }
@@ -170,9 +177,7 @@ fn Network.add(edit self, levels: Levels) -> Discrepancy? {
   }
 
   @record(levels, shift)
-
-  [(to, least), .., (from, greatest)] = gaps else return none
-  Discrepancy { from, to, difference: greatest - least }
+  Discrepancy.widest(gaps)
 }
 
 fn Network.levels(self) -> Levels {

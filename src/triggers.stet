@@ -1,6 +1,6 @@
 // The limits that are agreed for a site, and the spans over which its tilt is measured.
-import error
 import json { Json }
+import ./bad_input { bad_span }
 import ./field_book { Distance, PointName }
 import ./units { Mm }
 
@@ -58,20 +58,19 @@ pub fn Triggers.check_spans(self, monitoring: [Text]) {
     }
 
     path = "spans[{at}]"
-    if not monitoring.has(from) { fail invalid("{path}.from", "isn't a monitoring point here") }
-    if not monitoring.has(to) { fail invalid("{path}.to", "isn't a monitoring point here") }
+    if not monitoring.has(from) {
+      fail bad_span("{path}.from", "isn't a monitoring point here")
+    }
+
+    if not monitoring.has(to) { fail bad_span("{path}.to", "isn't a monitoring point here") }
     if from == to {
-      fail invalid("{path}.to", "must differ from the span's other end")
+      fail bad_span("{path}.to", "must differ from the span's other end")
     }
 
     if given.has(ends(from, to)) {
-      fail invalid(path, "joins the same points as an earlier span")
+      fail bad_span(path, "joins the same points as an earlier span")
     }
 
     given.add(ends(from, to))
   }
-}
-
-fn invalid(field: Str, take reason: error.Sentence) -> error.Error {
-  error.with_field(error.bad_request(reason, code: "bad_span"), field)
 }
