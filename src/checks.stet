@@ -97,13 +97,12 @@ pub fn Checks.new(loops: [Loop], tolerances: Tolerances, references: Heights) ->
     }
   }
 
-  closing = loops.filter(circuit => closure.closes(circuit, tolerances.loop_mm))
-  prove closing == closed
+  closing = closure.closed_loops(loops, tolerances.loop_mm)
   (joined, levels) = (network.join(closing), closing.map(network.levels_of))
   loop_conflicts = conflicts.find(levels, joined.discrepancies, tolerances.reference_mm)
   comparison =
     datum.compare_references(joined.networks, references, tolerances.reference_mm, loop_conflicts)
-  heights = datum.heights(loops, tolerances.loop_mm, references)
+  heights = datum.tie(joined.networks, references)
   visited =
     Set.of(loops.flat_map(circuit => circuit.setups.filter_map(setup => Text(try setup.to))))
   Checks {

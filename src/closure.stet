@@ -46,6 +46,12 @@ pub fn closes(circuit: Loop, tolerance: Tolerance) -> Bool {
   misclosure(circuit).abs() <= allowed_error(length(circuit), tolerance)
 }
 
+pub fn closed_loops(loops: [Loop], tolerance: Tolerance) -> List<Loop> {
+  claim result == loops.filter(circuit => is_within(circuit, tolerance))
+
+  loops.filter(circuit => closes(circuit, tolerance))
+}
+
 // The rise over a loop's first setups, by the raw readings and the corrections in `added`.
 pub spec fn corrected_rise(circuit: Loop, added: [Mm], setup_count: Size) -> Int {
   rise_of(circuit.setups.first_items(setup_count))

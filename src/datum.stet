@@ -43,7 +43,7 @@ spec fn is_moved_whole(levels: Levels, found: Heights) -> Bool {
 
 // Each network is placed so that its references have their known heights on average. One without
 // any reference gives no heights.
-fn tie(networks: [Levels], references: Heights) -> Heights {
+pub fn tie(networks: [Levels], references: Heights) -> Heights {
   proved require network.are_separate(networks)
   claim every point: Text {
     if result.has(point) { network.any_has(networks, point) }
@@ -103,7 +103,7 @@ pub fn heights(loops: [Loop], tolerance: Tolerance, references: Heights) -> Heig
     }
   }
 
-  joined = network.join_closed(loops, tolerance)
+  joined = network.join(closure.closed_loops(loops, tolerance))
   found = tie(joined.networks, references)
   prove every circuit in closed {
     if joined.agrees() { network.follow(found, circuit, closure.corrections(circuit)) }

@@ -19,7 +19,8 @@ test "a loop that reaches a reference only through a failed loop gives no height
 
 test "references are compared only within their network" {
   book = [around([("A", 1000), ("B", 1197)]), around([("C", 700), ("P", 500)])]
-  comparison = compare_references(network.join_closed(book, 2).networks, references, 1, [])
+  joined = network.join(closure.closed_loops(book, 2))
+  comparison = compare_references(joined.networks, references, 1, [])
   expect comparison.verdicts
     == Map.of_pairs([("A", Stability.suspect), ("B", :suspect), ("C", :unchecked)])
   expect comparison.pairs == [Discrepancy { from: "A", to: "B", difference: -3 }]

@@ -2,7 +2,7 @@
 import json { Json }
 import ./closure
 import ./field_book { Loop }
-import ./units { Mm, Tolerance, mean }
+import ./units { Mm, mean }
 
 // How far each marked point is above some common zero.
 pub type Levels = Map<Text, Mm>
@@ -267,10 +267,4 @@ pub fn join(loops: [Loop]) -> Joined {
   }
 
   joined
-}
-
-pub fn join_closed(loops: [Loop], tolerance: Tolerance) -> Joined {
-  claim identical(result, join(loops.filter(circuit => closure.is_within(circuit, tolerance))))
-
-  join(loops.filter(circuit => closure.closes(circuit, tolerance)))
 }

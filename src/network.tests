@@ -1,6 +1,11 @@
 import ./books { around, misread }
+import ./units { Tolerance }
 
 fn levels(pairs: [(Str, Mm)]) -> Levels { Map.of(pairs, ((point, level)) => (Text(point), level)) }
+
+fn join_closed(loops: [Loop], tolerance: Tolerance) -> Joined {
+  join(closure.closed_loops(loops, tolerance))
+}
 
 test "levels include the corrections, and skip turning points" {
   var circuit = misread(around([("A", 0), ("P", 100), ("turn", 50), ("Q", -30)]), 0.40)

@@ -62,5 +62,5 @@ pub proof fn same_height(loops: [Loop], tolerance: Tolerance, a: Heights, b: Hei
   require heights(loops, tolerance, a) returns _, heights(loops, tolerance, b) returns _
   claim heights(loops, tolerance, a).get(point) == heights(loops, tolerance, b).get(point)
 
-  same_tie(network.join_closed(loops, tolerance).networks, a, b, point)
+  same_tie(network.join(closure.closed_loops(loops, tolerance)).networks, a, b, point)
 }
