@@ -51,7 +51,6 @@ pub proof fn an_approval_gives_the_previewed_figures(
   now: State,
   site: Str,
   decision: Decision,
-  point: Str,
 ) {
   require then.is_valid(), now.is_valid(), now.extends(then)
   require now.revision(site) == then.revision(site) + 1
@@ -62,12 +61,13 @@ pub proof fn an_approval_gives_the_previewed_figures(
   require Standing(now, site) returns b and History(now, b) returns _
 
   spec previewed = Standing(then, site).after(decision, then)
-  claim every round: Text {
-    History(now, Standing(now, site)).figure(point, round)
-      == History(then, previewed).figure(point, round)
+  spec shown = History(then, previewed)
+  spec given = History(now, Standing(now, site))
+  claim every point: Text {
+    given.series(point) == shown.series(point)
+      and every round: Text { given.figure(point, round) == shown.figure(point, round) }
   }
 
-  claim History(now, Standing(now, site)).series(point) == History(then, previewed).series(point)
   claim Standing(now, site).triggers == previewed.triggers
 
   state.decisions_follow_revisions(then, now, site)
@@ -89,7 +89,12 @@ pub proof fn an_approval_gives_the_previewed_figures(
     kept.decision is not :accept_round(choice) or then.rounds.row((site, choice.round)) is not none
   }
 
-  history.same_figures(then, previewed, now, Standing(now, site), foreseen, actual, point)
+  prove every point: Text {
+    given.series(point) == shown.series(point)
+      and every round: Text { given.figure(point, round) == shown.figure(point, round) }
+  } by {
+    history.same_figures(then, previewed, now, Standing(now, site), foreseen, actual, point)
+  }
 }
 
 pub proof fn no_level_changes_without_an_approval(
@@ -136,12 +141,7 @@ pub proof fn an_approval_gives_the_previewed_levels(
   claim level_due(History(now, later), later.triggers, key)
     == level_due(History(then, previewed), previewed.triggers, key)
 
-  an_approval_gives_the_previewed_figures(then, now, site, decision, "")
-  prove every point: Text {
-    History(now, later).series(point) == History(then, previewed).series(point)
-  } by {
-    an_approval_gives_the_previewed_figures(then, now, site, decision, point)
-  }
+  an_approval_gives_the_previewed_figures(then, now, site, decision)
 }
 
 // The approval was made `then`, so `State.rules` gave it the site's tolerances of that time.
